@@ -1,0 +1,20 @@
+# Notes
+
+## Open questions
+- **What makes a bolt the best one to check?** SPEC.md says "to reduce the remaining risk", but
+  looking at a bolt doesn't change the risk on average. So the program assumes that a bolt that's
+  found weak gets replaced by a sound one, and ranks by the risk that's left once the bolt is sound.
+  Ranking by how much a check would reveal could give another order.
+- **Is a rule that's wider than the ring a mistake?** It's refused. It could also be read as a rule
+  about the whole ring, which can be written with the ring's own size as its width.
+
+## Rules that must always hold
+1. The chance is exact: it's the sum of the chances of all the patterns that fit the findings and
+   break a rule.
+2. A cluster that crosses the point where numbering starts counts like any other.
+3. A pattern that breaks several rules, or one rule in several places, is counted once.
+4. The breakdown by number of weak bolts adds up to the overall chance.
+5. A bolt that has been inspected is never suggested again, and no bolt is ranked above one that
+   would leave less risk.
+6. Rotating all the input around the ring leaves the overall chance unchanged.
+7. A risk that's possible is never shown as 0%, and one that isn't certain is never shown as 100%.
