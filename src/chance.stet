@@ -1,0 +1,66 @@
+// Exact probabilities, and how they're read from text.
+import big { Nat }
+
+// A probability, as the odds for and against. Its value is yes / (yes + no).
+pub data Chance { yes: Nat, no: Nat } where not (yes.is_zero() and no.is_zero())
+
+// Returns the chance of something that's already known to be true or false.
+pub fn Chance.known(is_true: Bool) -> Chance {
+  one = Nat.from_u64(1)
+  if is_true { Chance { yes: one, no: Nat.zero() } } else { Chance { yes: Nat.zero(), no: one } }
+}
+
+// Returns part / whole, or none if that isn't a number from 0 to 1.
+pub fn Chance.from_fraction(part: Nat, whole: Nat) -> Chance? {
+  if whole.is_zero() { return none }
+  Chance { yes: part, no: try whole.checked_sub(part) }
+}
+
+pub fn Chance.whole(self) -> Nat { @yes.add(@no) }
+
+pub fn Chance.in_lowest_terms(self) -> Chance {
+  common = @yes.gcd(@no)
+  Chance { yes: quotient(@yes, common), no: quotient(@no, common) }
+}
+
+pub fn quotient(dividend: Nat, divisor: Nat) -> Nat {
+  (dividend.div_rem(divisor) else panic("the divisor isn't zero")).quotient
+}
+
+pub fn power_of_ten(exponent: Size) -> Nat { Nat.from_u64(10).pow(exponent) }
+
+// Reads a chance such as 0.02, 2e-2, 2% or 1/50, with no rounding. The result is in lowest terms,
+// which keeps the products of many chances short.
+pub fn parse(text: Str) -> Chance? {
+  (part, whole) = try parse_fraction(text)
+  (try Chance.from_fraction(part, whole)).in_lowest_terms()
+}
+
+// This and the functions below it return a numerator and a denominator.
+fn parse_fraction(text: Str) -> (Nat, Nat)? {
+  if text.cut('/') is (above, some(below)) {
+    return (try Nat.parse_decimal(above), try Nat.parse_decimal(below))
+  }
+
+  percent = text.strip_suffix("%") else return parse_scientific(text)
+  (part, whole) = try parse_scientific(percent)
+  (part, whole.mul(Nat.from_u64(100)))
+}
+
+fn parse_scientific(text: Str) -> (Nat, Nat)? {
+  lowered = text.lower_ascii()
+  (mantissa, some(exponent_text)) = lowered.cut('e') else return parse_decimal(text)
+  (part, whole) = try parse_decimal(mantissa)
+  exponent = try exponent_text.to_int()
+
+  // An exponent may stand for as many zeros as could be written out.
+  if not (-big.max_decimal_digits <= exponent <= big.max_decimal_digits) { return none }
+  if exponent < 0 { return (part, whole.mul(power_of_ten(-exponent))) }
+  (part.mul(power_of_ten(exponent)), whole)
+}
+
+fn parse_decimal(text: Str) -> (Nat, Nat)? {
+  (units, after_point) = text.cut('.')
+  places = after_point else ""
+  (try Nat.parse_decimal("{units}{places}"), power_of_ten(places.size))
+}
