@@ -1,0 +1,20 @@
+// A ring of bolts, and its spacing rules. Code knows a bolt by its position, which starts at 0. The
+// number that people know it by is one more.
+import ./chance { Chance }
+
+// Forbids `weak` or more weak bolts among any `width` neighbors.
+pub data Rule { weak: Size, width: Size } where 1 <= weak <= width
+
+pub type Bolt = uninspected(weakness: Chance) | found_weak | found_sound
+
+pub data Ring { bolts: List<Bolt>, rules: List<Rule> }
+  where bolts.size > 0, rules.all(rule => rule.width <= bolts.size)
+
+// Returns the chance that the bolt is weak.
+pub fn Bolt.weakness(self) -> Chance {
+  match self {
+    :uninspected(weakness) => weakness
+    :found_weak => Chance.known(true)
+    :found_sound => Chance.known(false)
+  }
+}

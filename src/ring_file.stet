@@ -1,0 +1,152 @@
+// Reads the text that describes a ring. README.md gives the format.
+import ./chance { Chance }
+import ./ring { Bolt, Ring, Rule }
+
+// `line` is none if something is missing from the file as a whole.
+pub data Mistake { line: Int?, message: Text }
+
+// A mistake whose line number isn't known yet.
+type BadLine { message: Text }
+
+// What the lines so far have said. The Maps' keys are positions.
+type Draft {
+  size: Size,
+  rules: List<Rule> = [],
+  usual_chance: Chance? = none,
+  own_chances: Map<Int, Chance> = Map(),
+  findings: Map<Int, Bolt> = Map(),
+}
+
+pub fn parse(text: Str) -> Ring {
+  var draft: Draft? = none
+  for index, line in text.trim_prefix("\u{feff}").lines() {
+    words = line.cut('#').0.words().list()
+    if words.is_empty() { continue }
+    read_line(edit draft, words) catch e { fail Mistake { line: index + 1, message: e.message } }
+  }
+
+  (draft else fail Mistake { line: none, message: size_comes_first }).finish()
+}
+
+const size_comes_first = "the ring's size has to come first, as in \"bolts 24\""
+
+fn read_line(edit draft: Draft?, words: [Str]) {
+  if edit draft is some(begun) { return begun.add(words[0], words[1..]) }
+  ["bolts", size] = words else fail BadLine { message: size_comes_first }
+  draft = Draft { size: parse_count(size) }
+}
+
+fn Draft.add(edit self, keyword: Str, words: [Str]) {
+  match keyword {
+    "forbid" => @add_rule(words)
+    "chance" => @add_chance(words)
+    "weak" => @add_findings(words, :found_weak)
+    "sound" => @add_findings(words, :found_sound)
+    "bolts" => fail BadLine { message: "the ring's size is given twice" }
+    else => fail BadLine { message: "\"{keyword}\" isn't one of forbid, chance, weak and sound" }
+  }
+}
+
+fn Draft.add_rule(edit self, words: [Str]) {
+  [weak_text, "in", width_text] = words
+    else fail BadLine { message: "expected a rule such as \"forbid 3 in 7\"" }
+
+  weak = parse_count(weak_text)
+  width = parse_count(width_text)
+  if weak > width {
+    fail BadLine { message: "{weak} weak bolts can't be among {width}" }
+  }
+
+  if width > @size {
+    fail BadLine { message: "the rule spans {width} bolts, but the ring has only {@size}" }
+  }
+
+  @rules.push_unique(Rule { weak, width })
+}
+
+fn Draft.add_chance(edit self, words: [Str]) {
+  match words {
+    [text] => {
+      usual = parse_chance(text)
+      if @usual_chance is some(earlier) and earlier != usual {
+        fail BadLine { message: "the whole ring is given two different chances" }
+      }
+
+      @usual_chance = usual
+    }
+    [text, "at", ..] => {
+      own = parse_chance(text)
+      for at in parse_positions(words[2..], @size) {
+        if @own_chances.get_or_insert(at, own) != own {
+          fail BadLine { message: "bolt {at + 1} is given two different chances" }
+        }
+      }
+    }
+    else => fail BadLine { message: "expected \"chance 2%\", or \"chance 2% at 1 5-8\"" }
+  }
+}
+
+fn Draft.add_findings(edit self, words: [Str], finding: Bolt) {
+  for at in parse_positions(words, @size) {
+    if @findings.get_or_insert(at, finding) != finding {
+      fail BadLine { message: "bolt {at + 1} is listed as both weak and sound" }
+    }
+  }
+}
+
+fn Draft.finish(self) -> Ring {
+  if @rules.is_empty() {
+    fail Mistake { line: none, message: "there's no rule, such as \"forbid 3 in 7\"" }
+  }
+
+  Ring { bolts: List.filled_by(@size, at => @bolt(at)), rules: @rules }
+}
+
+fn Draft.bolt(self, at: Int) -> Bolt {
+  if @findings.get(at) is some(finding) { return finding }
+  if @own_chances.get(at) is some(own) { return :uninspected(own) }
+  if @usual_chance is some(usual) { return :uninspected(usual) }
+  fail Mistake { line: none, message: "bolt {at + 1} has neither a chance nor a finding" }
+}
+
+fn parse_chance(text: Str) -> Chance {
+  chance.parse(text)
+    else fail BadLine { message: "\"{text}\" isn't a chance from 0 to 1, such as 0.02, 2% or 1/50" }
+}
+
+fn parse_count(text: Str) -> Size {
+  if text.to_int() is some(count) and 1 <= count <= Size.max_items() { return count }
+  fail BadLine { message: "\"{text}\" isn't a possible number of bolts" }
+}
+
+// Reads bolts' numbers and ranges, with spaces or commas between them, as in "1, 5-8 23-2".
+fn parse_positions(words: [Str], ring_size: Size) -> List<Int> {
+  var positions = List<Int>()
+  for word in words {
+    for range in word.split(',') {
+      if not range.is_empty() { positions.append(parse_range(range, ring_size)) }
+    }
+  }
+
+  if positions.is_empty() {
+    fail BadLine { message: "expected some bolts, such as \"1 5-8\"" }
+  }
+
+  positions
+}
+
+// A range always counts upward, so one that ends below its start goes on past the last bolt.
+fn parse_range(text: Str, ring_size: Size) -> List<Int> {
+  (from, to) = text.cut('-')
+  ends = (parse_position(from, ring_size), parse_position(to else from, ring_size))
+  (some(first), some(last)) = ends else fail BadLine {
+    message: "\"{text}\" isn't a bolt from 1 to {ring_size}, or a range of them",
+  }
+
+  List.filled_by((last - first).floor_mod(ring_size) + 1, step => (first + step) % ring_size)
+}
+
+fn parse_position(text: Str, ring_size: Size) -> Int? {
+  number = try text.to_int()
+  if 1 <= number <= ring_size { number - 1 } else { none }
+}

@@ -1,0 +1,103 @@
+fn uninspected(text: Str) -> Bolt { :uninspected(parse_chance(text)) }
+
+test "every kind of line is read" {
+  text = """
+    # Blade B
+    bolts 6
+
+    chance 1/2 at 2,3  # corroded
+    chance 2%
+    forbid 2 in 3
+    forbid 3 in 6
+    weak 3
+    sound 5-6
+    """
+
+  expect parse(text) == Ring {
+    bolts: [
+      uninspected("2%"),
+      uninspected("50%"),
+      :found_weak,
+      uninspected("2%"),
+      :found_sound,
+      :found_sound,
+    ],
+    rules: [Rule { weak: 2, width: 3 }, Rule { weak: 3, width: 6 }],
+  }
+}
+
+const valid = "bolts 6\nchance 2%\nforbid 2 in 3\n"
+
+test "a file saved on Windows is read" {
+  expect parse("\u{feff}" + valid.replace("\n", "\r\n")) == parse(valid)
+}
+
+test "saying the same thing twice changes nothing" {
+  line = each("chance 0.02\n", "chance 5% at 1\n", "forbid 2 in 3\n", "weak 1\n", "sound 1\n")
+  expect parse(valid + line + line) == parse(valid + line)
+}
+
+test "an inspected bolt needs no chance" {
+  expect parse("bolts 2\nforbid 1 in 1\nweak 1\nsound 2").bolts == [:found_weak, :found_sound]
+}
+
+test "a range may cross the point where numbering starts" {
+  expect parse_positions(["5-2"], 6) == [4, 5, 0, 1]
+  expect parse_positions(["2-1"], 3) == [1, 2, 0]
+  expect parse_positions(["3-3,", "1", "5,6"], 6) == [2, 0, 4, 5]
+}
+
+test "a mistake is reported with its line" {
+  (line, message) = each(
+    ("bolts 6", "the ring's size is given twice"),
+    ("waek 1", `"waek" isn't one of forbid, chance, weak and sound`),
+    ("forbid 2 of 3", `expected a rule such as "forbid 3 in 7"`),
+    ("forbid 0 in 3", `"0" isn't a possible number of bolts`),
+    ("forbid 4 in 3", "4 weak bolts can't be among 3"),
+    ("forbid 3 in 7", "the rule spans 7 bolts, but the ring has only 6"),
+    ("chance 2", `"2" isn't a chance from 0 to 1, such as 0.02, 2% or 1/50`),
+    ("chance 1 %", `expected "chance 2%", or "chance 2% at 1 5-8"`),
+    ("chance 3%", "the whole ring is given two different chances"),
+    ("chance 3% at", `expected some bolts, such as "1 5-8"`),
+    ("weak", `expected some bolts, such as "1 5-8"`),
+    ("weak 0", `"0" isn't a bolt from 1 to 6, or a range of them`),
+    ("sound 5-7", `"5-7" isn't a bolt from 1 to 6, or a range of them`),
+    ("sound 2 - 4", `"-" isn't a bolt from 1 to 6, or a range of them`),
+  )
+
+  expect mistake_in(valid + line) == Mistake { line: 4, message }
+}
+
+test "lines that contradict each other are refused" {
+  expect mistake_in(valid + "weak 2\nsound 1-3")
+    == Mistake { line: 5, message: "bolt 2 is listed as both weak and sound" }
+  expect mistake_in(valid + "chance 5% at 6-1\nchance 6% at 1")
+    == Mistake { line: 5, message: "bolt 1 is given two different chances" }
+}
+
+test "nothing that's missing is guessed" {
+  expect mistake_in("") == Mistake { line: none, message: size_comes_first }
+  expect mistake_in("chance 2%") == Mistake { line: 1, message: size_comes_first }
+  expect mistake_in("bolts 3\nchance 2%")
+    == Mistake { line: none, message: `there's no rule, such as "forbid 3 in 7"` }
+  expect mistake_in("bolts 3\nforbid 2 in 2\nchance 2% at 1\nweak 2")
+    == Mistake { line: none, message: "bolt 3 has neither a chance nor a finding" }
+}
+
+test "a size that no ring could have is refused" {
+  size = each("0", "-3", "2.5", "9223372036854775807", "99999999999999999999")
+  expect mistake_in("bolts {size}")
+    == Mistake { line: 1, message: "\"{size}\" isn't a possible number of bolts" }
+}
+
+test "a damaged file is read or refused, and never panics" (position: u16, byte: u8?) {
+  var bytes = concat([valid, "chance 1/3 at 6-2,4\nchance 1.5e-2 at 3\nweak 1 # x\nsound 2"])
+  at = Int(position) % bytes.size
+  if byte is some(other) { bytes[at] = other } else { bytes.truncate(at) }
+  _ = mistake_in(bytes.utf8_lossy())
+}
+
+fn mistake_in(text: Str) -> Mistake? {
+  _ = parse(text) catch mistake { return mistake }
+  none
+}
