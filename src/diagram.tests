@@ -1,0 +1,34 @@
+import ./model
+import ./ring { Rule }
+
+fn Diagram.has_path(self, pattern: [Bool]) -> Bool {
+  var node = 0
+  for at, is_weak in pattern { node = @layers[at][node].next(is_weak) else return false }
+  expect node == 0
+  true
+}
+
+fn expect_a_path_for_each_safe_pattern(size: Int, rules: [Rule]) {
+  diagram = Diagram(model.even_ring(size, rules), 0, [])
+  for pattern in model.all_patterns(size) {
+    expect diagram.has_path(pattern) == not model.has_cluster(rules, pattern)
+  }
+}
+
+test "every rule on every small ring" {
+  for size in 1..=model.max_bolts {
+    for rule in model.all_rules(size) { expect_a_path_for_each_safe_pattern(size, [rule]) }
+  }
+}
+
+test "every pair of rules on seven bolts" {
+  rules = model.all_rules(7)
+  for index, first in rules {
+    for second in rules[..=index] { expect_a_path_for_each_safe_pattern(7, [first, second]) }
+  }
+}
+
+test "a longer ring's layers are no wider" {
+  diagram = Diagram(model.even_ring(each(24, 100), [Rule { weak: 3, width: 7 }]), 0, [])
+  expect diagram.layers.map(layer => layer.size).max() == 21 * 21
+}

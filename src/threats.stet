@@ -1,0 +1,54 @@
+// Checks a pattern one bolt at a time, remembering only what can still break a rule. A *window* is
+// a run of as many neighbors as a rule spans. Each rule has one that starts at every bolt.
+import ./ring { Ring }
+
+// A window that breaks its rule if `needed` more of its bolts are weak.
+pub data Threat { first: Int, width: Int, needed: Int }
+
+// Takes the threats that the bolts before `at` have left, which at position 0 is an empty list.
+// Returns those that are left after this bolt, or none if it completes a forbidden cluster.
+pub fn after_bolt(ring: Ring, threats: [Threat], at: Int, is_weak: Bool) -> List<Threat>? {
+  size = ring.bolts.size
+  var left = List<Threat>()
+  for threat in threats + first_met_at(ring, at) {
+    needed = threat.needed - Int(is_weak and threat.covers(at, size))
+    if needed <= 0 { return none }
+
+    // Forgetting a window that can't be filled is what lets many patterns leave the same threats.
+    if needed <= threat.bolts_from(at + 1, size) { left.push(Threat { ..threat, needed }) }
+  }
+
+  left
+}
+
+// Returns the windows whose lowest position is `at`. That's 0 for each one that wraps around, so it
+// stays a threat until the last bolts are known.
+fn first_met_at(ring: Ring, at: Int) -> List<Threat> {
+  size = ring.bolts.size
+  var met = List<Threat>()
+  for rule in ring.rules {
+    if at + rule.width <= size {
+      met.push(Threat { first: at, width: rule.width, needed: rule.weak })
+    }
+
+    if at > 0 { continue }
+    for first in size - rule.width + 1..size {
+      met.push(Threat { first, width: rule.width, needed: rule.weak })
+    }
+  }
+
+  met
+}
+
+fn Threat.covers(self, at: Int, ring_size: Int) -> Bool {
+  end = @first + @width
+  @first <= at < end or at < end - ring_size
+}
+
+// Counts the window's bolts at positions from `at` up.
+fn Threat.bolts_from(self, at: Int, ring_size: Int) -> Int {
+  end = @first + @width
+  before_wrapping = max(min(end, ring_size) - max(@first, at), 0)
+  after_wrapping = max(end - ring_size - at, 0)
+  before_wrapping + after_wrapping
+}
