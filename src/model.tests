@@ -33,6 +33,77 @@ pub fn all_rules(size: Int) -> List<Rule> {
 
 // Returns a ring whose bolts are each as likely to be weak as sound.
 pub fn even_ring(size: Int, rules: [Rule]) -> Ring {
-  bolt: Bolt = :uninspected(Chance { yes: Nat.from_u64(1), no: Nat.from_u64(1) })
-  Ring { bolts: List.filled(size, bolt), rules }
+  Ring { bolts: List.filled(size, uninspected(1, 1)), rules }
+}
+
+type Digit = Int where 0 <= it <= 9
+type BoltSketch = open(Digit, Digit) | unlikely(u32) | weak | sound
+
+// Values that a test can generate, from which any small ring can be made.
+pub data Sketch {
+  missing_bolts: Digit,
+  bolts: [BoltSketch; max_bolts],
+  rule: (u8, u8),
+  more_rules: [(u8, u8)?; 2],
+}
+
+pub fn Sketch.ring(self) -> Ring {
+  size = max_bolts - @missing_bolts % max_bolts
+  var rules = [sketched_rule(@rule, size)].list()
+  for rule in @more_rules {
+    if rule is some(numbers) { rules.push(sketched_rule(numbers, size)) }
+  }
+
+  Ring { bolts: @bolts[..size].map(bolt => bolt.bolt()), rules }
+}
+
+// Generated numbers are often 0. That stands for "3 in 4" and not "1 in 1", which says little.
+fn sketched_rule(numbers: (u8, u8), size: Int) -> Rule {
+  width = (Int(numbers.0) + 3) % size + 1
+  Rule { weak: (Int(numbers.1) + 2) % width + 1, width }
+}
+
+fn BoltSketch.bolt(self) -> Bolt {
+  match self {
+    :open(0, 0) => uninspected(1, 9)
+    :open(yes, no) => uninspected(u64(yes), u64(no))
+    :unlikely(no) => uninspected(1, no)
+    :weak => :found_weak
+    :sound => :found_sound
+  }
+}
+
+fn uninspected(yes: u64, no: u64) -> Bolt {
+  :uninspected(Chance { yes: Nat.from_u64(yes), no: Nat.from_u64(no) })
+}
+
+pub fn fitting_patterns(ring: Ring) -> List<List<Bool>> {
+  var patterns = all_patterns(ring.bolts.size)
+  for at, bolt in ring.bolts {
+    if bolt is :found_weak { patterns.retain(pattern => pattern[at]) }
+    if bolt is :found_sound { patterns.retain(pattern => not pattern[at]) }
+  }
+
+  patterns
+}
+
+// Returns the chance that the ring's pattern passes a test, in lowest terms.
+pub fn chance_that(ring: Ring, passes: fn([Bool]) -> Bool) -> Chance {
+  var yes = Nat.zero(), no = Nat.zero()
+  for pattern in fitting_patterns(ring) {
+    var weight = Nat.from_u64(1)
+    for at, bolt in ring.bolts {
+      if bolt is :uninspected(odds) {
+        weight = weight.mul(if pattern[at] { odds.yes } else { odds.no })
+      }
+    }
+
+    if passes(pattern) { yes = yes.add(weight) } else { no = no.add(weight) }
+  }
+
+  Chance { yes, no }.in_lowest_terms()
+}
+
+pub fn risk(ring: Ring) -> Chance {
+  chance_that(ring, pattern => has_cluster(ring.rules, pattern))
 }
