@@ -1,0 +1,51 @@
+// Writes numbers for people to read. Nothing is rounded anywhere else.
+import big { Nat }
+import ./chance { Chance, power_of_ten, quotient }
+
+const significant_digits = 6
+
+// Writes a chance in lowest terms, as in 3/8.
+pub fn fraction(value: Chance) -> Text {
+  if value.yes.is_zero() { return "0" }
+  if value.no.is_zero() { return "1" }
+  lowest = value.in_lowest_terms()
+  "{lowest.yes}/{lowest.whole()}"
+}
+
+// Writes a rounded percentage. Only the impossible is 0%, and only the certain is 100%.
+pub fn percent(value: Chance) -> Text {
+  if value.yes.is_zero() { return "0%" }
+  if value.no.is_zero() { return "100%" }
+  number = round(value.yes.mul(Nat.from_u64(100)), value.whole())
+  if number.exponent == 2 { return ">99.9999%" }
+  if number.exponent < -4 { "{number.scientific()}%" } else { "{number.decimal()}%" }
+}
+
+// `exponent` is the power of ten that the first digit stands for.
+type Rounded { digits: Text, exponent: Int }
+
+// Rounds part / whole, with halves going up.
+fn round(part: Nat, whole: Nat) -> Rounded {
+  require not part.is_zero()
+
+  // This many places give at least one digit more than is kept.
+  places = whole.decimal().size + significant_digits
+  long = quotient(part.mul(power_of_ten(places)), whole).decimal()
+  leading = long[..significant_digits + 1].to_int() else panic("these are a few digits")
+
+  // A carry, as from 9999995, makes this one digit longer.
+  digits = "{(leading + 5) / 10}"
+  carry = digits.size - significant_digits
+  Rounded { digits: digits[..significant_digits], exponent: long.size - 1 - places + carry }
+}
+
+fn Rounded.scientific(self) -> Text { "{@digits[..1]}.{@digits[1..]}e{@exponent}" }
+
+fn Rounded.decimal(self) -> Text {
+  units = @exponent + 1
+  if units > 0 {
+    "{@digits[..units]}.{@digits[units..]}"
+  } else {
+    "0.{"0".repeat(-units)}{@digits}"
+  }
+}
