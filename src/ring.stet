@@ -1,5 +1,6 @@
 // A ring of bolts, and its spacing rules. Code knows a bolt by its position, which starts at 0. The
 // number that people know it by is one more.
+import big { Nat }
 import ./chance { Chance }
 
 // Forbids `weak` or more weak bolts among any `width` neighbors.
@@ -16,5 +17,14 @@ pub fn Bolt.weakness(self) -> Chance {
     :uninspected(weakness) => weakness
     :found_weak => Chance.known(true)
     :found_sound => Chance.known(false)
+  }
+}
+
+// Like `weakness`, as if an uninspected bolt were as likely to be weak as sound.
+pub fn Bolt.with_even_odds(self) -> Chance {
+  if self is :uninspected(_) {
+    Chance { yes: Nat.from_u64(1), no: Nat.from_u64(1) }
+  } else {
+    @weakness()
   }
 }

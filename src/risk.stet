@@ -3,11 +3,55 @@ import big { Nat }
 import ./chance { Chance }
 import ./diagram { Diagram }
 import ./ring { Ring }
-import ./weights
+import ./weights { with_count }
 
 pub fn overall(ring: Ring) -> Chance {
   chances = ring.bolts.map(bolt => bolt.weakness())
   risk_from(weights.total(Diagram(ring, 0, []), chances), whole_weight(chances))
+}
+
+// The patterns that have one number of weak bolts, including those that were found.
+pub data Row {
+  patterns: Nat,       // how many fit the findings
+  forbidden: Nat,      // how many of those break a rule
+  chance: Chance,      // of this many weak bolts
+  risk_share: Chance,  // of this many weak bolts and a forbidden cluster
+}
+
+// Returns a row for each number of weak bolts, from none to all.
+pub fn breakdown(ring: Ring) -> List<Row> {
+  chances = ring.bolts.map(bolt => bolt.weakness())
+  whole = whole_weight(chances)
+  all_weights = all_by_count(chances)
+  safe_weights = safe_by_count(ring, chances)
+
+  // With even odds, each pattern that fits the findings weighs 1, so a weight is a count.
+  evens = ring.bolts.map(bolt => bolt.with_even_odds())
+  all_patterns = all_by_count(evens)
+  safe_patterns = safe_by_count(ring, evens)
+
+  List.filled_by(ring.bolts.size + 1, weak => Row {
+    patterns: all_patterns[weak],
+    forbidden: without(all_patterns[weak], with_count(safe_patterns, weak)),
+    chance: share_of(all_weights[weak], whole),
+    risk_share: share_of(without(all_weights[weak], with_count(safe_weights, weak)), whole),
+  })
+}
+
+// Returns the risk if there are this many weak bolts, or none if there can't be.
+pub fn Row.risk_if_so(self) -> Chance? { Chance.from_fraction(@risk_share.yes, @chance.yes) }
+
+fn safe_by_count(ring: Ring, chances: [Chance]) -> List<Nat> {
+  weights.by_count(Diagram(ring, 0, []), chances)
+}
+
+fn all_by_count(chances: [Chance]) -> List<Nat> {
+  var by_count: List<Nat> = [Nat.from_u64(1)]
+  for weakness in reverse chances {
+    by_count = weights.blend_by_count(weakness, by_count, by_count)
+  }
+
+  by_count
 }
 
 // Returns the weight of all the patterns, safe or not.
@@ -18,6 +62,8 @@ fn whole_weight(chances: [Chance]) -> Nat {
 }
 
 fn risk_from(safe: Nat, whole: Nat) -> Chance { Chance { yes: without(whole, safe), no: safe } }
+
+fn share_of(part: Nat, whole: Nat) -> Chance { Chance { yes: part, no: without(whole, part) } }
 
 fn without(whole: Nat, part: Nat) -> Nat {
   whole.checked_sub(part) else panic("a part of the patterns weighs no more than all of them")

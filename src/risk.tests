@@ -30,3 +30,45 @@ test "rotating a ring that's too large for the model leaves its risk alone" {
   by = each(1..25)
   expect overall(Ring { ..ring, bolts: ring.bolts[by..] + ring.bolts[..by] }) == overall(ring)
 }
+
+test "each row of the breakdown is the model's" (sketch: Sketch) {
+  ring = sketch.ring()
+  rows = breakdown(ring)
+  expect rows.size == ring.bolts.size + 1
+  for weak, row in rows {
+    patterns = model.fitting_patterns(ring).filter(pattern => weak_in(pattern) == weak)
+    expect "{row.patterns}" == "{patterns.size}"
+    expect "{row.forbidden}"
+      == "{patterns.count(pattern => model.has_cluster(ring.rules, pattern))}"
+    expect row.chance.in_lowest_terms()
+      == model.chance_that(ring, pattern => weak_in(pattern) == weak)
+    expect row.risk_share.in_lowest_terms() == model.chance_that(
+      ring,
+      pattern => weak_in(pattern) == weak and model.has_cluster(ring.rules, pattern),
+    )
+  }
+}
+
+fn weak_in(pattern: [Bool]) -> Int { pattern.count(is_weak => is_weak) }
+
+// Kaplansky's formula: n / (n - k) * C(n - k, k) patterns of k weak bolts have none side by side.
+test "known counts on a ring of 100" {
+  rows = breakdown(ring_file.parse("bolts 100\nchance 1%\nforbid 2 in 2"))
+  safe = rows.map(row => without(row.patterns, row.forbidden).decimal())
+  expect safe[3] == "152000" and safe[30] == "79068200083062153040"
+  expect safe[50] == "2" and safe[51] == "0"
+  expect rows[2].risk_if_so()?.in_lowest_terms() == chance.parse("2/99")
+}
+
+test "a count that can't happen has no risk of its own" {
+  rows = breakdown(ring_file.parse("bolts 3\nchance 0\nforbid 2 in 2"))
+  expect rows[0].risk_if_so() == Chance.known(false) and rows[2].risk_if_so() is none
+}
+
+test "a large ring's breakdown adds up to its risk" {
+  ring =
+    ring_file.parse("bolts 60\nchance 3%\nchance 1/7 at 58-2\nweak 9\nforbid 3 in 7\nforbid 2 in 2")
+  var total = Nat.zero()
+  for row in breakdown(ring) { total = total.add(row.risk_share.yes) }
+  expect total == overall(ring).yes
+}

@@ -33,3 +33,36 @@ fn weight_at(weights: [Nat], node: Size?) -> Nat {
 pub fn blend(weakness: Chance, if_sound: Nat, if_weak: Nat) -> Nat {
   weakness.no.mul(if_sound).add(weakness.yes.mul(if_weak))
 }
+
+// Returns the weight of the paths that have 0 weak bolts, 1 weak bolt and so on. A list of this
+// kind ends at the highest count that any path has.
+pub fn by_count(diagram: Diagram, chances: [Chance]) -> List<Nat> {
+  var below: List<List<Nat>> = [[Nat.from_u64(1)]]
+  for depth in reverse 0..chances.size {
+    below = diagram.layers[depth].map(
+      node => blend_by_count(
+        chances[depth],
+        weights_at(below, node.if_sound),
+        weights_at(below, node.if_weak),
+      )
+    )
+  }
+
+  below[0]
+}
+
+fn weights_at(weights: [List<Nat>], node: Size?) -> [Nat] {
+  if node is some(index) { weights[index] } else { [] }
+}
+
+// Like `blend`, for weights by count. The new bolt raises the count if it's weak.
+pub fn blend_by_count(weakness: Chance, if_sound: [Nat], if_weak: [Nat]) -> List<Nat> {
+  size = if if_weak.is_empty() { if_sound.size } else { max(if_sound.size, if_weak.size + 1) }
+  List.filled_by(
+    size,
+    weak => blend(weakness, with_count(if_sound, weak), with_count(if_weak, weak - 1)),
+  )
+}
+
+// Returns the weight of the paths that have this many weak bolts, which is 0 if there are none.
+pub fn with_count(weights: [Nat], weak: Int) -> Nat { weights.get(weak) else Nat.zero() }
