@@ -21,6 +21,12 @@ pub fn percent(value: Chance) -> Text {
   if number.exponent < -4 { "{number.scientific()}%" } else { "{number.decimal()}%" }
 }
 
+// Writes a count in full if it's below a trillion, and otherwise rounded.
+pub fn count(value: Nat) -> Text {
+  digits = value.decimal()
+  if digits.size <= 12 { digits } else { round(value, Nat.from_u64(1)).scientific() }
+}
+
 // `exponent` is the power of ten that the first digit stands for.
 type Rounded { digits: Text, exponent: Int }
 

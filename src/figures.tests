@@ -41,3 +41,9 @@ test "a percentage is within half of its last digit" (yes: u32, no: u32) {
   last_digit = F64(10).pow(actual.log10().floor() - 5.0)
   expect 0.0 < value < 100.0 and (value - actual).abs() <= 0.500001 * last_digit
 }
+
+test "only a huge count is rounded" {
+  expect count(Nat.zero()) == "0"
+  expect count(Nat.from_u64(999_999_999_999)) == "999999999999"
+  expect count(Nat.from_u64(1_234_567_000_000)) == "1.23457e12"
+}

@@ -19,7 +19,11 @@ const lost_output: u8 = 3
 //     chance 1/10 at 23-2  # other chances for some bolts
 //     weak 4               # what inspections have found
 //     sound 5 12-15
-data Options { file: cli.FileOrDash }
+data Options {
+  file: cli.FileOrDash,
+  exact: Bool,     // show every chance as a fraction, and every count in full
+  all_rows: Bool,  // give each number of weak bolts a row, even where a cluster is certain
+}
 
 Options is cli.Cli { file as "FILE" }
 
@@ -33,7 +37,8 @@ fn main() -> u8 {
     return stop(bad_ring, "{place}{mistake.message}")
   }
 
-  text = report.write(ring)
+  text =
+    report.write(ring, report.Style { is_exact: options.exact, has_all_rows: options.all_rows })
   io.with_stdout(add => add(text)) catch e {
     return stop(lost_output, "the output is incomplete: {e}")
   }

@@ -24,12 +24,39 @@ const five_bolts_report = """
   Chance of a forbidden cluster: 19.0000%
   Exactly: 19/100
 
+  By number of weak bolts:
+  Weak  Patterns  Forbidden    Chance  With a cluster  Risk if so
+     1         1          0  36.0000%              0%          0%
+     2         3          1  49.0000%        4.00000%    8.16327%
+   3-4         4          4  15.0000%        15.0000%        100%
+
   """
 
 test "the whole report, from a file or from standard input" with scenarios {
   with_tool(() => {
     expect run_command("ring") == CommandResult { stdout: five_bolts_report }
     expect run_command("-", input: five_bolts) == CommandResult { stdout: five_bolts_report }
+  })
+}
+
+test "the breakdown in full" with scenarios {
+  breakdown = """
+    Weak  Patterns  Forbidden  Chance  With a cluster  Risk if so
+       1         1          0    9/25               0           0
+       2         3          1  49/100            1/25        4/49
+       3         3          3    7/50            7/50           1
+       4         1          1   1/100           1/100           1
+    """
+
+  with_tool(() => {
+    expect run_command("ring --exact --all-rows").stdout.contains(breakdown)
+  })
+}
+
+test "a number of weak bolts that has no chance has no risk either" with scenarios {
+  with_tool(() => {
+    output = run_command("-", input: "bolts 1\nchance 0\nforbid 1 in 1").stdout
+    expect output.contains("   1         1          1      0%              0%           -\n")
   })
 }
 

@@ -1,9 +1,16 @@
 // The text that the command prints.
+import big { Nat }
+import unicode
+import ./chance { Chance }
 import ./figures
 import ./ring { Ring }
-import ./risk
+import ./risk { Row }
 
-pub fn write(ring: Ring) -> Text { [ring_section(ring), risk_section(ring)].join("\n") }
+pub data Style { is_exact: Bool, has_all_rows: Bool }
+
+pub fn write(ring: Ring, style: Style) -> Text {
+  [ring_section(ring), risk_section(ring), breakdown_section(ring, style)].join("\n")
+}
 
 // Says how the file was understood, so that a slip in it gets noticed.
 fn ring_section(ring: Ring) -> Text {
@@ -22,4 +29,51 @@ fn risk_section(ring: Ring) -> Text {
   overall = risk.overall(ring)
   "Chance of a forbidden cluster: {figures.percent(overall)}\n"
     + "Exactly: {figures.fraction(overall)}\n"
+}
+
+fn breakdown_section(ring: Ring, style: Style) -> Text {
+  // The findings rule out the lowest and the highest counts.
+  rows = risk.breakdown(ring)
+  fewest = ring.bolts.count(bolt => bolt is :found_weak)
+  most = ring.bolts.count(bolt => bolt is not :found_sound)
+
+  var lines: List<List<Text>> = [
+    ["Weak", "Patterns", "Forbidden", "Chance", "With a cluster", "Risk if so"],
+  ]
+  for weak in fewest..=most {
+    // Once every pattern is forbidden, so are all those with more weak bolts.
+    if not style.has_all_rows and weak < most and rows[weak].forbidden == rows[weak].patterns {
+      var rest = rows[weak]
+      for row in rows[weak + 1..] { rest = rest.merged(row) }
+      lines.push(breakdown_line("{weak}-{most}", rest, style))
+      break
+    }
+
+    lines.push(breakdown_line("{weak}", rows[weak], style))
+  }
+
+  titled_table("By number of weak bolts", lines)
+}
+
+fn breakdown_line(label: Str, row: Row, style: Style) -> List<Text> {
+  [
+    label,
+    style.count(row.patterns),
+    style.count(row.forbidden),
+    style.chance(row.chance),
+    style.chance(row.risk_share),
+    row.risk_if_so().map(value => style.chance(value)) else "-",
+  ]
+}
+
+fn titled_table(title: Str, lines: [List<Text>]) -> Text {
+  "{title}:\n{unicode.format_table(lines, List.filled(lines[0].size, unicode.Align.right))}"
+}
+
+fn Style.chance(self, value: Chance) -> Text {
+  if @is_exact { figures.fraction(value) } else { figures.percent(value) }
+}
+
+fn Style.count(self, value: Nat) -> Text {
+  if @is_exact { value.decimal() } else { figures.count(value) }
 }

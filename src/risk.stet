@@ -41,6 +41,17 @@ pub fn breakdown(ring: Ring) -> List<Row> {
 // Returns the risk if there are this many weak bolts, or none if there can't be.
 pub fn Row.risk_if_so(self) -> Chance? { Chance.from_fraction(@risk_share.yes, @chance.yes) }
 
+// Returns a row for the patterns of two rows of the same breakdown.
+pub fn Row.merged(self, other: Row) -> Row {
+  whole = @chance.whole()
+  Row {
+    patterns: @patterns.add(other.patterns),
+    forbidden: @forbidden.add(other.forbidden),
+    chance: share_of(@chance.yes.add(other.chance.yes), whole),
+    risk_share: share_of(@risk_share.yes.add(other.risk_share.yes), whole),
+  }
+}
+
 fn safe_by_count(ring: Ring, chances: [Chance]) -> List<Nat> {
   weights.by_count(Diagram(ring, 0, []), chances)
 }
