@@ -107,3 +107,9 @@ pub fn chance_that(ring: Ring, passes: fn([Bool]) -> Bool) -> Chance {
 pub fn risk(ring: Ring) -> Chance {
   chance_that(ring, pattern => has_cluster(ring.rules, pattern))
 }
+
+pub fn risk_after_finding(ring: Ring, at: Int, finding: Bolt) -> Chance {
+  var bolts = ring.bolts
+  bolts[at] = finding
+  risk(Ring { bolts, rules: ring.rules })
+}

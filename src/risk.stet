@@ -10,6 +10,24 @@ pub fn overall(ring: Ring) -> Chance {
   risk_from(weights.total(Diagram(ring, 0, []), chances), whole_weight(chances))
 }
 
+// What the risk would be if the bolt at one position were found to be sound, or weak.
+pub data Prospect { at: Size, if_sound: Chance, if_weak: Chance }
+
+// Returns a prospect for each bolt, in order.
+pub fn prospects(ring: Ring) -> List<Prospect> {
+  chances = ring.bolts.map(bolt => bolt.weakness())
+  whole = whole_weight(chances)
+  outcomes = weights.by_finding(Diagram(ring, 0, []), chances)
+  List.filled_by(chances.size, at => {
+    others = chance.quotient(whole, chances[at].whole())
+    Prospect {
+      at,
+      if_sound: risk_from(outcomes[at].if_sound, others),
+      if_weak: risk_from(outcomes[at].if_weak, others),
+    }
+  })
+}
+
 // The patterns that have one number of weak bolts, including those that were found.
 pub data Row {
   patterns: Nat,       // how many fit the findings

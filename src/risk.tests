@@ -72,3 +72,12 @@ test "a large ring's breakdown adds up to its risk" {
   for row in breakdown(ring) { total = total.add(row.risk_share.yes) }
   expect total == overall(ring).yes
 }
+
+test "each prospect is the model's risk after that finding" (sketch: Sketch, pick: u8) {
+  ring = sketch.ring()
+  at = Int(pick) % ring.bolts.size
+  prospect = prospects(ring)[at]
+  expect prospect.at == at
+  expect prospect.if_sound.in_lowest_terms() == model.risk_after_finding(ring, at, :found_sound)
+  expect prospect.if_weak.in_lowest_terms() == model.risk_after_finding(ring, at, :found_weak)
+}

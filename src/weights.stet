@@ -3,7 +3,7 @@
 // times a denominator that all paths share, so whole numbers are enough.
 import big { Nat }
 import ./chance { Chance }
-import ./diagram { Diagram }
+import ./diagram { Diagram, Node }
 
 // Returns the weight of all the paths. There's a chance for each layer.
 pub fn total(diagram: Diagram, chances: [Chance]) -> Nat { weights_below(diagram, chances)[0][0] }
@@ -66,3 +66,47 @@ pub fn blend_by_count(weakness: Chance, if_sound: [Nat], if_weak: [Nat]) -> List
 
 // Returns the weight of the paths that have this many weak bolts, which is 0 if there are none.
 pub fn with_count(weights: [Nat], weak: Int) -> Nat { weights.get(weak) else Nat.zero() }
+
+// What all the paths would weigh if one bolt's chance were replaced by a finding.
+pub data Outcomes { if_sound: Nat, if_weak: Nat }
+
+// Returns the outcomes for each bolt. A path through a layer is a path down to one of its nodes
+// followed by one from there, so a pass in each direction serves every bolt.
+pub fn by_finding(diagram: Diagram, chances: [Chance]) -> List<Outcomes> {
+  below = weights_below(diagram, chances)
+  var above: List<Nat> = [Nat.from_u64(1)], outcomes = List<Outcomes>()
+  for depth, layer in diagram.layers {
+    outcomes.push(Outcomes {
+      if_sound: weight_through(layer, above, below[depth + 1], false),
+      if_weak: weight_through(layer, above, below[depth + 1], true),
+    })
+
+    above = pass_down(layer, above, chances[depth], below[depth + 1].size)
+  }
+
+  outcomes
+}
+
+fn weight_through(layer: [Node], above: [Nat], below: [Nat], is_weak: Bool) -> Nat {
+  var sum = Nat.zero()
+  for index, node in layer {
+    if node.next(is_weak) is some(next) { sum = sum.add(above[index].mul(below[next])) }
+  }
+
+  sum
+}
+
+// Takes the weight of the paths from the top to each node of a layer, and returns the next layer's.
+fn pass_down(layer: [Node], above: [Nat], weakness: Chance, next_size: Size) -> List<Nat> {
+  var reached = List.filled(next_size, Nat.zero())
+  for index, node in layer {
+    add_at(edit reached, node.if_sound, above[index].mul(weakness.no))
+    add_at(edit reached, node.if_weak, above[index].mul(weakness.yes))
+  }
+
+  reached
+}
+
+fn add_at(edit weights: [Nat], node: Size?, more: Nat) {
+  if node is some(index) { weights[index] = weights[index].add(more) }
+}
