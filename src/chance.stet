@@ -18,6 +18,10 @@ pub fn Chance.from_fraction(part: Nat, whole: Nat) -> Chance? {
 
 pub fn Chance.whole(self) -> Nat { @yes.add(@no) }
 
+pub fn Chance.is_below(self, other: Chance) -> Bool {
+  @yes.mul(other.no).compare(other.yes.mul(@no)) < 0
+}
+
 pub fn Chance.in_lowest_terms(self) -> Chance {
   common = @yes.gcd(@no)
   Chance { yes: quotient(@yes, common), no: quotient(@no, common) }

@@ -9,7 +9,8 @@ const bad_ring: u8 = 1
 const unreadable_input: u8 = 2
 const lost_output: u8 = 3
 
-// Works out the exact chance that a ring of bolts has a forbidden cluster of weak ones.
+// Works out the exact chance that a ring of bolts has a forbidden cluster of weak ones, and ranks
+// the bolts to inspect next.
 //
 // FILE describes the ring, or is - for standard input. For example:
 //
@@ -21,9 +22,12 @@ const lost_output: u8 = 3
 //     sound 5 12-15
 data Options {
   file: cli.FileOrDash,
-  exact: Bool,     // show every chance as a fraction, and every count in full
-  all_rows: Bool,  // give each number of weak bolts a row, even where a cluster is certain
+  top: Count = 10,  // how many bolts to rank
+  exact: Bool,      // show every chance as a fraction, and every count in full
+  all_rows: Bool,   // give each number of weak bolts a row, even where a cluster is certain
 }
+
+type Count = Size where it >= 1, "has to be 1 or more"
 
 Options is cli.Cli { file as "FILE" }
 
@@ -37,8 +41,13 @@ fn main() -> u8 {
     return stop(bad_ring, "{place}{mistake.message}")
   }
 
-  text =
-    report.write(ring, report.Style { is_exact: options.exact, has_all_rows: options.all_rows })
+  style = report.Style {
+    is_exact: options.exact,
+    has_all_rows: options.all_rows,
+    max_ranked: options.top,
+  }
+
+  text = report.write(ring, style)
   io.with_stdout(add => add(text)) catch e {
     return stop(lost_output, "the output is incomplete: {e}")
   }

@@ -30,6 +30,12 @@ const five_bolts_report = """
      2         3          1  49.0000%        4.00000%    8.16327%
    3-4         4          4  15.0000%        15.0000%        100%
 
+  Next bolt to check (the best 3 of 3):
+  Rank  Bolt  Risk if sound or replaced  Risk if left weak
+     1     3                   10.0000%           28.0000%
+     2     4                   10.0000%           55.0000%
+     3     5                   10.0000%               100%
+
   """
 
 test "the whole report, from a file or from standard input" with scenarios {
@@ -57,6 +63,32 @@ test "a number of weak bolts that has no chance has no risk either" with scenari
   with_tool(() => {
     output = run_command("-", input: "bolts 1\nchance 0\nforbid 1 in 1").stdout
     expect output.contains("   1         1          1      0%              0%           -\n")
+  })
+}
+
+test "--top shortens the ranking" with scenarios {
+  ranking = """
+    Next bolt to check (the best 1 of 3):
+    Rank  Bolt  Risk if sound or replaced  Risk if left weak
+       1     3                       1/10               7/25
+
+    """
+
+  with_tool(() => {
+    expect run_command("ring --top 1 --exact").stdout.ends_with(ranking)
+    expect run_command("ring --top 0").exit_code == 2
+  })
+}
+
+test "the report says why it suggests no bolt" with scenarios {
+  (findings, reason) = each(
+    ("weak 5 1", "The bolts found weak already break a rule"),
+    ("weak 1 3\nsound 2 4 5", "There's no bolt whose check would lower the risk."),
+  )
+
+  with_tool(() => {
+    expect run_command("-", input: "bolts 5\nchance 1%\nforbid 2 in 2\n{findings}").stdout
+      .contains(reason)
   })
 }
 

@@ -3,13 +3,20 @@ import big { Nat }
 import unicode
 import ./chance { Chance }
 import ./figures
+import ./ranking
 import ./ring { Ring }
-import ./risk { Row }
+import ./risk { Prospect, Row }
+import ./threats
 
-pub data Style { is_exact: Bool, has_all_rows: Bool }
+pub data Style { is_exact: Bool, has_all_rows: Bool, max_ranked: Size }
 
 pub fn write(ring: Ring, style: Style) -> Text {
-  [ring_section(ring), risk_section(ring), breakdown_section(ring, style)].join("\n")
+  [
+    ring_section(ring),
+    risk_section(ring),
+    breakdown_section(ring, style),
+    advice_section(ring, style),
+  ].join("\n")
 }
 
 // Says how the file was understood, so that a slip in it gets noticed.
@@ -64,6 +71,34 @@ fn breakdown_line(label: Str, row: Row, style: Style) -> List<Text> {
     style.chance(row.risk_share),
     row.risk_if_so().map(value => style.chance(value)) else "-",
   ]
+}
+
+fn advice_section(ring: Ring, style: Style) -> Text {
+  if threats.is_already_broken(ring) {
+    return "The bolts found weak already break a rule, so no check would lower the risk.\n"
+      + "Once a weak bolt has been replaced, list it as sound.\n"
+  }
+
+  ranked = ranking.rank(ring)
+  if ranked.is_empty() { return "There's no bolt whose check would lower the risk.\n" }
+  best = ranked.first_items(style.max_ranked)
+  prospect_table("Next bolt to check (the best {best.size} of {ranked.size})", "Rank", best, style)
+}
+
+fn prospect_table(title: Str, first_heading: Str, prospects: [Prospect], style: Style) -> Text {
+  var lines: List<List<Text>> = [
+    [first_heading, "Bolt", "Risk if sound or replaced", "Risk if left weak"],
+  ]
+  for index, prospect in prospects {
+    lines.push([
+      "{index + 1}",
+      "{prospect.at + 1}",
+      style.chance(prospect.if_sound),
+      style.chance(prospect.if_weak),
+    ])
+  }
+
+  titled_table(title, lines)
 }
 
 fn titled_table(title: Str, lines: [List<Text>]) -> Text {

@@ -21,6 +21,16 @@ pub fn after_bolt(ring: Ring, threats: [Threat], at: Int, is_weak: Bool) -> List
   left
 }
 
+// Returns true if the bolts that have been found weak break a rule by themselves.
+pub fn is_already_broken(ring: Ring) -> Bool {
+  var threats = List<Threat>()
+  for at, bolt in ring.bolts {
+    threats = after_bolt(ring, threats, at, bolt is :found_weak) else return true
+  }
+
+  false
+}
+
 // Returns the windows whose lowest position is `at`. That's 0 for each one that wraps around, so it
 // stays a threat until the last bolts are known.
 fn first_met_at(ring: Ring, at: Int) -> List<Threat> {

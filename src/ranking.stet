@@ -1,0 +1,16 @@
+// Chooses the bolts to inspect. A bolt that's found weak is taken to be replaced, so a check leaves
+// its bolt sound either way, and the best one leaves the least risk.
+import ./ring { Ring }
+import ./risk { Prospect }
+
+// Returns the uninspected bolts whose check would lower the risk, best first. Ties are in order of
+// position.
+pub fn rank(ring: Ring) -> List<Prospect> {
+  now = risk.overall(ring)
+  var ranked = risk.prospects(ring)
+  ranked.retain(
+    prospect => ring.bolts[prospect.at] is :uninspected(_) and prospect.if_sound.is_below(now)
+  )
+  ranked.sort_with((a, b) => a.if_sound.is_below(b.if_sound))
+  ranked
+}
