@@ -23,6 +23,7 @@ const lost_output: u8 = 3
 data Options {
   file: cli.FileOrDash,
   top: Count = 10,  // how many bolts to rank
+  plan: Count?,     // also choose up to N bolts to check in one visit
   exact: Bool,      // show every chance as a fraction, and every count in full
   all_rows: Bool,   // give each number of weak bolts a row, even where a cluster is certain
 }
@@ -45,6 +46,7 @@ fn main() -> u8 {
     is_exact: options.exact,
     has_all_rows: options.all_rows,
     max_ranked: options.top,
+    max_planned: options.plan,
   }
 
   text = report.write(ring, style)

@@ -80,6 +80,21 @@ test "--top shortens the ranking" with scenarios {
   })
 }
 
+test "--plan stops when no risk is left" with scenarios {
+  plan = """
+
+    Plan (each step takes the earlier bolts to be sound):
+    Step  Bolt  Risk if sound or replaced  Risk if left weak
+       1     3                   10.0000%           28.0000%
+       2     5                         0%               100%
+
+    """
+
+  with_tool(() => {
+    expect run_command("ring --plan 3") == CommandResult { stdout: five_bolts_report + plan }
+  })
+}
+
 test "the report says why it suggests no bolt" with scenarios {
   (findings, reason) = each(
     ("weak 5 1", "The bolts found weak already break a rule"),

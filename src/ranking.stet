@@ -14,3 +14,17 @@ pub fn rank(ring: Ring) -> List<Prospect> {
   ranked.sort_with((a, b) => a.if_sound.is_below(b.if_sound))
   ranked
 }
+
+// Chooses up to `max_checks` bolts for one visit. Each is the best once those before it are sound,
+// since the top of one ranking is often several bolts that guard against the same cluster.
+pub fn plan(take ring: Ring, max_checks: Size) -> List<Prospect> {
+  var chosen = List<Prospect>()
+  while chosen.size < max_checks {
+    ranked = rank(ring)
+    best = ranked.first() else break
+    ring.bolts[best.at] = :found_sound
+    chosen.push(best)
+  }
+
+  chosen
+}

@@ -36,3 +36,25 @@ test "nothing is suggested where no check would help" {
   findings = each("sound 1-5", "weak 5-1", "sound 1 3 5")
   expect ranked_numbers("bolts 5\nchance 10%\nforbid 2 in 2\n{findings}") == []
 }
+
+test "a plan spends no check on a cluster that it has already ruled out" {
+  ring = ring_file.parse("bolts 12\nforbid 2 in 2\nchance 0\nchance 50% at 12-1\nchance 10% at 6-7")
+  expect numbers(rank(ring)) == [1, 12, 6, 7]
+  expect numbers(plan(ring, 1)) == [1]
+  expect numbers(plan(ring, each(2, 3, 1000))) == [1, 6]
+}
+
+test "each step of a plan is the best that the model can find" (sketch: Sketch) {
+  var ring = sketch.ring()
+  for step in plan(ring, 3) {
+    expect ring.bolts[step.at] is :uninspected(_)
+    expect step.if_sound.in_lowest_terms() == model.risk_after_finding(ring, step.at, :found_sound)
+    for at, bolt in ring.bolts {
+      if bolt is :uninspected(_) {
+        expect compare(step.if_sound, model.risk_after_finding(ring, at, :found_sound)) <= 0
+      }
+    }
+
+    ring.bolts[step.at] = :found_sound
+  }
+}

@@ -8,7 +8,7 @@ import ./ring { Ring }
 import ./risk { Prospect, Row }
 import ./threats
 
-pub data Style { is_exact: Bool, has_all_rows: Bool, max_ranked: Size }
+pub data Style { is_exact: Bool, has_all_rows: Bool, max_ranked: Size, max_planned: Size? }
 
 pub fn write(ring: Ring, style: Style) -> Text {
   [
@@ -82,7 +82,14 @@ fn advice_section(ring: Ring, style: Style) -> Text {
   ranked = ranking.rank(ring)
   if ranked.is_empty() { return "There's no bolt whose check would lower the risk.\n" }
   best = ranked.first_items(style.max_ranked)
-  prospect_table("Next bolt to check (the best {best.size} of {ranked.size})", "Rank", best, style)
+  title = "Next bolt to check (the best {best.size} of {ranked.size})"
+  ranked_table = prospect_table(title, "Rank", best, style)
+
+  max_planned = style.max_planned else return ranked_table
+  planned = ranking.plan(ring, max_planned)
+  ranked_table
+    + "\n"
+    + prospect_table("Plan (each step takes the earlier bolts to be sound)", "Step", planned, style)
 }
 
 fn prospect_table(title: Str, first_heading: Str, prospects: [Prospect], style: Style) -> Text {
