@@ -1,13 +1,13 @@
 // A ring's *risk* is the chance that it has a forbidden cluster, given the findings.
 import big { Nat }
 import ./chance { Chance }
-import ./diagram { Diagram }
 import ./ring { Ring }
+import ./safe
 import ./weights { with_count }
 
 pub fn overall(ring: Ring) -> Chance {
   chances = ring.bolts.map(bolt => bolt.weakness())
-  risk_from(weights.total(Diagram(ring, 0, []), chances), whole_weight(chances))
+  risk_from(safe.total(ring, chances), whole_weight(chances))
 }
 
 // What the risk would be if the bolt at one position were found to be sound, or weak.
@@ -17,7 +17,7 @@ pub data Prospect { at: Size, if_sound: Chance, if_weak: Chance }
 pub fn prospects(ring: Ring) -> List<Prospect> {
   chances = ring.bolts.map(bolt => bolt.weakness())
   whole = whole_weight(chances)
-  outcomes = weights.by_finding(Diagram(ring, 0, []), chances)
+  outcomes = safe.by_finding(ring, chances)
   List.filled_by(chances.size, at => {
     others = chance.quotient(whole, chances[at].whole())
     Prospect {
@@ -41,12 +41,12 @@ pub fn breakdown(ring: Ring) -> List<Row> {
   chances = ring.bolts.map(bolt => bolt.weakness())
   whole = whole_weight(chances)
   all_weights = all_by_count(chances)
-  safe_weights = safe_by_count(ring, chances)
+  safe_weights = safe.by_count(ring, chances)
 
   // With even odds, each pattern that fits the findings weighs 1, so a weight is a count.
   evens = ring.bolts.map(bolt => bolt.with_even_odds())
   all_patterns = all_by_count(evens)
-  safe_patterns = safe_by_count(ring, evens)
+  safe_patterns = safe.by_count(ring, evens)
 
   List.filled_by(ring.bolts.size + 1, weak => Row {
     patterns: all_patterns[weak],
@@ -70,10 +70,6 @@ pub fn Row.merged(self, other: Row) -> Row {
   }
 }
 
-fn safe_by_count(ring: Ring, chances: [Chance]) -> List<Nat> {
-  weights.by_count(Diagram(ring, 0, []), chances)
-}
-
 fn all_by_count(chances: [Chance]) -> List<Nat> {
   var by_count: List<Nat> = [Nat.from_u64(1)]
   for weakness in reverse chances {
@@ -90,7 +86,9 @@ fn whole_weight(chances: [Chance]) -> Nat {
   whole
 }
 
-fn risk_from(safe: Nat, whole: Nat) -> Chance { Chance { yes: without(whole, safe), no: safe } }
+fn risk_from(safe_weight: Nat, whole: Nat) -> Chance {
+  Chance { yes: without(whole, safe_weight), no: safe_weight }
+}
 
 fn share_of(part: Nat, whole: Nat) -> Chance { Chance { yes: part, no: without(whole, part) } }
 

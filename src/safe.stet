@@ -1,0 +1,102 @@
+// Weighs a ring's safe patterns, a piece at a time.
+//
+// The windows that wrap around make a diagram remember the first few bolts all the way to its
+// bottom, so it's really many narrow diagrams side by side. Trying those bolts each way builds them
+// separately, which takes far less memory, and uses every core.
+//
+// Each public function gives what its namesake in weights.stet would for the whole ring's diagram.
+import big { Nat }
+import parallel
+import ./chance { Chance }
+import ./diagram { Diagram }
+import ./ring { Ring }
+import ./threats { Threat, after_bolt }
+import ./weights { Outcomes, blend }
+
+// The bolts before `at` have been decided. `threats` is none if they've broken a rule.
+data Branch { at: Size = 0, threats: List<Threat>? = [] }
+
+fn Branch.next(self, ring: Ring, is_weak: Bool) -> Branch {
+  threats = if @threats is some(before) { after_bolt(ring, before, @at, is_weak) } else { none }
+  Branch { at: @at + 1, threats }
+}
+
+// Only the time and memory depend on this. It's true while a window that wraps around can tell
+// every pattern so far from every other, so that their diagrams would share almost nothing.
+fn Branch.should_split(self, ring: Ring) -> Bool {
+  ring.rules.any(rule => @at <= rule.width - rule.weak and @at + rule.width < ring.bolts.size)
+}
+
+pub fn total(ring: Ring, chances: [Chance]) -> Nat { total_from(ring, chances, Branch {}) }
+
+fn total_from(ring: Ring, chances: [Chance], branch: Branch) -> Nat {
+  at = branch.at
+  threats = branch.threats else return Nat.zero()
+  if not branch.should_split(ring) {
+    return weights.total(Diagram(ring, at, threats), chances[at..])
+  }
+
+  (if_sound, if_weak) = parallel.both_complete(
+    () => total_from(ring, chances, branch.next(ring, false)),
+    () => total_from(ring, chances, branch.next(ring, true)),
+  )
+
+  blend(chances[at], if_sound, if_weak)
+}
+
+pub fn by_count(ring: Ring, chances: [Chance]) -> List<Nat> {
+  by_count_from(ring, chances, Branch {})
+}
+
+fn by_count_from(ring: Ring, chances: [Chance], branch: Branch) -> List<Nat> {
+  at = branch.at
+  threats = branch.threats else return []
+  if not branch.should_split(ring) {
+    return weights.by_count(Diagram(ring, at, threats), chances[at..])
+  }
+
+  (if_sound, if_weak) = parallel.both_complete(
+    () => by_count_from(ring, chances, branch.next(ring, false)),
+    () => by_count_from(ring, chances, branch.next(ring, true)),
+  )
+
+  weights.blend_by_count(chances[at], if_sound, if_weak)
+}
+
+pub fn by_finding(ring: Ring, chances: [Chance]) -> List<Outcomes> {
+  by_finding_from(ring, chances, Branch {})
+}
+
+fn by_finding_from(ring: Ring, chances: [Chance], branch: Branch) -> List<Outcomes> {
+  at = branch.at
+  threats = branch.threats else return List.filled(chances.size - at, Outcomes {
+    if_sound: Nat.zero(),
+    if_weak: Nat.zero(),
+  })
+
+  if not branch.should_split(ring) {
+    return weights.by_finding(Diagram(ring, at, threats), chances[at..])
+  }
+
+  (if_sound, if_weak) = parallel.both_complete(
+    () => by_finding_from(ring, chances, branch.next(ring, false)),
+    () => by_finding_from(ring, chances, branch.next(ring, true)),
+  )
+
+  // This bolt's outcomes are the two branches' totals, which the next bolt's outcomes give.
+  var outcomes: List<Outcomes> = [
+    Outcomes {
+      if_sound: blend(chances[at + 1], if_sound[0].if_sound, if_sound[0].if_weak),
+      if_weak: blend(chances[at + 1], if_weak[0].if_sound, if_weak[0].if_weak),
+    },
+  ]
+
+  for later in 0..if_sound.size {
+    outcomes.push(Outcomes {
+      if_sound: blend(chances[at], if_sound[later].if_sound, if_weak[later].if_sound),
+      if_weak: blend(chances[at], if_sound[later].if_weak, if_weak[later].if_weak),
+    })
+  }
+
+  outcomes
+}

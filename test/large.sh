@@ -1,0 +1,32 @@
+#!/bin/sh
+# Runs the built program, $PROGRAM, on rings that are far too large to list their patterns.
+set -eu
+
+# Prints the exact risk of a ring with size $1 and rule $2, whose input is rotated by $3 bolts.
+rotated_risk() {
+  {
+    echo "bolts $1"
+    echo "forbid $2"
+    echo "chance 2.3%"
+    echo "chance 11% at $(($3 % $1 + 1))-$((($3 + 5) % $1 + 1))"
+    echo "weak $((($3 + 7) % $1 + 1))"
+    echo "sound $((($3 + 9) % $1 + 1))"
+  } > ring
+  "$PROGRAM" ring --plan 2 > out
+  grep '^Exactly: [1-9][0-9]*/' out
+}
+
+expect_same_when_rotated() {
+  rotated_risk "$1" "$2" 20 > inside
+  rotated_risk "$1" "$2" $(($1 - 3)) > across
+  cmp inside across
+}
+
+expect_same_when_rotated 300 '3 in 7'
+expect_same_when_rotated 80 '4 in 10'
+expect_same_when_rotated 200 '20 in 200'
+
+# Only one of the 2^200 patterns breaks this rule.
+printf 'bolts 200\nchance 10%%\nforbid 200 in 200\n' | "$PROGRAM" - > out
+grep -qx "Exactly: 1/1$(printf '%0200d' 0)" out
+grep -qx 'Chance of a forbidden cluster: 1.00000e-198%' out
