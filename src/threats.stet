@@ -1,16 +1,31 @@
 // Checks a pattern one bolt at a time, remembering only what can still break a rule. A *window* is
 // a run of as many neighbors as a rule spans. Each rule has one that starts at every bolt.
-import ./ring { Ring }
+part proofs/threats
+
+import ./meaning { has_cluster, is_broken_at, weak_between }
+import ./ring { Ring, Rule }
 
 // A window that breaks its rule if `needed` more of its bolts are weak.
-pub data Threat { first: Int, width: Int, needed: Int }
+pub data Threat { first: Int, width: Int, needed: Int } where needed >= 1
 
 // Takes the threats that the bolts before `at` have left, which at position 0 is an empty list.
 // Returns those that are left after this bolt, or none if it completes a forbidden cluster.
 pub fn after_bolt(ring: Ring, threats: [Threat], at: Int, is_weak: Bool) -> List<Threat>? {
+  require 0 <= at < ring.bolts.size
+  claim follows(ring, threats, at, is_weak, result)
+
   size = ring.bolts.size
+  met = first_met_at(ring, at)
+  proof meeting_windows(ring, threats, met, at)
+  open = threats + met
   var left = List<Threat>()
-  for threat in threats + first_met_at(ring, at) {
+  for index, threat in open {
+    invariant every pattern: [Bool] {
+      if pattern.size == size and pattern[at] == is_weak {
+        any_filled(open[..index], pattern, at) == any_filled(left, pattern, at + 1)
+      }
+    }
+
     needed = threat.needed - Int(is_weak and threat.covers(at, size))
     if needed <= 0 { return none }
 
@@ -23,8 +38,13 @@ pub fn after_bolt(ring: Ring, threats: [Threat], at: Int, is_weak: Bool) -> List
 
 // Returns true if the bolts that have been found weak break a rule by themselves.
 pub fn is_already_broken(ring: Ring) -> Bool {
+  claim result == has_cluster(ring.rules, ring.bolts.map(bolt => bolt is :found_weak))
+
+  spec pattern = ring.bolts.map(bolt => bolt is :found_weak)
   var threats = List<Threat>()
   for at, bolt in ring.bolts {
+    invariant will_break(ring, threats, pattern, at) == has_cluster(ring.rules, pattern)
+
     threats = after_bolt(ring, threats, at, bolt is :found_weak) else return true
   }
 
@@ -34,15 +54,28 @@ pub fn is_already_broken(ring: Ring) -> Bool {
 // Returns the windows whose lowest position is `at`. That's 0 for each one that wraps around, so it
 // stays a threat until the last bolts are known.
 fn first_met_at(ring: Ring, at: Int) -> List<Threat> {
+  require 0 <= at < ring.bolts.size
+  claim has_only_windows(result, ring.rules, ring.bolts.size, at)
+  claim every rule in ring.rules {
+    has_windows(result, rule, ring.bolts.size, at, ring.bolts.size)
+  }
+
   size = ring.bolts.size
   var met = List<Threat>()
-  for rule in ring.rules {
+  for index, rule in ring.rules {
+    invariant has_only_windows(met, ring.rules, size, at)
+    invariant every done in ring.rules[..index] { has_windows(met, done, size, at, size) }
+
     if at + rule.width <= size {
       met.push(Threat { first: at, width: rule.width, needed: rule.weak })
     }
 
     if at > 0 { continue }
     for first in size - rule.width + 1..size {
+      invariant has_only_windows(met, ring.rules, size, at)
+      invariant every done in ring.rules[..index] { has_windows(met, done, size, at, size) }
+      invariant has_windows(met, rule, size, at, first)
+
       met.push(Threat { first, width: rule.width, needed: rule.weak })
     }
   }

@@ -1,0 +1,74 @@
+// What the program's answers mean, as sums over every pattern of weak bolts. Claims are written in
+// these terms, and none of it runs. A pattern has true for each weak bolt.
+import ./chance { Chance }
+import ./ring { Bolt, Rule }
+
+pub spec fn has_cluster(rules: [Rule], pattern: [Bool]) -> Bool {
+  any rule in rules {
+    any first in 0..pattern.size { is_broken_at(rule, pattern, first) }
+  }
+}
+
+pub spec fn is_broken_at(rule: Rule, pattern: [Bool], first: Int) -> Bool {
+  weak_between(pattern, first, first + rule.width) >= rule.weak
+}
+
+// Counts the weak bolts from `first` up to just before `end`.
+pub spec fn weak_between(pattern: [Bool], first: Int, end: Int) -> Int {
+  decreases end - first
+
+  if end <= first {
+    0
+  } else {
+    Int(is_weak_at(pattern, first)) + weak_between(pattern, first + 1, end)
+  }
+}
+
+// A position past the last bolt is on a second lap of the ring.
+pub spec fn is_weak_at(pattern: [Bool], at: Int) -> Bool {
+  pattern.get(if at < pattern.size { at } else { at - pattern.size }) else false
+}
+
+// The odds that a bolt is weak.
+pub spec data Odds { yes: Int, no: Int }
+
+pub spec fn found(is_weak: Bool) -> Odds { Odds { yes: Int(is_weak), no: Int(not is_weak) } }
+
+pub spec fn odds_of(weakness: Chance) -> Odds {
+  Odds { yes: weakness.yes.value(), no: weakness.no.value() }
+}
+
+pub spec fn chance_odds(chances: [Chance]) -> [Odds] { chances.map(weakness => odds_of(weakness)) }
+
+pub spec fn bolt_odds(bolts: [Bolt]) -> [Odds] {
+  bolts.map(bolt => if bolt is :uninspected(weakness) {
+    odds_of(weakness)
+  } else {
+    found(bolt is :found_weak)
+  })
+}
+
+// The patterns that do or don't have a cluster, and have some number of weak bolts. A field that's
+// none allows anything.
+pub spec data Kind { is_forbidden: Bool?, weak: Int? }
+
+pub spec fn Kind.includes(self, rules: [Rule], pattern: [Bool]) -> Bool {
+  (@is_forbidden is none or @is_forbidden == has_cluster(rules, pattern))
+    and (@weak is none or @weak == pattern.count_of(true))
+}
+
+// Goes through each pattern that starts with `decided` once, and adds up those of one kind. Each
+// adds the product of its remaining bolts' odds: `yes` for a weak one and `no` for a sound one.
+pub spec fn weight(rules: [Rule], odds: [Odds], kind: Kind, decided: [Bool]) -> Int {
+  decreases odds.size - decided.size
+
+  next = odds.get(decided.size) else return Int(kind.includes(rules, decided))
+  next.no * weight(rules, odds, kind, decided + [false])
+    + next.yes * weight(rules, odds, kind, decided + [true])
+}
+
+// A ring's risk is the weight of the forbidden patterns against that of the rest.
+pub spec fn is_risk(value: Chance, rules: [Rule], odds: [Odds]) -> Bool {
+  value.yes.value() == weight(rules, odds, Kind { is_forbidden: true, weak: none }, [])
+    and value.no.value() == weight(rules, odds, Kind { is_forbidden: false, weak: none }, [])
+}
