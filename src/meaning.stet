@@ -1,5 +1,7 @@
 // What the program's answers mean, as sums over every pattern of weak bolts. Claims are written in
 // these terms, and none of it runs. A pattern has true for each weak bolt.
+part proofs/meaning
+
 import ./chance { Chance }
 import ./ring { Bolt, Rule }
 

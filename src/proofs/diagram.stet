@@ -1,0 +1,182 @@
+// Why a diagram's paths weigh what the safe patterns do.
+part of diagram
+
+// One layer of a diagram, with the odds for each layer's bolt.
+pub spec data Level { layers: List<List<Node>>, odds: List<Odds>, depth: Int }
+
+pub spec fn Diagram.level(self, odds: [Odds], depth: Int) -> Level {
+  Level { layers: @layers, odds, depth }
+}
+
+// The weight of the paths from a node to the bottom that have this many weak bolts, or any number.
+pub spec fn Level.paths(self, node: Size?, weak: Int?) -> Int {
+  decreases @layers.size - @depth
+
+  index = node else return 0
+  layer = @layers.get(@depth) else return Int(weak is none or weak == 0)
+  here = layer.get(index) else return 0
+  odds = @odds.get(@depth) else return 0
+  below = Level { ..self, depth: @depth + 1 }
+  odds.no * below.paths(here.if_sound, weak) + odds.yes * below.paths(here.if_weak, one_fewer(weak))
+}
+
+// Whatever the odds are, the paths weigh what the safe patterns that start with `decided` do.
+pub spec fn Diagram.continues(self, ring: Ring, decided: [Bool]) -> Bool {
+  every odds: [Odds] {
+    every weak: Int? {
+      if odds.size == ring.bolts.size and decided.size <= odds.size {
+        @level(odds[decided.size..], 0).paths(0, weak)
+          == safe_weight(ring.rules, odds, decided, weak)
+      }
+    }
+  }
+}
+
+// `node` is the index of `state` among `states`, or they're both none.
+spec fn stands_for(states: [List<Threat>], node: Size?, state: List<Threat>?) -> Bool {
+  if node is some(index) { index < states.size and state == states[index] } else { state is none }
+}
+
+spec fn is_right_edge(
+  ring: Ring,
+  at: Int,
+  state: List<Threat>,
+  is_weak: Bool,
+  next: [List<Threat>],
+  node: Size?,
+) -> Bool {
+  if node is some(index) {
+    index < next.size and follows(ring, state, at, is_weak, next[index])
+  } else {
+    follows(ring, state, at, is_weak, none)
+  }
+}
+
+spec fn is_right_layer(
+  ring: Ring,
+  at: Int,
+  layer: [Node],
+  states: [List<Threat>],
+  next: [List<Threat>],
+) -> Bool {
+  layer.size <= states.size and every index, node in layer {
+    is_right_edge(ring, at, states[index], false, next, node.if_sound)
+      and is_right_edge(ring, at, states[index], true, next, node.if_weak)
+  }
+}
+
+// `history` has the threats at each node, by layer.
+spec fn are_right_layers(
+  ring: Ring,
+  start: Int,
+  layers: [List<Node>],
+  history: [List<List<Threat>>],
+) -> Bool {
+  history.size == layers.size + 1 and every depth, layer in layers {
+    layer.size == history[depth].size
+      and is_right_layer(ring, start + depth, layer, history[depth], history[depth + 1])
+  }
+}
+
+proof fn right_layers_continue(
+  ring: Ring,
+  diagram: Diagram,
+  history: [List<List<Threat>>],
+  decided: [Bool],
+) {
+  require diagram.layers.size == ring.bolts.size - decided.size,
+    are_right_layers(ring, decided.size, diagram.layers, history)
+  require history[0].size == 1, summarizes(ring, history[0][0], decided)
+  claim diagram.continues(ring, decided)
+
+  prove every odds: [Odds] {
+    every weak: Int? {
+      if odds.size == ring.bolts.size {
+        diagram.level(odds[decided.size..], 0).paths(0, weak)
+          == safe_weight(ring.rules, odds, decided, weak)
+      }
+    }
+  } by {
+    paths_are_safe_patterns(ring, diagram, history, odds, decided.size, decided, 0, weak)
+  }
+}
+
+proof fn paths_are_safe_patterns(
+  ring: Ring,
+  diagram: Diagram,
+  history: [List<List<Threat>>],
+  odds: [Odds],
+  start: Int,
+  decided: [Bool],
+  node: Size?,
+  weak: Int?,
+) {
+  require odds.size == ring.bolts.size, 0 <= start <= decided.size <= odds.size
+  require diagram.layers.size == odds.size - start,
+    are_right_layers(ring, start, diagram.layers, history)
+  require if node is some(index) {
+    index < history[decided.size - start].size
+      and summarizes(ring, history[decided.size - start][index], decided)
+  } else {
+    summarizes(ring, none, decided)
+  }
+
+  decreases odds.size - decided.size
+  claim diagram.level(odds[start..], decided.size - start).paths(node, weak)
+    == safe_weight(ring.rules, odds, decided, weak)
+
+  depth = decided.size - start
+  if node is some(index) {
+    state = history[depth][index]
+    if decided.size == odds.size {
+      summary_ends(ring, state, decided)
+    } else {
+      here = diagram.layers[depth][index]
+      prove is_right_edge(ring, decided.size, state, false, history[depth + 1], here.if_sound)
+      prove is_right_edge(ring, decided.size, state, true, history[depth + 1], here.if_weak)
+      summary_goes_on(ring, state, decided, false, state_at(history[depth + 1], here.if_sound))
+      summary_goes_on(ring, state, decided, true, state_at(history[depth + 1], here.if_weak))
+      paths_are_safe_patterns(
+        ring,
+        diagram,
+        history,
+        odds,
+        start,
+        decided + [false],
+        here.if_sound,
+        weak,
+      )
+      paths_are_safe_patterns(
+        ring,
+        diagram,
+        history,
+        odds,
+        start,
+        decided + [true],
+        here.if_weak,
+        one_fewer(weak),
+      )
+      safe_weight_splits(ring.rules, odds, decided, weak)
+    }
+  } else {
+    nothing_safe_follows(ring, odds, decided, weak)
+  }
+}
+
+spec fn state_at(states: [List<Threat>], node: Size?) -> List<Threat>? { states.get(try node) }
+
+pub proof fn nothing_safe_follows(ring: Ring, odds: [Odds], decided: [Bool], weak: Int?) {
+  require summarizes(ring, none, decided), decided.size <= odds.size, odds.size == ring.bolts.size
+  decreases odds.size - decided.size
+  claim safe_weight(ring.rules, odds, decided, weak) == 0
+
+  if decided.size == odds.size {
+    summary_ends(ring, none, decided)
+  } else {
+    summary_goes_on(ring, none, decided, false, none)
+    summary_goes_on(ring, none, decided, true, none)
+    nothing_safe_follows(ring, odds, decided + [false], weak)
+    nothing_safe_follows(ring, odds, decided + [true], one_fewer(weak))
+    safe_weight_splits(ring.rules, odds, decided, weak)
+  }
+}
