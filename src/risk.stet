@@ -1,12 +1,16 @@
 // A ring's *risk* is the chance that it has a forbidden cluster, given the findings.
 import big { Nat }
 import ./chance { Chance }
+import ./meaning { Kind, bolt_odds, chance_odds, is_risk, unruled_weight, weight }
 import ./ring { Ring }
 import ./safe
 import ./weights { with_count }
 
 pub fn overall(ring: Ring) -> Chance {
-  chances = ring.bolts.map(bolt => bolt.weakness())
+  claim is_risk(result, ring.rules, bolt_odds(ring.bolts))
+
+  proof meaning.safe_or_forbidden(ring.rules, bolt_odds(ring.bolts), [], none)
+  chances = weaknesses(ring)
   risk_from(safe.total(ring, chances), whole_weight(chances))
 }
 
@@ -15,7 +19,7 @@ pub data Prospect { at: Size, if_sound: Chance, if_weak: Chance }
 
 // Returns a prospect for each bolt, in order.
 pub fn prospects(ring: Ring) -> List<Prospect> {
-  chances = ring.bolts.map(bolt => bolt.weakness())
+  chances = weaknesses(ring)
   whole = whole_weight(chances)
   outcomes = safe.by_finding(ring, chances)
   List.filled_by(chances.size, at => {
@@ -38,7 +42,7 @@ pub data Row {
 
 // Returns a row for each number of weak bolts, from none to all.
 pub fn breakdown(ring: Ring) -> List<Row> {
-  chances = ring.bolts.map(bolt => bolt.weakness())
+  chances = weaknesses(ring)
   whole = whole_weight(chances)
   all_weights = all_by_count(chances)
   safe_weights = safe.by_count(ring, chances)
@@ -79,10 +83,23 @@ fn all_by_count(chances: [Chance]) -> List<Nat> {
   by_count
 }
 
+fn weaknesses(ring: Ring) -> List<Chance> {
+  claim result.size == ring.bolts.size and chance_odds(result) == bolt_odds(ring.bolts)
+
+  ring.bolts.map(bolt => bolt.weakness())
+}
+
 // Returns the weight of all the patterns, safe or not.
 fn whole_weight(chances: [Chance]) -> Nat {
+  claim result.value() == unruled_weight(chance_odds(chances), 0, none)
+
   var whole = Nat.from_u64(1)
-  for weakness in reverse chances { whole = weakness.whole().mul(whole) }
+  for at, weakness in reverse chances {
+    invariant whole.value() == unruled_weight(chance_odds(chances), at, none)
+
+    whole = weakness.whole().mul(whole)
+  }
+
   whole
 }
 

@@ -5,20 +5,39 @@
 // separately, which takes far less memory, and uses every core.
 //
 // Each public function gives what its namesake in weights.stet would for the whole ring's diagram.
+part proofs/safe
+
 import big { Nat }
 import parallel
 import ./chance { Chance }
 import ./diagram { Diagram }
+import ./meaning { chance_odds, safe_weight }
 import ./ring { Ring }
-import ./threats { Threat, after_bolt }
+import ./threats { Threat, after_bolt, summarizes, summary_goes_on }
 import ./weights { Outcomes, blend }
 
 // The bolts before `at` have been decided. `threats` is none if they've broken a rule.
-data Branch { at: Size = 0, threats: List<Threat>? = [] }
+data Branch { at: Size, threats: List<Threat>?, decided: ProofOnly<List<Bool>> }
+
+spec fn Branch.is_part_of(self, ring: Ring) -> Bool {
+  @at < ring.bolts.size and @decided.size == @at and summarizes(ring, @threats, @decided)
+}
+
+fn whole_ring() -> Branch {
+  claim result.at == 0 and result.decided == []
+  claim every ring: Ring { result.is_part_of(ring) }
+
+  Branch { at: 0, threats: [], decided: proof_only([]) }
+}
 
 fn Branch.next(self, ring: Ring, is_weak: Bool) -> Branch {
+  claim result.decided == @decided + [is_weak]
+  claim if @is_part_of(ring) and @at + 1 < ring.bolts.size { result.is_part_of(ring) } by {
+    summary_goes_on(ring, @threats, @decided, is_weak, result.threats)
+  }
+
   threats = if @threats is some(before) { after_bolt(ring, before, @at, is_weak) } else { none }
-  Branch { at: @at + 1, threats }
+  Branch { at: @at + 1, threats, decided: proof_only(@decided + [is_weak]) }
 }
 
 // Only the time and memory depend on this. It's true while a window that wraps around can tell
@@ -27,9 +46,21 @@ fn Branch.should_split(self, ring: Ring) -> Bool {
   ring.rules.any(rule => @at <= rule.width - rule.weak and @at + rule.width < ring.bolts.size)
 }
 
-pub fn total(ring: Ring, chances: [Chance]) -> Nat { total_from(ring, chances, Branch {}) }
+pub fn total(ring: Ring, chances: [Chance]) -> Nat {
+  require chances.size == ring.bolts.size
+  claim result.value() == safe_weight(ring.rules, chance_odds(chances), [], none)
+
+  total_from(ring, chances, whole_ring())
+}
 
 fn total_from(ring: Ring, chances: [Chance], branch: Branch) -> Nat {
+  require chances.size == ring.bolts.size
+  claim if branch.is_part_of(ring) {
+    result.value() == safe_weight(ring.rules, chance_odds(chances), branch.decided, none)
+  } by {
+    branch_weights(ring, chances, branch, none)
+  }
+
   at = branch.at
   threats = branch.threats else return Nat.zero()
   if not branch.should_split(ring) {
@@ -45,10 +76,14 @@ fn total_from(ring: Ring, chances: [Chance], branch: Branch) -> Nat {
 }
 
 pub fn by_count(ring: Ring, chances: [Chance]) -> List<Nat> {
-  by_count_from(ring, chances, Branch {})
+  require chances.size == ring.bolts.size
+
+  by_count_from(ring, chances, whole_ring())
 }
 
 fn by_count_from(ring: Ring, chances: [Chance], branch: Branch) -> List<Nat> {
+  require chances.size == ring.bolts.size
+
   at = branch.at
   threats = branch.threats else return []
   if not branch.should_split(ring) {
@@ -64,10 +99,14 @@ fn by_count_from(ring: Ring, chances: [Chance], branch: Branch) -> List<Nat> {
 }
 
 pub fn by_finding(ring: Ring, chances: [Chance]) -> List<Outcomes> {
-  by_finding_from(ring, chances, Branch {})
+  require chances.size == ring.bolts.size
+
+  by_finding_from(ring, chances, whole_ring())
 }
 
 fn by_finding_from(ring: Ring, chances: [Chance], branch: Branch) -> List<Outcomes> {
+  require chances.size == ring.bolts.size
+
   at = branch.at
   threats = branch.threats else return List.filled(chances.size - at, Outcomes {
     if_sound: Nat.zero(),

@@ -1,18 +1,36 @@
 // Adds up the weights of a diagram's paths. A path's *weight* is the product of a factor for each
 // bolt: its chance's `yes` if it's weak, and its `no` if it's sound. That's the path's probability
 // times a denominator that all paths share, so whole numbers are enough.
+part proofs/weights
+
 import big { Nat }
 import ./chance { Chance }
-import ./diagram { Diagram, Node }
+import ./diagram { Diagram, Level, Node }
+import ./meaning { chance_odds }
 
 // Returns the weight of all the paths. There's a chance for each layer.
-pub fn total(diagram: Diagram, chances: [Chance]) -> Nat { weights_below(diagram, chances)[0][0] }
+pub fn total(diagram: Diagram, chances: [Chance]) -> Nat {
+  require chances.size == diagram.layers.size
+  claim result.value() == diagram.level(chance_odds(chances), 0).paths(0, none)
+
+  weights_below(diagram, chances)[0][0]
+}
 
 // Returns the weight of the paths from each node to the bottom, by layer. It has one more layer
 // than the diagram, for the bottom itself.
 fn weights_below(diagram: Diagram, chances: [Chance]) -> List<List<Nat>> {
+  require chances.size == diagram.layers.size
+  claim result.size == chances.size + 1
+  claim every depth, layer in result {
+    are_weights_of(layer, diagram.level(chance_odds(chances), depth))
+  }
+
   var below = List<List<Nat>>.filled(chances.size + 1, [Nat.from_u64(1)])
   for depth in reverse 0..chances.size {
+    invariant every done in depth..=chances.size {
+      are_weights_of(below[done], diagram.level(chance_odds(chances), done))
+    }
+
     below[depth] = diagram.layers[depth].map(
       node => blend(
         chances[depth],

@@ -3,8 +3,11 @@ part of meaning
 
 // The weight of the safe patterns that have this many weak bolts after `decided`, or any number.
 pub spec fn safe_weight(rules: [Rule], odds: [Odds], decided: [Bool], more_weak: Int?) -> Int {
-  weak: Int? = if more_weak is some(more) { decided.count_of(true) + more } else { none }
-  weight(rules, odds, Kind { is_forbidden: false, weak }, decided)
+  weight(rules, odds, Kind { is_forbidden: false, weak: weak_in_all(decided, more_weak) }, decided)
+}
+
+spec fn weak_in_all(decided: [Bool], more_weak: Int?) -> Int? {
+  decided.count_of(true) + (try more_weak)
 }
 
 pub spec fn one_fewer(weak: Int?) -> Int? { (try weak) - 1 }
@@ -14,4 +17,28 @@ pub proof fn safe_weight_splits(rules: [Rule], odds: [Odds], decided: [Bool], we
   claim safe_weight(rules, odds, decided, weak)
     == odds[decided.size].no * safe_weight(rules, odds, decided + [false], weak)
       + odds[decided.size].yes * safe_weight(rules, odds, decided + [true], one_fewer(weak))
+}
+
+// The weight of all the ways for the bolts from `at` up to have this many weak, or any number.
+pub spec fn unruled_weight(odds: [Odds], at: Int, weak: Int?) -> Int {
+  decreases odds.size - at
+
+  next = odds.get(at) else return Int(weak is none or weak == 0)
+  next.no * unruled_weight(odds, at + 1, weak)
+    + next.yes * unruled_weight(odds, at + 1, one_fewer(weak))
+}
+
+pub proof fn safe_or_forbidden(rules: [Rule], odds: [Odds], decided: [Bool], more_weak: Int?) {
+  decreases odds.size - decided.size
+
+  spec weak = weak_in_all(decided, more_weak)
+  spec all = unruled_weight(odds, decided.size, more_weak)
+  claim weight(rules, odds, Kind { is_forbidden: none, weak }, decided) == all
+  claim weight(rules, odds, Kind { is_forbidden: true, weak }, decided)
+    == all - safe_weight(rules, odds, decided, more_weak)
+
+  if decided.size < odds.size {
+    safe_or_forbidden(rules, odds, decided + [false], more_weak)
+    safe_or_forbidden(rules, odds, decided + [true], one_fewer(more_weak))
+  }
 }

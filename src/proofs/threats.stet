@@ -147,11 +147,6 @@ proof fn meeting_windows(ring: Ring, threats: [Threat], met: [Threat], at: Int) 
   }
 }
 
-pub proof fn summary_starts(ring: Ring, threats: List<Threat>) {
-  require threats.is_empty()
-  claim summarizes(ring, threats, [])
-}
-
 pub proof fn summary_goes_on(
   ring: Ring,
   before: List<Threat>?,
