@@ -1,7 +1,7 @@
 // A ring's *risk* is the chance that it has a forbidden cluster, given the findings.
 import big { Nat }
 import ./chance { Chance }
-import ./meaning { Kind, bolt_odds, chance_odds, is_risk, unruled_weight, weight }
+import ./meaning { Kind, bolt_odds, chance_odds, is_risk, odds_of, unruled_weight, weight }
 import ./ring { Ring }
 import ./safe
 import ./weights { with_count }
@@ -12,6 +12,19 @@ pub fn overall(ring: Ring) -> Chance {
   proof meaning.safe_or_forbidden(ring.rules, bolt_odds(ring.bolts), [], none)
   chances = weaknesses(ring)
   risk_from(safe.total(ring, chances), whole_weight(chances))
+}
+
+pub proof fn rotation_keeps_risk(ring: Ring, turned: Ring, steps: Int) {
+  require 0 <= steps <= ring.bolts.size
+  require turned.rules == ring.rules, turned.bolts == ring.bolts[steps..] + ring.bolts[..steps]
+  claim if overall(ring) returns before and overall(turned) returns after {
+    odds_of(after) == odds_of(before)
+  }
+
+  odds = bolt_odds(ring.bolts)
+  prove bolt_odds(turned.bolts) == meaning.rotated(odds, steps)
+  meaning.rotation_keeps_weight(ring.rules, odds, Kind { is_forbidden: true, weak: none }, steps)
+  meaning.rotation_keeps_weight(ring.rules, odds, Kind { is_forbidden: false, weak: none }, steps)
 }
 
 // What the risk would be if the bolt at one position were found to be sound, or weak.
