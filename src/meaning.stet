@@ -50,6 +50,15 @@ pub spec fn bolt_odds(bolts: [Bolt]) -> [Odds] {
   })
 }
 
+// With these odds, a pattern weighs 1 if it fits the findings, and otherwise 0.
+pub spec fn counting_odds(bolts: [Bolt]) -> [Odds] {
+  bolts.map(bolt => if bolt is :uninspected(_) {
+    Odds { yes: 1, no: 1 }
+  } else {
+    found(bolt is :found_weak)
+  })
+}
+
 // The patterns that do or don't have a cluster, and have some number of weak bolts. A field that's
 // none allows anything.
 pub spec data Kind { is_forbidden: Bool?, weak: Int? }
@@ -63,14 +72,20 @@ pub spec fn Kind.includes(self, rules: [Rule], pattern: [Bool]) -> Bool {
 // adds the product of its remaining bolts' odds: `yes` for a weak one and `no` for a sound one.
 pub spec fn weight(rules: [Rule], odds: [Odds], kind: Kind, decided: [Bool]) -> Int {
   decreases odds.size - decided.size
+  claim if kind.weak is some(weak) and weak < decided.count_of(true) { result == 0 }
 
   next = odds.get(decided.size) else return Int(kind.includes(rules, decided))
   next.no * weight(rules, odds, kind, decided + [false])
     + next.yes * weight(rules, odds, kind, decided + [true])
 }
 
-// A ring's risk is the weight of the forbidden patterns against that of the rest.
+// The chance of a kind of pattern is its weight over the weight of them all.
+pub spec fn is_chance_of(value: Chance, rules: [Rule], odds: [Odds], kind: Kind) -> Bool {
+  whole = weight(rules, odds, Kind { is_forbidden: none, weak: none }, [])
+  value.yes.value() == weight(rules, odds, kind, [])
+    and value.yes.value() + value.no.value() == whole
+}
+
 pub spec fn is_risk(value: Chance, rules: [Rule], odds: [Odds]) -> Bool {
-  value.yes.value() == weight(rules, odds, Kind { is_forbidden: true, weak: none }, [])
-    and value.no.value() == weight(rules, odds, Kind { is_forbidden: false, weak: none }, [])
+  is_chance_of(value, rules, odds, Kind { is_forbidden: true, weak: none })
 }

@@ -1,10 +1,15 @@
 // A ring's *risk* is the chance that it has a forbidden cluster, given the findings.
+part proofs/risk
+
 import big { Nat }
 import ./chance { Chance }
-import ./meaning { Kind, bolt_odds, chance_odds, is_risk, odds_of, unruled_weight, weight }
+import ./meaning {
+  Kind, bolt_odds, chance_odds, counting_odds, is_chance_of, is_risk, odds_of, unruled_weight,
+  weight,
+}
 import ./ring { Ring }
 import ./safe
-import ./weights { with_count }
+import ./weights { value_at, with_count }
 
 pub fn overall(ring: Ring) -> Chance {
   claim is_risk(result, ring.rules, bolt_odds(ring.bolts))
@@ -53,8 +58,27 @@ pub data Row {
   risk_share: Chance,  // of this many weak bolts and a forbidden cluster
 }
 
+pub spec fn Row.is_right(self, ring: Ring, weak: Int) -> Bool {
+  all = Kind { is_forbidden: none, weak }
+  forbidden = Kind { is_forbidden: true, weak }
+  @patterns.value() == weight(ring.rules, counting_odds(ring.bolts), all, [])
+    and @forbidden.value() == weight(ring.rules, counting_odds(ring.bolts), forbidden, [])
+    and is_chance_of(@chance, ring.rules, bolt_odds(ring.bolts), all)
+    and is_chance_of(@risk_share, ring.rules, bolt_odds(ring.bolts), forbidden)
+}
+
 // Returns a row for each number of weak bolts, from none to all.
 pub fn breakdown(ring: Ring) -> List<Row> {
+  claim result.size == ring.bolts.size + 1
+  claim every weak, row in result { row.is_right(ring, weak) }
+
+  // The shares add up to the overall risk, whose denominator they all have.
+  claim result.sum(row => row.risk_share.yes.value())
+      == weight(ring.rules, bolt_odds(ring.bolts), Kind { is_forbidden: true, weak: none }, []) by {
+    shares_add_up(ring, result)
+    meaning.counts_cover_all(ring.rules, bolt_odds(ring.bolts), [])
+  }
+
   chances = weaknesses(ring)
   whole = whole_weight(chances)
   all_weights = all_by_count(chances)
@@ -62,15 +86,24 @@ pub fn breakdown(ring: Ring) -> List<Row> {
 
   // With even odds, each pattern that fits the findings weighs 1, so a weight is a count.
   evens = ring.bolts.map(bolt => bolt.with_even_odds())
+  prove chance_odds(evens) == counting_odds(ring.bolts)
   all_patterns = all_by_count(evens)
   safe_patterns = safe.by_count(ring, evens)
 
-  List.filled_by(ring.bolts.size + 1, weak => Row {
+  rows = List.filled_by(ring.bolts.size + 1, weak => Row {
     patterns: all_patterns[weak],
     forbidden: without(all_patterns[weak], with_count(safe_patterns, weak)),
     chance: share_of(all_weights[weak], whole),
     risk_share: share_of(without(all_weights[weak], with_count(safe_weights, weak)), whole),
   })
+
+  prove every weak, row in rows { row.is_right(ring, weak) } by {
+    meaning.safe_or_forbidden(ring.rules, bolt_odds(ring.bolts), [], none)
+    meaning.safe_or_forbidden(ring.rules, bolt_odds(ring.bolts), [], weak)
+    meaning.safe_or_forbidden(ring.rules, counting_odds(ring.bolts), [], weak)
+  }
+
+  rows
 }
 
 // Returns the risk if there are this many weak bolts, or none if there can't be.
@@ -88,8 +121,16 @@ pub fn Row.merged(self, other: Row) -> Row {
 }
 
 fn all_by_count(chances: [Chance]) -> List<Nat> {
+  claim every weak: Size {
+    value_at(result, weak) == unruled_weight(chance_odds(chances), 0, weak)
+  }
+
   var by_count: List<Nat> = [Nat.from_u64(1)]
-  for weakness in reverse chances {
+  for at, weakness in reverse chances {
+    invariant every weak: Size {
+      value_at(by_count, weak) == unruled_weight(chance_odds(chances), at, weak)
+    }
+
     by_count = weights.blend_by_count(weakness, by_count, by_count)
   }
 

@@ -14,7 +14,7 @@ import ./diagram { Diagram }
 import ./meaning { chance_odds, safe_weight }
 import ./ring { Ring }
 import ./threats { Threat, after_bolt, summarizes, summary_goes_on }
-import ./weights { Outcomes, blend }
+import ./weights { Outcomes, blend, value_at }
 
 // The bolts before `at` have been decided. `threats` is none if they've broken a rule.
 data Branch { at: Size, threats: List<Threat>?, decided: ProofOnly<List<Bool>> }
@@ -77,12 +77,22 @@ fn total_from(ring: Ring, chances: [Chance], branch: Branch) -> Nat {
 
 pub fn by_count(ring: Ring, chances: [Chance]) -> List<Nat> {
   require chances.size == ring.bolts.size
+  claim every weak: Size {
+    value_at(result, weak) == safe_weight(ring.rules, chance_odds(chances), [], weak)
+  }
 
   by_count_from(ring, chances, whole_ring())
 }
 
 fn by_count_from(ring: Ring, chances: [Chance], branch: Branch) -> List<Nat> {
   require chances.size == ring.bolts.size
+  claim every weak: Size {
+    if branch.is_part_of(ring) {
+      value_at(result, weak) == safe_weight(ring.rules, chance_odds(chances), branch.decided, weak)
+    }
+  } by {
+    branch_weights(ring, chances, branch, weak)
+  }
 
   at = branch.at
   threats = branch.threats else return []

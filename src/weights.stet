@@ -6,7 +6,7 @@ part proofs/weights
 import big { Nat }
 import ./chance { Chance }
 import ./diagram { Diagram, Level, Node }
-import ./meaning { chance_odds }
+import ./meaning { Odds, chance_odds, odds_of }
 
 // Returns the weight of all the paths. There's a chance for each layer.
 pub fn total(diagram: Diagram, chances: [Chance]) -> Nat {
@@ -55,8 +55,15 @@ pub fn blend(weakness: Chance, if_sound: Nat, if_weak: Nat) -> Nat {
 // Returns the weight of the paths that have 0 weak bolts, 1 weak bolt and so on. A list of this
 // kind ends at the highest count that any path has.
 pub fn by_count(diagram: Diagram, chances: [Chance]) -> List<Nat> {
+  require chances.size == diagram.layers.size
+  claim every weak: Size {
+    value_at(result, weak) == diagram.level(chance_odds(chances), 0).paths(0, weak)
+  }
+
   var below: List<List<Nat>> = [[Nat.from_u64(1)]]
   for depth in reverse 0..chances.size {
+    invariant are_weights_by_count(below, diagram.level(chance_odds(chances), depth))
+
     below = diagram.layers[depth].map(
       node => blend_by_count(
         chances[depth],
@@ -75,6 +82,8 @@ fn weights_at(weights: [List<Nat>], node: Size?) -> [Nat] {
 
 // Like `blend`, for weights by count. The new bolt raises the count if it's weak.
 pub fn blend_by_count(weakness: Chance, if_sound: [Nat], if_weak: [Nat]) -> List<Nat> {
+  claim every weak: Size { is_blend(result, odds_of(weakness), if_sound, if_weak, weak) }
+
   size = if if_weak.is_empty() { if_sound.size } else { max(if_sound.size, if_weak.size + 1) }
   List.filled_by(
     size,

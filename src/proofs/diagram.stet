@@ -11,6 +11,7 @@ pub spec fn Diagram.level(self, odds: [Odds], depth: Int) -> Level {
 // The weight of the paths from a node to the bottom that have this many weak bolts, or any number.
 pub spec fn Level.paths(self, node: Size?, weak: Int?) -> Int {
   decreases @layers.size - @depth
+  claim if weak is some(count) and count < 0 { result == 0 }
 
   index = node else return 0
   layer = @layers.get(@depth) else return Int(weak is none or weak == 0)

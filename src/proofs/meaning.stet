@@ -22,6 +22,7 @@ pub proof fn safe_weight_splits(rules: [Rule], odds: [Odds], decided: [Bool], we
 // The weight of all the ways for the bolts from `at` up to have this many weak, or any number.
 pub spec fn unruled_weight(odds: [Odds], at: Int, weak: Int?) -> Int {
   decreases odds.size - at
+  claim if weak is some(count) and count < 0 { result == 0 }
 
   next = odds.get(at) else return Int(weak is none or weak == 0)
   next.no * unruled_weight(odds, at + 1, weak)
@@ -40,5 +41,37 @@ pub proof fn safe_or_forbidden(rules: [Rule], odds: [Odds], decided: [Bool], mor
   if decided.size < odds.size {
     safe_or_forbidden(rules, odds, decided + [false], more_weak)
     safe_or_forbidden(rules, odds, decided + [true], one_fewer(more_weak))
+  }
+}
+
+// Adds up the forbidden patterns' weights for each number of weak bolts below `end`.
+pub spec fn forbidden_below(rules: [Rule], odds: [Odds], decided: [Bool], end: Int) -> Int {
+  if end <= 0 { return 0 }
+  forbidden_below(rules, odds, decided, end - 1)
+    + weight(rules, odds, Kind { is_forbidden: true, weak: end - 1 }, decided)
+}
+
+proof fn forbidden_below_unfolds(rules: [Rule], odds: [Odds], decided: [Bool], end: Int) {
+  claim forbidden_below(rules, odds, decided, end)
+    == if odds.get(decided.size) is some(next) {
+      next.no * forbidden_below(rules, odds, decided + [false], end)
+        + next.yes * forbidden_below(rules, odds, decided + [true], end)
+    } else {
+      Int(has_cluster(rules, decided) and decided.count_of(true) < end)
+    }
+
+  if end > 0 { forbidden_below_unfolds(rules, odds, decided, end - 1) }
+}
+
+pub proof fn counts_cover_all(rules: [Rule], odds: [Odds], decided: [Bool]) {
+  require decided.size <= odds.size
+  decreases odds.size - decided.size
+  claim forbidden_below(rules, odds, decided, odds.size + 1)
+    == weight(rules, odds, Kind { is_forbidden: true, weak: none }, decided)
+
+  forbidden_below_unfolds(rules, odds, decided, odds.size + 1)
+  if decided.size < odds.size {
+    counts_cover_all(rules, odds, decided + [false])
+    counts_cover_all(rules, odds, decided + [true])
   }
 }
