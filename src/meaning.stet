@@ -50,6 +50,10 @@ pub spec fn bolt_odds(bolts: [Bolt]) -> [Odds] {
   })
 }
 
+pub spec fn after_finding(odds: [Odds], at: Int, is_weak: Bool) -> [Odds] {
+  if 0 <= at < odds.size { odds.with_item_at(at, found(is_weak)) } else { odds }
+}
+
 // With these odds, a pattern weighs 1 if it fits the findings, and otherwise 0.
 pub spec fn counting_odds(bolts: [Bolt]) -> [Odds] {
   bolts.map(bolt => if bolt is :uninspected(_) {

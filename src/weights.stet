@@ -6,7 +6,7 @@ part proofs/weights
 import big { Nat }
 import ./chance { Chance }
 import ./diagram { Diagram, Level, Node }
-import ./meaning { Odds, chance_odds, odds_of }
+import ./meaning { Odds, after_finding, chance_odds, odds_of }
 
 // Returns the weight of all the paths. There's a chance for each layer.
 pub fn total(diagram: Diagram, chances: [Chance]) -> Nat {
@@ -97,26 +97,54 @@ pub fn with_count(weights: [Nat], weak: Int) -> Nat { weights.get(weak) else Nat
 // What all the paths would weigh if one bolt's chance were replaced by a finding.
 pub data Outcomes { if_sound: Nat, if_weak: Nat }
 
+pub spec fn Outcomes.value(self, is_weak: Bool) -> Int {
+  if is_weak { @if_weak.value() } else { @if_sound.value() }
+}
+
 // Returns the outcomes for each bolt. A path through a layer is a path down to one of its nodes
 // followed by one from there, so a pass in each direction serves every bolt.
 pub fn by_finding(diagram: Diagram, chances: [Chance]) -> List<Outcomes> {
+  require chances.size == diagram.layers.size
+  claim result.size == chances.size and are_outcomes_of(result, diagram, chance_odds(chances))
+
+  spec odds = chance_odds(chances)
   below = weights_below(diagram, chances)
   var above: List<Nat> = [Nat.from_u64(1)], outcomes = List<Outcomes>()
   for depth, layer in diagram.layers {
+    invariant outcomes.size == depth and are_outcomes_of(outcomes, diagram, odds)
+    invariant leads_down_to(above, diagram, odds, depth)
+
     outcomes.push(Outcomes {
       if_sound: weight_through(layer, above, below[depth + 1], false),
       if_weak: weight_through(layer, above, below[depth + 1], true),
     })
 
+    proof outcome_passes_through(above, diagram, odds, depth, false)
+    proof outcome_passes_through(above, diagram, odds, depth, true)
+    spec before = above
     above = pass_down(layer, above, chances[depth], below[depth + 1].size)
+    proof leads_further_down(before, above, diagram, odds, depth)
   }
 
   outcomes
 }
 
 fn weight_through(layer: [Node], above: [Nat], below: [Nat], is_weak: Bool) -> Nat {
+  require above.size == layer.size
+  claim every level: Level {
+    if are_weights_of(below, level) {
+      result.value() == via_edges(layer, above, level, is_weak, layer.size)
+    }
+  }
+
   var sum = Nat.zero()
   for index, node in layer {
+    invariant every level: Level {
+      if are_weights_of(below, level) {
+        sum.value() == via_edges(layer, above, level, is_weak, index)
+      }
+    }
+
     if node.next(is_weak) is some(next) { sum = sum.add(above[index].mul(below[next])) }
   }
 
@@ -125,8 +153,13 @@ fn weight_through(layer: [Node], above: [Nat], below: [Nat], is_weak: Bool) -> N
 
 // Takes the weight of the paths from the top to each node of a layer, and returns the next layer's.
 fn pass_down(layer: [Node], above: [Nat], weakness: Chance, next_size: Size) -> List<Nat> {
+  require above.size == layer.size
+  claim is_passed_down(result, layer, above, odds_of(weakness), layer.size)
+
   var reached = List.filled(next_size, Nat.zero())
   for index, node in layer {
+    invariant is_passed_down(reached, layer, above, odds_of(weakness), index)
+
     add_at(edit reached, node.if_sound, above[index].mul(weakness.no))
     add_at(edit reached, node.if_weak, above[index].mul(weakness.yes))
   }
@@ -135,5 +168,14 @@ fn pass_down(layer: [Node], above: [Nat], weakness: Chance, next_size: Size) -> 
 }
 
 fn add_at(edit weights: [Nat], node: Size?, more: Nat) {
+  claim every level: Level {
+    via_nodes(weights, level, weights.size)
+      == via_nodes(old weights, level, weights.size) + more.value() * level.paths(node, none)
+  } by {
+    if node is some(index) {
+      one_node_gains(old weights, weights, level, index, weights.size)
+    }
+  }
+
   if node is some(index) { weights[index] = weights[index].add(more) }
 }

@@ -75,3 +75,40 @@ pub proof fn counts_cover_all(rules: [Rule], odds: [Odds], decided: [Bool]) {
     counts_cover_all(rules, odds, decided + [true])
   }
 }
+
+pub proof fn decided_odds_are_ignored(
+  rules: [Rule],
+  odds: [Odds],
+  decided: [Bool],
+  at: Int,
+  is_weak: Bool,
+) {
+  require at < decided.size
+  decreases odds.size - decided.size
+  claim safe_weight(rules, after_finding(odds, at, is_weak), decided, none)
+    == safe_weight(rules, odds, decided, none)
+
+  if decided.size < odds.size {
+    decided_odds_are_ignored(rules, odds, decided + [false], at, is_weak)
+    decided_odds_are_ignored(rules, odds, decided + [true], at, is_weak)
+  }
+}
+
+pub proof fn a_finding_decides(rules: [Rule], odds: [Odds], decided: [Bool], is_weak: Bool) {
+  require decided.size < odds.size
+  claim safe_weight(rules, after_finding(odds, decided.size, is_weak), decided, none)
+    == safe_weight(rules, odds, decided + [is_weak], none)
+
+  decided_odds_are_ignored(rules, odds, decided + [is_weak], decided.size, is_weak)
+}
+
+pub proof fn a_finding_removes_a_factor(odds: [Odds], start: Int, at: Int, is_weak: Bool) {
+  require 0 <= start, 0 <= at < odds.size
+  decreases odds.size - start
+
+  spec factor = if start <= at { odds[at].yes + odds[at].no } else { 1 }
+  claim unruled_weight(odds, start, none)
+    == unruled_weight(after_finding(odds, at, is_weak), start, none) * factor
+
+  if start < odds.size { a_finding_removes_a_factor(odds, start + 1, at, is_weak) }
+}
