@@ -4,8 +4,8 @@ part proofs/risk
 import big { Nat }
 import ./chance { Chance }
 import ./meaning {
-  Kind, bolt_odds, chance_odds, counting_odds, is_chance_of, is_risk, odds_of, unruled_weight,
-  weight,
+  Kind, after_finding, bolt_odds, chance_odds, counting_odds, is_chance_of, is_risk, odds_of,
+  unruled_weight, weight,
 }
 import ./ring { Ring }
 import ./safe
@@ -35,8 +35,19 @@ pub proof fn rotation_keeps_risk(ring: Ring, turned: Ring, steps: Int) {
 // What the risk would be if the bolt at one position were found to be sound, or weak.
 pub data Prospect { at: Size, if_sound: Chance, if_weak: Chance }
 
+pub spec fn Prospect.is_right(self, ring: Ring) -> Bool {
+  is_risk(@if_sound, ring.rules, after_finding(bolt_odds(ring.bolts), @at, false))
+    and is_risk(@if_weak, ring.rules, after_finding(bolt_odds(ring.bolts), @at, true))
+}
+
 // Returns a prospect for each bolt, in order.
 pub fn prospects(ring: Ring) -> List<Prospect> {
+  claim result.size == ring.bolts.size
+  claim every at, prospect in result { prospect.at == at and prospect.is_right(ring) } by {
+    risk_after_finding(ring, at, false)
+    risk_after_finding(ring, at, true)
+  }
+
   chances = weaknesses(ring)
   whole = whole_weight(chances)
   outcomes = safe.by_finding(ring, chances)

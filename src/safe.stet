@@ -11,7 +11,7 @@ import big { Nat }
 import parallel
 import ./chance { Chance }
 import ./diagram { Diagram }
-import ./meaning { chance_odds, safe_weight }
+import ./meaning { Odds, after_finding, chance_odds, safe_weight }
 import ./ring { Ring }
 import ./threats { Threat, after_bolt, summarizes, summary_goes_on }
 import ./weights { Outcomes, blend, value_at }
@@ -110,13 +110,19 @@ fn by_count_from(ring: Ring, chances: [Chance], branch: Branch) -> List<Nat> {
 
 pub fn by_finding(ring: Ring, chances: [Chance]) -> List<Outcomes> {
   require chances.size == ring.bolts.size
+  claim result.size == chances.size and are_safe_outcomes(result, ring, chance_odds(chances), [])
 
   by_finding_from(ring, chances, whole_ring())
 }
 
 fn by_finding_from(ring: Ring, chances: [Chance], branch: Branch) -> List<Outcomes> {
   require chances.size == ring.bolts.size
+  claim result.size == chances.size - branch.at
+  claim if branch.is_part_of(ring) {
+    are_safe_outcomes(result, ring, chance_odds(chances), branch.decided)
+  }
 
+  proof branch_outcomes(ring, chances, branch)
   at = branch.at
   threats = branch.threats else return List.filled(chances.size - at, Outcomes {
     if_sound: Nat.zero(),
@@ -132,19 +138,11 @@ fn by_finding_from(ring: Ring, chances: [Chance], branch: Branch) -> List<Outcom
     () => by_finding_from(ring, chances, branch.next(ring, true)),
   )
 
-  // This bolt's outcomes are the two branches' totals, which the next bolt's outcomes give.
-  var outcomes: List<Outcomes> = [
-    Outcomes {
-      if_sound: blend(chances[at + 1], if_sound[0].if_sound, if_sound[0].if_weak),
-      if_weak: blend(chances[at + 1], if_weak[0].if_sound, if_weak[0].if_weak),
-    },
-  ]
-
-  for later in 0..if_sound.size {
-    outcomes.push(Outcomes {
-      if_sound: blend(chances[at], if_sound[later].if_sound, if_weak[later].if_sound),
-      if_weak: blend(chances[at], if_sound[later].if_weak, if_weak[later].if_weak),
-    })
+  outcomes = weights.blend_outcomes(chances[at], chances[at + 1], if_sound, if_weak)
+  prove if branch.is_part_of(ring) {
+    are_safe_outcomes(outcomes, ring, chance_odds(chances), branch.decided)
+  } by {
+    split_outcomes(ring, chance_odds(chances), branch.decided, if_sound, if_weak, outcomes)
   }
 
   outcomes

@@ -129,6 +129,30 @@ pub fn by_finding(diagram: Diagram, chances: [Chance]) -> List<Outcomes> {
   outcomes
 }
 
+// Like `blend`, for the outcomes of each later bolt. `next` is the chance of the first of those.
+pub fn blend_outcomes(
+  weakness: Chance,
+  next: Chance,
+  if_sound: [Outcomes],
+  if_weak: [Outcomes],
+) -> List<Outcomes> {
+  require if_sound.size == if_weak.size > 0
+  claim are_blended_outcomes(result, odds_of(weakness), odds_of(next), if_sound, if_weak)
+
+  // The new bolt's outcomes are the two sides' totals, which the next bolt's outcomes give.
+  own = Outcomes {
+    if_sound: blend(next, if_sound[0].if_sound, if_sound[0].if_weak),
+    if_weak: blend(next, if_weak[0].if_sound, if_weak[0].if_weak),
+  }
+
+  later = List.filled_by(if_sound.size, at => Outcomes {
+    if_sound: blend(weakness, if_sound[at].if_sound, if_weak[at].if_sound),
+    if_weak: blend(weakness, if_sound[at].if_weak, if_weak[at].if_weak),
+  })
+
+  [own] + later
+}
+
 fn weight_through(layer: [Node], above: [Nat], below: [Nat], is_weak: Bool) -> Nat {
   require above.size == layer.size
   claim every level: Level {

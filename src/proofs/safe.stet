@@ -20,3 +20,104 @@ proof fn branch_weights(ring: Ring, chances: [Chance], branch: Branch, weak: Int
         meaning.one_fewer(weak),
       )
 }
+
+// The outcomes are those of the bolts that come after `decided`.
+pub spec fn are_safe_outcomes(
+  outcomes: [Outcomes],
+  ring: Ring,
+  odds: [Odds],
+  decided: [Bool],
+) -> Bool {
+  every later, pair in outcomes {
+    every is_weak: Bool {
+      pair.value(is_weak) == safe_outcome(ring, odds, decided, later, is_weak)
+    }
+  }
+}
+
+pub spec fn safe_outcome(
+  ring: Ring,
+  odds: [Odds],
+  decided: [Bool],
+  later: Int,
+  is_weak: Bool,
+) -> Int {
+  safe_weight(ring.rules, after_finding(odds, decided.size + later, is_weak), decided, none)
+}
+
+// This covers a branch that ends, and one that becomes a diagram.
+proof fn branch_outcomes(ring: Ring, chances: [Chance], branch: Branch) {
+  require chances.size == ring.bolts.size
+
+  spec odds = chance_odds(chances)
+  claim every later: Size {
+    every is_weak: Bool {
+      if branch.is_part_of(ring) and branch.threats is none {
+        safe_outcome(ring, odds, branch.decided, later, is_weak) == 0
+      }
+    }
+  } by {
+    diagram.nothing_safe_follows(
+      ring,
+      after_finding(odds, branch.at + later, is_weak),
+      branch.decided,
+      none,
+    )
+  }
+
+  claim every rest: Diagram {
+    every later: Size {
+      every is_weak: Bool {
+        if branch.is_part_of(ring) and rest.continues(ring, branch.decided) {
+          weights.outcome(rest, chance_odds(chances[branch.at..]), later, is_weak)
+            == safe_outcome(ring, odds, branch.decided, later, is_weak)
+        }
+      }
+    }
+  } by {
+    prove after_finding(chance_odds(chances[branch.at..]), later, is_weak)
+      == after_finding(odds, branch.at + later, is_weak)[branch.at..]
+  }
+}
+
+proof fn split_outcomes(
+  ring: Ring,
+  odds: [Odds],
+  decided: [Bool],
+  if_sound: [Outcomes],
+  if_weak: [Outcomes],
+  blended: [Outcomes],
+) {
+  spec at = decided.size
+
+  require at + 1 < odds.size,
+    weights.are_blended_outcomes(blended, odds[at], odds[at + 1], if_sound, if_weak)
+  require are_safe_outcomes(if_sound, ring, odds, decided + [false])
+  require are_safe_outcomes(if_weak, ring, odds, decided + [true])
+
+  claim are_safe_outcomes(blended, ring, odds, decided)
+
+  outcomes_give_total(ring, odds, decided + [false], if_sound)
+  outcomes_give_total(ring, odds, decided + [true], if_weak)
+  meaning.a_finding_decides(ring.rules, odds, decided, false)
+  meaning.a_finding_decides(ring.rules, odds, decided, true)
+  prove every later in 1..blended.size {
+    every is_weak: Bool {
+      blended[later].value(is_weak) == safe_outcome(ring, odds, decided, later, is_weak)
+    }
+  } by {
+    meaning.safe_weight_splits(ring.rules, after_finding(odds, at + later, is_weak), decided, none)
+  }
+}
+
+proof fn outcomes_give_total(ring: Ring, odds: [Odds], decided: [Bool], outcomes: [Outcomes]) {
+  require decided.size < odds.size,
+    outcomes.size > 0,
+    are_safe_outcomes(outcomes, ring, odds, decided)
+  claim safe_weight(ring.rules, odds, decided, none)
+    == odds[decided.size].no * outcomes[0].value(false)
+      + odds[decided.size].yes * outcomes[0].value(true)
+
+  meaning.a_finding_decides(ring.rules, odds, decided, false)
+  meaning.a_finding_decides(ring.rules, odds, decided, true)
+}

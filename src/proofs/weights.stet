@@ -37,6 +37,27 @@ pub spec fn are_outcomes_of(outcomes: [Outcomes], diagram: Diagram, odds: [Odds]
   }
 }
 
+pub spec fn are_blended_outcomes(
+  blended: [Outcomes],
+  odds: Odds,
+  next: Odds,
+  if_sound: [Outcomes],
+  if_weak: [Outcomes],
+) -> Bool {
+  blended.size == if_sound.size + 1
+    and if_sound.size == if_weak.size > 0
+    and blended[0].value(false)
+      == next.no * if_sound[0].value(false) + next.yes * if_sound[0].value(true)
+    and blended[0].value(true)
+      == next.no * if_weak[0].value(false) + next.yes * if_weak[0].value(true)
+    and every at in 1..blended.size {
+      every is_weak: Bool {
+        blended[at].value(is_weak)
+          == odds.no * if_sound[at - 1].value(is_weak) + odds.yes * if_weak[at - 1].value(is_weak)
+      }
+    }
+}
+
 // The weight of the paths through a level's first `count` nodes, given the weight above each.
 spec fn via_nodes(above: [Nat], level: Level, count: Size) -> Int {
   claim if (every weight in above { weight.value() == 0 }) { result == 0 }
