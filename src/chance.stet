@@ -1,5 +1,6 @@
 // Exact probabilities, and how they're read from text.
 import big { Nat }
+import ./meaning { is_lower, odds_of }
 
 // A probability, as the odds for and against. Its value is yes / (yes + no).
 pub data Chance { yes: Nat, no: Nat } where not (yes.is_zero() and no.is_zero())
@@ -19,6 +20,8 @@ pub fn Chance.from_fraction(part: Nat, whole: Nat) -> Chance? {
 pub fn Chance.whole(self) -> Nat { @yes.add(@no) }
 
 pub fn Chance.is_below(self, other: Chance) -> Bool {
+  claim result == is_lower(odds_of(self), odds_of(other))
+
   @yes.mul(other.no).compare(other.yes.mul(@no)) < 0
 }
 

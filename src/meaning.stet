@@ -93,3 +93,11 @@ pub spec fn is_chance_of(value: Chance, rules: [Rule], odds: [Odds], kind: Kind)
 pub spec fn is_risk(value: Chance, rules: [Rule], odds: [Odds]) -> Bool {
   is_chance_of(value, rules, odds, Kind { is_forbidden: true, weak: none })
 }
+
+pub spec fn risk_odds(rules: [Rule], odds: [Odds]) -> Odds {
+  yes = weight(rules, odds, Kind { is_forbidden: true, weak: none }, [])
+  Odds { yes, no: weight(rules, odds, Kind { is_forbidden: none, weak: none }, []) - yes }
+}
+
+// Compares the two fractions yes / (yes + no).
+pub spec fn is_lower(a: Odds, b: Odds) -> Bool { a.yes * (b.yes + b.no) < b.yes * (a.yes + a.no) }

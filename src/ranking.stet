@@ -1,25 +1,92 @@
 // Chooses the bolts to inspect. A bolt that's found weak is taken to be replaced, so a check leaves
 // its bolt sound either way, and the best one leaves the least risk.
+part proofs/ranking
+
+import ./meaning { after_finding, bolt_odds, is_lower, odds_of, risk_odds }
 import ./ring { Ring }
 import ./risk { Prospect }
+
+spec fn is_worth_checking(ring: Ring, at: Int) -> Bool {
+  odds = bolt_odds(ring.bolts)
+  ring.bolts.get(at) is some(:uninspected(_))
+    and is_lower(risk_odds(ring.rules, after_finding(odds, at, false)), risk_odds(ring.rules, odds))
+}
+
+spec fn leaves_less(a: Prospect, b: Prospect) -> Bool {
+  is_lower(odds_of(a.if_sound), odds_of(b.if_sound))
+}
+
+// No bolt is ranked above one that would leave less risk.
+spec fn is_best_first(ranked: [Prospect]) -> Bool { ranked.sorted((a, b) => leaves_less(a, b)) }
 
 // Returns the uninspected bolts whose check would lower the risk, best first. Ties are in order of
 // position.
 pub fn rank(ring: Ring) -> List<Prospect> {
+  claim every prospect in result {
+    ring.bolts[prospect.at] is :uninspected(_) and prospect.is_right(ring)
+  }
+
+  claim every at in 0..ring.bolts.size {
+    result.any(prospect => prospect.at == at) == is_worth_checking(ring, at)
+  }
+
+  claim is_best_first(result)
+
   now = risk.overall(ring)
-  var ranked = risk.prospects(ring)
-  ranked.retain(
-    prospect => ring.bolts[prospect.at] is :uninspected(_) and prospect.if_sound.is_below(now)
-  )
-  ranked.sort_with((a, b) => a.if_sound.is_below(b.if_sound))
+  var ranked = List<Prospect>()
+  for at, prospect in risk.prospects(ring) {
+    invariant is_best_first(ranked)
+    invariant every done in ranked {
+      done.at < at and is_worth_checking(ring, done.at) and done.is_right(ring)
+    }
+
+    invariant every done in 0..at {
+      if is_worth_checking(ring, done) { ranked.any(each => each.at == done) }
+    }
+
+    if ring.bolts[at] is :uninspected(_) and prospect.if_sound.is_below(now) {
+      insert_in_order(edit ranked, prospect)
+    }
+  }
+
   ranked
+}
+
+// Puts the prospect after those that it ties with. std's sorts and searches would do, but nothing
+// can be proved of their order when the comparison multiplies big numbers.
+fn insert_in_order(edit ranked: List<Prospect>, prospect: Prospect) {
+  claim is_permutation(ranked, old ranked + [prospect])
+  claim if is_best_first(old ranked) { is_best_first(ranked) }
+
+  var low = 0, high = ranked.size
+  while low < high {
+    invariant 0 <= low <= high <= ranked.size
+    invariant low == 0 or not leaves_less(prospect, ranked[low - 1])
+    invariant high == ranked.size or leaves_less(prospect, ranked[high])
+
+    middle = (low + high) / 2
+    if prospect.if_sound.is_below(ranked[middle].if_sound) {
+      high = middle
+    } else {
+      low = middle + 1
+    }
+  }
+
+  proof neighbors_settle_the_order(ranked, prospect, low)
+  ranked.insert(low, prospect)
 }
 
 // Chooses up to `max_checks` bolts for one visit. Each is the best once those before it are sound,
 // since the top of one ranking is often several bolts that guard against the same cluster.
 pub fn plan(take ring: Ring, max_checks: Size) -> List<Prospect> {
+  claim are_new_checks(result, old ring)
+
   var chosen = List<Prospect>()
   while chosen.size < max_checks {
+    invariant are_new_checks(chosen, old ring) and ring.bolts.size == (old ring).bolts.size
+    invariant every step in chosen { ring.bolts[step.at] is :found_sound }
+    invariant every at, bolt in ring.bolts { bolt is :found_sound or bolt == (old ring).bolts[at] }
+
     ranked = rank(ring)
     best = ranked.first() else break
     ring.bolts[best.at] = :found_sound
@@ -27,4 +94,12 @@ pub fn plan(take ring: Ring, max_checks: Size) -> List<Prospect> {
   }
 
   chosen
+}
+
+// None of the bolts has been inspected, and none is listed twice.
+spec fn are_new_checks(steps: [Prospect], ring: Ring) -> Bool {
+  every place, step in steps {
+    ring.bolts.get(step.at) is some(:uninspected(_))
+      and every earlier in steps[..place] { earlier.at != step.at }
+  }
 }
