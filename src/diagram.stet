@@ -5,7 +5,7 @@ part proofs/diagram
 
 import ./meaning { Odds, one_fewer, safe_weight, safe_weight_splits }
 import ./ring { Ring }
-import ./threats { Threat, after_bolt, follows, summarizes, summary_ends, summary_goes_on }
+import ./threats { Threat, after_bolt, follows, summarizes }
 
 // The node that comes next, as an index in the layer below. It's none if a rule is broken.
 pub data Node { if_sound: Size?, if_weak: Size? }

@@ -60,10 +60,6 @@ fn insert_in_order(edit ranked: List<Prospect>, prospect: Prospect) {
 
   var low = 0, high = ranked.size
   while low < high {
-    invariant 0 <= low <= high <= ranked.size
-    invariant low == 0 or not leaves_less(prospect, ranked[low - 1])
-    invariant high == ranked.size or leaves_less(prospect, ranked[high])
-
     middle = (low + high) / 2
     if prospect.if_sound.is_below(ranked[middle].if_sound) {
       high = middle
@@ -83,7 +79,6 @@ pub fn plan(take ring: Ring, max_checks: Size) -> List<Prospect> {
 
   var chosen = List<Prospect>()
   while chosen.size < max_checks {
-    invariant are_new_checks(chosen, old ring) and ring.bolts.size == (old ring).bolts.size
     invariant every step in chosen { ring.bolts[step.at] is :found_sound }
     invariant every at, bolt in ring.bolts { bolt is :found_sound or bolt == (old ring).bolts[at] }
 

@@ -137,11 +137,7 @@ fn all_by_count(chances: [Chance]) -> List<Nat> {
   }
 
   var by_count: List<Nat> = [Nat.from_u64(1)]
-  for at, weakness in reverse chances {
-    invariant every weak: Size {
-      value_at(by_count, weak) == unruled_weight(chance_odds(chances), at, weak)
-    }
-
+  for weakness in reverse chances {
     by_count = weights.blend_by_count(weakness, by_count, by_count)
   }
 

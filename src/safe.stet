@@ -13,7 +13,7 @@ import ./chance { Chance }
 import ./diagram { Diagram }
 import ./meaning { Odds, after_finding, chance_odds, safe_weight }
 import ./ring { Ring }
-import ./threats { Threat, after_bolt, summarizes, summary_goes_on }
+import ./threats { Threat, after_bolt, summarizes }
 import ./weights { Outcomes, blend, value_at }
 
 // The bolts before `at` have been decided. `threats` is none if they've broken a rule.
@@ -32,9 +32,7 @@ fn whole_ring() -> Branch {
 
 fn Branch.next(self, ring: Ring, is_weak: Bool) -> Branch {
   claim result.decided == @decided + [is_weak]
-  claim if @is_part_of(ring) and @at + 1 < ring.bolts.size { result.is_part_of(ring) } by {
-    summary_goes_on(ring, @threats, @decided, is_weak, result.threats)
-  }
+  claim if @is_part_of(ring) and @at + 1 < ring.bolts.size { result.is_part_of(ring) }
 
   threats = if @threats is some(before) { after_bolt(ring, before, @at, is_weak) } else { none }
   Branch { at: @at + 1, threats, decided: proof_only(@decided + [is_weak]) }

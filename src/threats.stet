@@ -62,18 +62,13 @@ fn first_met_at(ring: Ring, at: Int) -> List<Threat> {
 
   size = ring.bolts.size
   var met = List<Threat>()
-  for index, rule in ring.rules {
-    invariant has_only_windows(met, ring.rules, size, at)
-    invariant every done in ring.rules[..index] { has_windows(met, done, size, at, size) }
-
+  for rule in ring.rules {
     if at + rule.width <= size {
       met.push(Threat { first: at, width: rule.width, needed: rule.weak })
     }
 
     if at > 0 { continue }
     for first in size - rule.width + 1..size {
-      invariant has_only_windows(met, ring.rules, size, at)
-      invariant every done in ring.rules[..index] { has_windows(met, done, size, at, size) }
       invariant has_windows(met, rule, size, at, first)
 
       met.push(Threat { first, width: rule.width, needed: rule.weak })

@@ -112,6 +112,8 @@ pub fn by_finding(diagram: Diagram, chances: [Chance]) -> List<Outcomes> {
   var above: List<Nat> = [Nat.from_u64(1)], outcomes = List<Outcomes>()
   for depth, layer in diagram.layers {
     invariant outcomes.size == depth and are_outcomes_of(outcomes, diagram, odds)
+
+    // This is why one pass down is enough: no finding from here on changes the weights above.
     invariant leads_down_to(above, diagram, odds, depth)
 
     outcomes.push(Outcomes {
@@ -163,12 +165,6 @@ fn weight_through(layer: [Node], above: [Nat], below: [Nat], is_weak: Bool) -> N
 
   var sum = Nat.zero()
   for index, node in layer {
-    invariant every level: Level {
-      if are_weights_of(below, level) {
-        sum.value() == via_edges(layer, above, level, is_weak, index)
-      }
-    }
-
     if node.next(is_weak) is some(next) { sum = sum.add(above[index].mul(below[next])) }
   }
 

@@ -128,15 +128,8 @@ proof fn paths_are_safe_patterns(
 
   depth = decided.size - start
   if node is some(index) {
-    state = history[depth][index]
-    if decided.size == odds.size {
-      summary_ends(ring, state, decided)
-    } else {
+    if decided.size < odds.size {
       here = diagram.layers[depth][index]
-      prove is_right_edge(ring, decided.size, state, false, history[depth + 1], here.if_sound)
-      prove is_right_edge(ring, decided.size, state, true, history[depth + 1], here.if_weak)
-      summary_goes_on(ring, state, decided, false, state_at(history[depth + 1], here.if_sound))
-      summary_goes_on(ring, state, decided, true, state_at(history[depth + 1], here.if_weak))
       paths_are_safe_patterns(
         ring,
         diagram,
@@ -157,27 +150,19 @@ proof fn paths_are_safe_patterns(
         here.if_weak,
         one_fewer(weak),
       )
-      safe_weight_splits(ring.rules, odds, decided, weak)
     }
   } else {
     nothing_safe_follows(ring, odds, decided, weak)
   }
 }
 
-spec fn state_at(states: [List<Threat>], node: Size?) -> List<Threat>? { states.get(try node) }
-
 pub proof fn nothing_safe_follows(ring: Ring, odds: [Odds], decided: [Bool], weak: Int?) {
   require summarizes(ring, none, decided), decided.size <= odds.size, odds.size == ring.bolts.size
   decreases odds.size - decided.size
   claim safe_weight(ring.rules, odds, decided, weak) == 0
 
-  if decided.size == odds.size {
-    summary_ends(ring, none, decided)
-  } else {
-    summary_goes_on(ring, none, decided, false, none)
-    summary_goes_on(ring, none, decided, true, none)
+  if decided.size < odds.size {
     nothing_safe_follows(ring, odds, decided + [false], weak)
     nothing_safe_follows(ring, odds, decided + [true], one_fewer(weak))
-    safe_weight_splits(ring.rules, odds, decided, weak)
   }
 }

@@ -11,12 +11,9 @@ pub proof fn rotation_keeps_weight(rules: [Rule], odds: [Odds], kind: Kind, step
   decreases steps
   claim weight(rules, rotated(odds, steps), kind, []) == weight(rules, odds, kind, [])
 
-  if steps == 0 {
-    prove rotated(odds, steps) == odds
-  } else {
+  if steps > 0 {
     before = rotated(odds, steps - 1)
     rotation_keeps_weight(rules, odds, kind, steps - 1)
-    prove rotated(odds, steps) == rotated(before, 1)
     first_bolt_goes_last(rules, before, kind, [])
   }
 }
@@ -48,9 +45,6 @@ proof fn rotation_keeps_clusters(rules: [Rule], moved: Bool, rest: [Bool]) {
       is_broken_at(rule, rest + [moved], first)
         == is_broken_at(rule, [moved] + rest, if first == rest.size { 0 } else { first + 1 })
     }
-  } by {
-    window_moves(moved, rest, first, first + rule.width)
-    second_lap([moved] + rest, 0, rule.width)
   }
 
   prove every rule in rules {
@@ -59,21 +53,4 @@ proof fn rotation_keeps_clusters(rules: [Rule], moved: Bool, rest: [Bool]) {
         == is_broken_at(rule, rest + [moved], if first == 0 { rest.size } else { first - 1 })
     }
   }
-}
-
-proof fn window_moves(moved: Bool, rest: [Bool], first: Int, end: Int) {
-  require 0 <= first, end <= 2 * rest.size + 1
-  decreases end - first
-  claim weak_between(rest + [moved], first, end) == weak_between([moved] + rest, first + 1, end + 1)
-
-  if first < end { window_moves(moved, rest, first + 1, end) }
-}
-
-proof fn second_lap(pattern: [Bool], first: Int, end: Int) {
-  require 0 <= first, end <= pattern.size
-  decreases end - first
-  claim weak_between(pattern, first + pattern.size, end + pattern.size)
-    == weak_between(pattern, first, end)
-
-  if first < end { second_lap(pattern, first + 1, end) }
 }

@@ -67,10 +67,6 @@ spec fn weak_from(first: Int, width: Int, pattern: [Bool], at: Int) -> Int {
   Int(is_weak and is_inside) + weak_from(first, width, pattern, at + 1)
 }
 
-proof fn filled_in_either(a: [Threat], b: [Threat], pattern: [Bool], at: Int) {
-  claim any_filled(a + b, pattern, at) == (any_filled(a, pattern, at) or any_filled(b, pattern, at))
-}
-
 proof fn weak_on_each_lap(first: Int, width: Int, pattern: [Bool], at: Int) {
   require 0 <= first < pattern.size, 0 <= width <= pattern.size, 0 <= at <= pattern.size
   decreases pattern.size - at
@@ -81,15 +77,6 @@ proof fn weak_on_each_lap(first: Int, width: Int, pattern: [Bool], at: Int) {
   if at < pattern.size { weak_on_each_lap(first, width, pattern, at + 1) }
 }
 
-proof fn weak_in_two_parts(pattern: [Bool], first: Int, middle: Int, end: Int) {
-  require first <= middle <= end
-  decreases middle - first
-  claim weak_between(pattern, first, end)
-    == weak_between(pattern, first, middle) + weak_between(pattern, middle, end)
-
-  if first < middle { weak_in_two_parts(pattern, first + 1, middle, end) }
-}
-
 proof fn whole_window(first: Int, width: Int, pattern: [Bool], at: Int) {
   about weak_from(first, width, pattern, at)
   claim if 0 <= first < pattern.size
@@ -98,7 +85,6 @@ proof fn whole_window(first: Int, width: Int, pattern: [Bool], at: Int) {
     weak_from(first, width, pattern, at) == weak_between(pattern, first, first + width)
   } by {
     weak_on_each_lap(first, width, pattern, at)
-    weak_in_two_parts(pattern, first, min(first + width, pattern.size), first + width)
   }
 }
 
@@ -124,14 +110,6 @@ spec fn has_windows(threats: [Threat], rule: Rule, size: Int, at: Int, end: Int)
   }
 }
 
-proof fn windows_fill_when_broken(ring: Ring, met: [Threat], pattern: [Bool], at: Int) {
-  require has_only_windows(met, ring.rules, ring.bolts.size, at)
-  require every rule in ring.rules { has_windows(met, rule, ring.bolts.size, at, ring.bolts.size) }
-  claim if pattern.size == ring.bolts.size {
-    any_filled(met, pattern, at) == breaks_between(ring.rules, pattern, at, at + 1)
-  }
-}
-
 proof fn meeting_windows(ring: Ring, threats: [Threat], met: [Threat], at: Int) {
   require has_only_windows(met, ring.rules, ring.bolts.size, at)
   require every rule in ring.rules { has_windows(met, rule, ring.bolts.size, at, ring.bolts.size) }
@@ -141,30 +119,5 @@ proof fn meeting_windows(ring: Ring, threats: [Threat], met: [Threat], at: Int) 
         == (any_filled(threats + met, pattern, at)
           or breaks_between(ring.rules, pattern, at + 1, pattern.size))
     }
-  } by {
-    windows_fill_when_broken(ring, met, pattern, at)
-    filled_in_either(threats, met, pattern, at)
   }
-}
-
-pub proof fn summary_goes_on(
-  ring: Ring,
-  before: List<Threat>?,
-  decided: [Bool],
-  is_weak: Bool,
-  after: List<Threat>?,
-) {
-  require summarizes(ring, before, decided)
-  require if before is some(open) {
-    follows(ring, open, decided.size, is_weak, after)
-  } else {
-    after is none
-  }
-
-  claim summarizes(ring, after, decided + [is_weak])
-}
-
-pub proof fn summary_ends(ring: Ring, threats: List<Threat>?, pattern: [Bool]) {
-  require summarizes(ring, threats, pattern), pattern.size == ring.bolts.size
-  claim has_cluster(ring.rules, pattern) == (threats is none)
 }
