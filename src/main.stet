@@ -28,7 +28,7 @@ data Options {
   all_rows: Bool,   // give each number of weak bolts a row, even where a cluster is certain
 }
 
-type Count = Size where it >= 1, "has to be 1 or more"
+type Count = Int where it >= 1
 
 Options is cli.Cli { file as "FILE" }
 

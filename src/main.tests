@@ -76,7 +76,9 @@ test "--top shortens the ranking" with scenarios {
 
   with_tool(() => {
     expect run_command("ring --top 1 --exact").stdout.ends_with(ranking)
+    expect run_command("ring --top {Int.max_value()}").stdout == five_bolts_report
     expect run_command("ring --top 0").exit_code == 2
+    expect run_command("ring --top -1").stderr.contains("at least 1")
   })
 }
 
@@ -98,7 +100,7 @@ test "--plan stops when no risk is left" with scenarios {
 test "the report says why it suggests no bolt" with scenarios {
   (findings, reason) = each(
     ("weak 5 1", "The bolts found weak already break a rule"),
-    ("weak 1 3\nsound 2 4 5", "There's no bolt whose check would lower the risk."),
+    ("weak 1 3\nsound 2 4 5", "No single check would lower the risk."),
   )
 
   with_tool(() => {

@@ -74,7 +74,7 @@ fn insert_in_order(edit ranked: List<Prospect>, prospect: Prospect) {
 
 // Chooses up to `max_checks` bolts for one visit. Each is the best once those before it are sound,
 // since the top of one ranking is often several bolts that guard against the same cluster.
-pub fn plan(take ring: Ring, max_checks: Size) -> List<Prospect> {
+pub fn plan(take ring: Ring, max_checks: Int) -> List<Prospect> {
   claim are_new_checks(result, old ring)
 
   var chosen = List<Prospect>()

@@ -8,7 +8,7 @@ import ./ring { Ring }
 import ./risk { Prospect, Row }
 import ./threats
 
-pub data Style { is_exact: Bool, has_all_rows: Bool, max_ranked: Size, max_planned: Size? }
+pub data Style { is_exact: Bool, has_all_rows: Bool, max_ranked: Int, max_planned: Int? }
 
 pub fn write(ring: Ring, style: Style) -> Text {
   [
@@ -80,7 +80,7 @@ fn advice_section(ring: Ring, style: Style) -> Text {
   }
 
   ranked = ranking.rank(ring)
-  if ranked.is_empty() { return "There's no bolt whose check would lower the risk.\n" }
+  if ranked.is_empty() { return "No single check would lower the risk.\n" }
   best = ranked.first_items(style.max_ranked)
   title = "Next bolt to check (the best {best.size} of {ranked.size})"
   ranked_table = prospect_table(title, "Rank", best, style)
