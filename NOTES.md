@@ -18,3 +18,17 @@
    would leave less risk.
 6. Rotating all the input around the ring leaves the overall chance unchanged.
 7. A risk that's possible is never shown as 0%, and one that isn't certain is never shown as 100%.
+
+## Other rules
+- A finding overrides a bolt's chance. Each bolt needs one or the other, and nothing is guessed.
+- A line may be repeated, but two different chances or findings for one bolt are refused.
+- A bolt whose chance is 0 or 1 is still uninspected, and Patterns counts it both ways.
+- The number of weak bolts includes those that were found. Numbers that the findings rule out have
+  no row, and one that has no chance shows `-` for Risk if so.
+- A bolt is only suggested if its check alone would lower the risk, so a plan may end early. Ties go
+  to the lower number.
+- If the bolts found weak already break a rule, the report says so in place of a ranking.
+- Percentages, and counts of a trillion or more, are rounded to six significant digits, with halves
+  going up. The overall chance is always given exactly too.
+- A chance may have up to 5,000 digits, which is the big-number library's limit, and an exponent of
+  up to that many either way.
