@@ -19,6 +19,13 @@ spec fn leaves_less(a: Prospect, b: Prospect) -> Bool {
 // No bolt is ranked above one that would leave less risk.
 spec fn is_best_first(ranked: [Prospect]) -> Bool { ranked.sorted((a, b) => leaves_less(a, b)) }
 
+// A bolt is only above one with a lower number if it would leave less risk.
+spec fn has_ties_in_order(ranked: [Prospect]) -> Bool {
+  every place, below in ranked {
+    every above in ranked[..place] { above.at < below.at or leaves_less(above, below) }
+  }
+}
+
 // Returns the uninspected bolts whose check would lower the risk, best first. Ties are in order of
 // position.
 pub fn rank(ring: Ring) -> List<Prospect> {
@@ -30,12 +37,13 @@ pub fn rank(ring: Ring) -> List<Prospect> {
     result.any(prospect => prospect.at == at) == is_worth_checking(ring, at)
   }
 
-  claim is_best_first(result)
+  claim is_best_first(result) and has_ties_in_order(result)
+  claim are_new_checks(result, ring)
 
   now = risk.overall(ring)
   var ranked = List<Prospect>()
   for at, prospect in risk.prospects(ring) {
-    invariant is_best_first(ranked)
+    invariant is_best_first(ranked) and has_ties_in_order(ranked)
     invariant every done in ranked {
       done.at < at and is_worth_checking(ring, done.at) and done.is_right(ring)
     }
@@ -57,6 +65,11 @@ pub fn rank(ring: Ring) -> List<Prospect> {
 fn insert_in_order(edit ranked: List<Prospect>, prospect: Prospect) {
   claim is_permutation(ranked, old ranked + [prospect])
   claim if is_best_first(old ranked) { is_best_first(ranked) }
+  claim if is_best_first(old ranked)
+      and has_ties_in_order(old ranked)
+      and (every earlier in old ranked { earlier.at < prospect.at }) {
+    has_ties_in_order(ranked)
+  }
 
   var low = 0, high = ranked.size
   while low < high {

@@ -10,6 +10,6 @@ proof fn neighbors_settle_the_order(ranked: [Prospect], new: Prospect, place: In
   }
 
   claim every at in place..ranked.size {
-    if is_best_first(ranked) { not leaves_less(ranked[at], new) }
+    if is_best_first(ranked) { leaves_less(new, ranked[at]) }
   }
 }
