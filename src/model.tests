@@ -113,3 +113,30 @@ pub fn risk_after_finding(ring: Ring, at: Int, finding: Bolt) -> Chance {
   bolts[at] = finding
   risk(Ring { bolts, rules: ring.rules })
 }
+
+pub data Suggestion { number: Int, if_sound: Chance, if_weak: Chance }
+
+pub fn ranking(ring: Ring) -> List<Suggestion> {
+  now = risk(ring)
+  var useful = List<Suggestion>()
+  for at, bolt in ring.bolts {
+    if bolt is :found_weak | :found_sound { continue }
+    if_sound = risk_after_finding(ring, at, :found_sound)
+    if if_sound == now { continue }
+    if_weak = risk_after_finding(ring, at, :found_weak)
+    useful.push(Suggestion { number: at + 1, if_sound, if_weak })
+  }
+
+  useful.sort_with((a, b) => (compare(a.if_sound, b.if_sound), a.number) < (0, b.number))
+  useful
+}
+
+fn compare(a: Chance, b: Chance) -> Int { a.yes.mul(b.whole()).compare(b.yes.mul(a.whole())) }
+
+pub fn plan(take ring: Ring, max_checks: Int) -> List<Suggestion> {
+  if max_checks == 0 { return [] }
+  ranked = ranking(ring)
+  best = ranked.first() else return []
+  ring.bolts[best.number - 1] = :found_sound
+  [best] + plan(ring, max_checks - 1)
+}

@@ -2,14 +2,31 @@
 // its bolt sound either way, and the best one leaves the least risk.
 part proofs/ranking
 
-import ./meaning { after_finding, bolt_odds, is_lower, odds_of, risk_odds }
+import ./meaning { Odds, after_finding, bolt_odds, is_lower, odds_of, risk_odds }
 import ./ring { Ring }
 import ./risk { Prospect }
 
+spec fn risk_left(ring: Ring, at: Int) -> Odds {
+  risk_odds(ring.rules, after_finding(bolt_odds(ring.bolts), at, false))
+}
+
 spec fn is_worth_checking(ring: Ring, at: Int) -> Bool {
-  odds = bolt_odds(ring.bolts)
   ring.bolts.get(at) is some(:uninspected(_))
-    and is_lower(risk_odds(ring.rules, after_finding(odds, at, false)), risk_odds(ring.rules, odds))
+    and is_lower(risk_left(ring, at), risk_odds(ring.rules, bolt_odds(ring.bolts)))
+}
+
+spec fn has_useful_check(ring: Ring) -> Bool {
+  any at in 0..ring.bolts.size { is_worth_checking(ring, at) }
+}
+
+// Of the checks that lower the risk, this leaves the least, and has the lowest number if some tie.
+spec fn is_best_check(ring: Ring, at: Int) -> Bool {
+  is_worth_checking(ring, at) and every other in 0..ring.bolts.size {
+    if is_worth_checking(ring, other) {
+      not is_lower(risk_left(ring, other), risk_left(ring, at))
+        and (at <= other or is_lower(risk_left(ring, at), risk_left(ring, other)))
+    }
+  }
 }
 
 spec fn leaves_less(a: Prospect, b: Prospect) -> Bool {
@@ -39,6 +56,9 @@ pub fn rank(ring: Ring) -> List<Prospect> {
 
   claim is_best_first(result) and has_ties_in_order(result)
   claim are_new_checks(result, ring)
+  claim if result.first() is some(best) { is_best_check(ring, best.at) } by {
+    first_is_best(ring, result)
+  }
 
   now = risk.overall(ring)
   var ranked = List<Prospect>()
@@ -89,9 +109,15 @@ fn insert_in_order(edit ranked: List<Prospect>, prospect: Prospect) {
 // since the top of one ranking is often several bolts that guard against the same cluster.
 pub fn plan(take ring: Ring, max_checks: Int) -> List<Prospect> {
   claim are_new_checks(result, old ring)
+  claim are_best_steps(result, old ring)
+
+  // It has as many steps as were asked for, unless no further check would lower the risk.
+  claim result.size <= max(max_checks, 0)
+  claim result.size >= max_checks or not has_useful_check(after_checks(old ring, result))
 
   var chosen = List<Prospect>()
   while chosen.size < max_checks {
+    invariant ring == after_checks(old ring, chosen) and are_best_steps(chosen, old ring)
     invariant every step in chosen { ring.bolts[step.at] is :found_sound }
     invariant every at, bolt in ring.bolts { bolt is :found_sound or bolt == (old ring).bolts[at] }
 
@@ -102,6 +128,21 @@ pub fn plan(take ring: Ring, max_checks: Int) -> List<Prospect> {
   }
 
   chosen
+}
+
+// Each step is the best check once those before it are sound, and has that ring's two risks.
+spec fn are_best_steps(steps: [Prospect], ring: Ring) -> Bool {
+  every place, step in steps {
+    is_best_check(after_checks(ring, steps[..place]), step.at)
+      and step.is_right(after_checks(ring, steps[..place]))
+  }
+}
+
+spec fn after_checks(ring: Ring, steps: [Prospect]) -> Ring {
+  last = steps.last() else return ring
+  before = after_checks(ring, steps[..steps.size - 1])
+  if last.at >= before.bolts.size { return before }
+  Ring { ..before, bolts: before.bolts.with_item_at(last.at, :found_sound) }
 }
 
 // None of the bolts has been inspected, and none is listed twice.

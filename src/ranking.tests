@@ -1,23 +1,20 @@
-import ./chance { Chance }
-import ./model { Sketch }
+import ./model { Sketch, Suggestion }
 import ./ring_file
 
 fn numbers(prospects: [Prospect]) -> List<Int> { prospects.map(prospect => prospect.at + 1) }
 fn ranked_numbers(text: Str) -> List<Int> { numbers(rank(ring_file.parse(text))) }
-fn compare(a: Chance, b: Chance) -> Int { a.yes.mul(b.whole()).compare(b.yes.mul(a.whole())) }
+
+fn suggestions(prospects: [Prospect]) -> List<Suggestion> {
+  prospects.map(prospect => Suggestion {
+    number: prospect.at + 1,
+    if_sound: prospect.if_sound.in_lowest_terms(),
+    if_weak: prospect.if_weak.in_lowest_terms(),
+  })
+}
 
 test "the ranking is the model's" (sketch: Sketch) {
   ring = sketch.ring()
-  now = model.risk(ring)
-  var useful = List<(Int, Chance)>()
-  for at, bolt in ring.bolts {
-    if bolt is :found_weak | :found_sound { continue }
-    left = model.risk_after_finding(ring, at, :found_sound)
-    if left != now { useful.push((at + 1, left)) }
-  }
-
-  useful.sort_with((a, b) => (compare(a.1, b.1), a.0) < (0, b.0))
-  expect numbers(rank(ring)) == useful.map(pair => pair.0)
+  expect suggestions(rank(ring)) == model.ranking(ring)
 }
 
 test "a weak bolt's neighbors come first, on both sides of where numbering starts" {
@@ -44,17 +41,13 @@ test "a plan spends no check on a cluster that it has already ruled out" {
   expect numbers(plan(ring, each(2, 3, 1000))) == [1, 6]
 }
 
-test "each step of a plan is the best that the model can find" (sketch: Sketch) {
-  var ring = sketch.ring()
-  for step in plan(ring, 3) {
-    expect ring.bolts[step.at] is :uninspected(_)
-    expect step.if_sound.in_lowest_terms() == model.risk_after_finding(ring, step.at, :found_sound)
-    for at, bolt in ring.bolts {
-      if bolt is :uninspected(_) {
-        expect compare(step.if_sound, model.risk_after_finding(ring, at, :found_sound)) <= 0
-      }
-    }
+test "the plan is the model's" (sketch: Sketch) {
+  ring = sketch.ring()
+  max_checks = each(1, 3, model.max_bolts + 1)
+  expect suggestions(plan(ring, max_checks)) == model.plan(ring, max_checks)
+}
 
-    ring.bolts[step.at] = :found_sound
-  }
+test "a plan may need every bolt" {
+  ring = ring_file.parse("bolts 12\nchance 1%\nchance 2% at 7\nforbid 1 in 1")
+  expect numbers(plan(ring, each(12, Int.max_value()))) == [7, 1, 2, 3, 4, 5, 6, 8, 9, 10, 11, 12]
 }
