@@ -89,8 +89,13 @@ pub fn fitting_patterns(ring: Ring) -> List<List<Bool>> {
 
 // Returns the chance that the ring's pattern passes a test, in lowest terms.
 pub fn chance_that(ring: Ring, passes: fn([Bool]) -> Bool) -> Chance {
+  chance_among(ring, fitting_patterns(ring), passes) else panic("some pattern is possible")
+}
+
+// The same, supposing that the pattern is one of these. It's none if they have no chance.
+fn chance_among(ring: Ring, patterns: [List<Bool>], passes: fn([Bool]) -> Bool) -> Chance? {
   var yes = Nat.zero(), no = Nat.zero()
-  for pattern in fitting_patterns(ring) {
+  for pattern in patterns {
     var weight = Nat.from_u64(1)
     for at, bolt in ring.bolts {
       if bolt is :uninspected(odds) {
@@ -101,6 +106,7 @@ pub fn chance_that(ring: Ring, passes: fn([Bool]) -> Bool) -> Chance {
     if passes(pattern) { yes = yes.add(weight) } else { no = no.add(weight) }
   }
 
+  if yes.is_zero() and no.is_zero() { return none }
   Chance { yes, no }.in_lowest_terms()
 }
 
@@ -112,6 +118,47 @@ pub fn risk_after_finding(ring: Ring, at: Int, finding: Bolt) -> Chance {
   var bolts = ring.bolts
   bolts[at] = finding
   risk(Ring { bolts, rules: ring.rules })
+}
+
+pub data Line {
+  fewest: Int,
+  most: Int,
+  patterns: Nat,
+  forbidden: Nat,
+  chance: Chance,
+  risk_share: Chance,
+  risk_if_so: Chance?,
+}
+
+pub fn breakdown(ring: Ring, has_all_rows: Bool) -> List<Line> {
+  patterns = fitting_patterns(ring)
+  counts = Set.of(patterns.map(weak_in)).keys().sorted()
+  safe_counts = patterns.filter(pattern => not has_cluster(ring.rules, pattern)).map(weak_in)
+  alone = counts.filter(weak => has_all_rows or safe_counts.has(weak))
+  together = counts.filter(weak => not alone.has(weak))
+
+  var lines = alone.map(weak => line_for(ring, [weak]))
+  if not together.is_empty() { lines.push(line_for(ring, together)) }
+  lines
+}
+
+pub fn weak_in(pattern: [Bool]) -> Int { pattern.count(is_weak => is_weak) }
+
+fn line_for(ring: Ring, counts: [Int]) -> Line {
+  patterns = fitting_patterns(ring).filter(pattern => counts.has(weak_in(pattern)))
+  forbidden = patterns.filter(pattern => has_cluster(ring.rules, pattern))
+  Line {
+    fewest: counts[0],
+    most: counts[counts.size - 1],
+    patterns: Nat.from_u64(u64(patterns.size)),
+    forbidden: Nat.from_u64(u64(forbidden.size)),
+    chance: chance_that(ring, pattern => counts.has(weak_in(pattern))),
+    risk_share: chance_that(
+      ring,
+      pattern => counts.has(weak_in(pattern)) and has_cluster(ring.rules, pattern),
+    ),
+    risk_if_so: chance_among(ring, patterns, pattern => has_cluster(ring.rules, pattern)),
+  }
 }
 
 pub data Suggestion { number: Int, if_sound: Chance, if_weak: Chance }

@@ -1,11 +1,12 @@
 // The text that the command prints.
 import big { Nat }
 import unicode
+import ./bands { Band }
 import ./chance { Chance }
 import ./figures
 import ./ranking
 import ./ring { Ring }
-import ./risk { Prospect, Row }
+import ./risk { Prospect }
 import ./threats
 
 pub data Style { is_exact: Bool, has_all_rows: Bool, max_ranked: Int, max_planned: Int? }
@@ -39,37 +40,22 @@ fn risk_section(ring: Ring) -> Text {
 }
 
 fn breakdown_section(ring: Ring, style: Style) -> Text {
-  // The findings rule out the lowest and the highest counts.
-  rows = risk.breakdown(ring)
-  fewest = ring.bolts.count(bolt => bolt is :found_weak)
-  most = ring.bolts.count(bolt => bolt is not :found_sound)
-
   var lines: List<List<Text>> = [
     ["Weak", "Patterns", "Forbidden", "Chance", "With a cluster", "Risk if so"],
   ]
-  for weak in fewest..=most {
-    // Once every pattern is forbidden, so are all those with more weak bolts.
-    if not style.has_all_rows and weak < most and rows[weak].forbidden == rows[weak].patterns {
-      var rest = rows[weak]
-      for row in rows[weak + 1..] { rest = rest.merged(row) }
-      lines.push(breakdown_line("{weak}-{most}", rest, style))
-      break
-    }
-
-    lines.push(breakdown_line("{weak}", rows[weak], style))
-  }
+  for band in bands.of(ring, style.has_all_rows) { lines.push(breakdown_line(band, style)) }
 
   titled_table("By number of weak bolts", lines)
 }
 
-fn breakdown_line(label: Str, row: Row, style: Style) -> List<Text> {
+fn breakdown_line(band: Band, style: Style) -> List<Text> {
   [
-    label,
-    style.count(row.patterns),
-    style.count(row.forbidden),
-    style.chance(row.chance),
-    style.chance(row.risk_share),
-    row.risk_if_so().map(value => style.chance(value)) else "-",
+    if band.fewest == band.most { "{band.most}" } else { "{band.fewest}-{band.most}" },
+    style.count(band.totals.patterns),
+    style.count(band.totals.forbidden),
+    style.chance(band.totals.chance),
+    style.chance(band.totals.risk_share),
+    band.risk_if_so.map(value => style.chance(value)) else "-",
   ]
 }
 

@@ -1,4 +1,4 @@
-import ./model { Sketch }
+import ./model { Sketch, weak_in }
 import ./ring_file
 
 fn risk_of(text: Str) -> Chance { overall(ring_file.parse(text)).in_lowest_terms() }
@@ -48,8 +48,6 @@ test "each row of the breakdown is the model's" (sketch: Sketch) {
     )
   }
 }
-
-fn weak_in(pattern: [Bool]) -> Int { pattern.count(is_weak => is_weak) }
 
 // Kaplansky's formula: n / (n - k) * C(n - k, k) patterns of k weak bolts have none side by side.
 test "known counts on a ring of 100" {
