@@ -5,6 +5,11 @@ import ./meaning { is_lower, odds_of }
 // A probability, as the odds for and against. Its value is yes / (yes + no).
 pub data Chance { yes: Nat, no: Nat } where not (yes.is_zero() and no.is_zero())
 
+// The two numbers are just these, and not a multiple of them.
+pub spec fn Chance.is_fraction(self, part: Int, whole: Int) -> Bool {
+  @yes.value() == part and @yes.value() + @no.value() == whole
+}
+
 // Returns the chance of something that's already known to be true or false.
 pub fn Chance.known(is_true: Bool) -> Chance {
   one = Nat.from_u64(1)

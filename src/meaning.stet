@@ -83,6 +83,21 @@ pub spec fn weight(rules: [Rule], odds: [Odds], kind: Kind, decided: [Bool]) -> 
     + next.yes * weight(rules, odds, kind, decided + [true])
 }
 
+// Adds up the weights for each number of weak bolts from `fewest` to `most`.
+pub spec fn weight_between(
+  rules: [Rule],
+  odds: [Odds],
+  is_forbidden: Bool?,
+  fewest: Int,
+  most: Int,
+) -> Int {
+  decreases most - fewest + 1
+
+  if most < fewest { return 0 }
+  weight_between(rules, odds, is_forbidden, fewest, most - 1)
+    + weight(rules, odds, Kind { is_forbidden, weak: most }, [])
+}
+
 // The chance of a kind of pattern is its weight over the weight of them all.
 pub spec fn is_chance_of(value: Chance, rules: [Rule], odds: [Odds], kind: Kind) -> Bool {
   whole = weight(rules, odds, Kind { is_forbidden: none, weak: none }, [])

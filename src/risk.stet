@@ -118,7 +118,9 @@ pub fn breakdown(ring: Ring) -> List<Row> {
 }
 
 // Returns the risk if there are this many weak bolts, or none if there can't be.
-pub fn Row.risk_if_so(self) -> Chance? { Chance.from_fraction(@risk_share.yes, @chance.yes) }
+pub fn Row.risk_if_so(self) -> Chance? {
+  if @chance.yes.is_zero() { none } else { share_of(@risk_share.yes, @chance.yes) }
+}
 
 // Returns a row for the patterns of two rows of the same breakdown.
 pub fn Row.merged(self, other: Row) -> Row {

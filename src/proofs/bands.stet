@@ -1,0 +1,64 @@
+// Lemmas for the claims in bands.stet.
+part of bands
+
+// A pattern that has a number of weak bolts which the findings rule out weighs nothing.
+proof fn findings_limit_the_count(ring: Ring, kind: Kind, weak: Int, decided: [Bool]) {
+  require decided.size <= ring.bolts.size, kind.weak == weak
+
+  spec rest = ring.bolts[decided.size..]
+
+  require not (fewest_weak(rest) <= weak - decided.count_of(true) <= most_weak(rest))
+  decreases ring.bolts.size - decided.size
+
+  claim weight(ring.rules, bolt_odds(ring.bolts), kind, decided) == 0
+
+  if ring.bolts.get(decided.size) is some(next) {
+    prove rest == [next] + ring.bolts[decided.size + 1..]
+    if next is not :found_weak {
+      findings_limit_the_count(ring, kind, weak, decided + [false])
+    }
+
+    if next is not :found_sound { findings_limit_the_count(ring, kind, weak, decided + [true]) }
+  }
+}
+
+// The weight of the forbidden patterns that have fewer than `end` weak bolts.
+spec fn risk_below(ring: Ring, end: Int) -> Int {
+  meaning.forbidden_below(ring.rules, bolt_odds(ring.bolts), [], end)
+}
+
+proof fn no_risk_is_left_out(ring: Ring, end: Int) {
+  decreases end
+  claim if end <= fewest_weak(ring.bolts) { risk_below(ring, end) == 0 }
+  claim if end > most_weak(ring.bolts) {
+    risk_below(ring, end) == risk_below(ring, most_weak(ring.bolts) + 1)
+  }
+
+  if end > 0 {
+    no_risk_is_left_out(ring, end - 1)
+    if not (fewest_weak(ring.bolts) <= end - 1 <= most_weak(ring.bolts)) {
+      findings_limit_the_count(ring, Kind { is_forbidden: true, weak: end - 1 }, end - 1, [])
+    }
+  }
+}
+
+proof fn share_is_a_difference(ring: Ring, fewest: Int, most: Int) {
+  require 0 <= fewest <= most + 1
+  decreases most + 1
+  claim weight_between(ring.rules, bolt_odds(ring.bolts), true, fewest, most)
+    == risk_below(ring, most + 1) - risk_below(ring, fewest)
+
+  if fewest <= most { share_is_a_difference(ring, fewest, most - 1) }
+}
+
+proof fn shares_add_up(ring: Ring, bands: [Band], fewest: Int, most: Int) {
+  require covers(bands, fewest, most), every band in bands { band.is_right(ring) }
+  decreases bands.size
+  claim bands.sum(band => band.totals.risk_share.yes.value())
+    == risk_below(ring, most + 1) - risk_below(ring, fewest)
+
+  if bands.last() is some(last) {
+    shares_add_up(ring, bands[..bands.size - 1], fewest, last.fewest - 1)
+    share_is_a_difference(ring, last.fewest, last.most)
+  }
+}
