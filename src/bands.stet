@@ -28,6 +28,8 @@ spec fn are_totals(row: Row, ring: Ring, fewest: Int, most: Int) -> Bool {
     and row.risk_share.is_fraction(weight_between(ring.rules, odds, true, fewest, most), whole)
 }
 
+spec fn Band.is_all_forbidden(self) -> Bool { @totals.forbidden == @totals.patterns }
+
 spec fn fewest_weak(bolts: [Bolt]) -> Int { bolts.count(bolt => bolt is :found_weak) }
 spec fn most_weak(bolts: [Bolt]) -> Int { bolts.count(bolt => bolt is not :found_sound) }
 
@@ -42,8 +44,13 @@ spec fn covers(bands: [Band], fewest: Int, most: Int) -> Bool {
 pub fn of(ring: Ring, has_all_rows: Bool) -> List<Band> {
   claim covers(result, fewest_weak(ring.bolts), most_weak(ring.bolts))
   claim every band in result { band.is_right(ring) }
-  claim if has_all_rows {
-    every band in result { band.fewest == band.most }
+
+  // Numbers share a band just where every pattern is forbidden, and never if `has_all_rows`.
+  claim every band in result[..result.size - 1] { has_all_rows or not band.is_all_forbidden() }
+  claim every band in result {
+    if band.fewest < band.most { band.is_all_forbidden() and not has_all_rows }
+  } by {
+    band.totals.forbidden.equals_by_value(band.totals.patterns)
   }
 
   // The shares add up to the overall risk, whose denominator they all have.
@@ -59,22 +66,25 @@ pub fn of(ring: Ring, has_all_rows: Bool) -> List<Band> {
   fewest = ring.bolts.count(bolt => bolt is :found_weak)
   most = ring.bolts.count(bolt => bolt is not :found_sound)
 
-  // Once every pattern is forbidden, so are all those with more weak bolts.
   var bands = List<Band>(), weak = fewest
   while weak < most and (has_all_rows or rows[weak].forbidden != rows[weak].patterns) {
     invariant covers(bands, fewest, weak - 1)
     invariant every band in bands { band.is_right(ring) and band.fewest == band.most }
+    invariant every band in bands { has_all_rows or not band.is_all_forbidden() }
 
     bands.push(Band(rows, weak, weak))
     weak += 1
   }
 
+  // Once every pattern is forbidden, so are all those with more weak bolts.
+  proof all_stay_forbidden(ring, weak, most)
   bands.push(Band(rows, weak, most))
   bands
 }
 
 fn Band.new(rows: [Row], fewest: Size, most: Size) -> Band {
   claim result.fewest == fewest and result.most == most
+  claim fewest < most or result.totals == rows[fewest]
   claim every ring: Ring {
     if (every weak, row in rows { row.is_right(ring, weak) }) { result.is_right(ring) }
   }

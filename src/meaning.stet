@@ -1,6 +1,6 @@
 // What the program's answers mean, as sums over every pattern of weak bolts. Claims are written in
 // these terms, and none of it runs. A pattern has true for each weak bolt.
-part proofs/meaning, proofs/rotation
+part proofs/meaning, proofs/more_weak, proofs/rotation
 
 import ./chance { Chance }
 import ./ring { Bolt, Rule }

@@ -62,3 +62,45 @@ proof fn shares_add_up(ring: Ring, bands: [Band], fewest: Int, most: Int) {
     share_is_a_difference(ring, last.fewest, last.most)
   }
 }
+
+// How many safe patterns start with `decided`, fit the later findings and add `weak` weak bolts.
+spec fn safe_count(ring: Ring, decided: [Bool], weak: Int) -> Int {
+  meaning.safe_weight(ring.rules, counting_odds(ring.bolts), decided, weak)
+}
+
+// A safe pattern is still safe once one of its weak, uninspected bolts is made sound.
+proof fn one_more_is_no_safer(ring: Ring, decided: [Bool], weak: Int) {
+  require decided.size <= ring.bolts.size, weak >= fewest_weak(ring.bolts[decided.size..])
+  decreases ring.bolts.size - decided.size
+  claim if safe_count(ring, decided, weak) == 0 { safe_count(ring, decided, weak + 1) == 0 }
+
+  if ring.bolts.get(decided.size) is some(next) {
+    odds = counting_odds(ring.bolts)
+    prove ring.bolts[decided.size..] == [next] + ring.bolts[decided.size + 1..]
+    meaning.safe_weight_splits(ring.rules, odds, decided, weak)
+    meaning.safe_weight_splits(ring.rules, odds, decided, weak + 1)
+    meaning.safe_weight_only_falls(ring.rules, odds, decided + [false], decided + [true], weak)
+    meaning.safe_weight_only_falls(ring.rules, odds, decided + [false], decided + [true], weak - 1)
+    is_weak = next is :found_weak
+    one_more_is_no_safer(ring, decided + [is_weak], weak - Int(is_weak))
+  }
+}
+
+proof fn all_stay_forbidden(ring: Ring, fewest: Int, most: Int) {
+  require fewest_weak(ring.bolts) <= fewest <= most
+  decreases most - fewest
+
+  spec odds = counting_odds(ring.bolts)
+  claim if weight(ring.rules, odds, Kind { is_forbidden: true, weak: fewest }, [])
+      == weight(ring.rules, odds, Kind { is_forbidden: none, weak: fewest }, []) {
+    safe_count(ring, [], most) == 0
+      and weight_between(ring.rules, odds, true, fewest, most)
+        == weight_between(ring.rules, odds, none, fewest, most)
+  }
+
+  meaning.safe_or_forbidden(ring.rules, odds, [], most)
+  if fewest < most {
+    all_stay_forbidden(ring, fewest, most - 1)
+    one_more_is_no_safer(ring, [], most - 1)
+  }
+}
