@@ -39,7 +39,13 @@ pub fn quotient(dividend: Nat, divisor: Nat) -> Nat {
   (dividend.div_rem(divisor) else panic("the divisor isn't zero")).quotient
 }
 
-pub fn power_of_ten(exponent: Size) -> Nat { Nat.from_u64(10).pow(exponent) }
+pub fn power_of_ten(exponent: Size) -> Nat {
+  claim result.value() == pow10(exponent) by { powers_agree(exponent) }
+
+  Nat.from_u64(10).pow(exponent)
+}
+
+proof fn powers_agree(exponent: Int) { claim big.power(10, exponent) == pow10(exponent) }
 
 // Reads a chance such as 0.02, 2e-2, 2% or 1/50, with no rounding. The result is in lowest terms,
 // which keeps the products of many chances short.

@@ -1,0 +1,105 @@
+// Why a figure's text stands for its number.
+part of figures
+
+spec fn are_digits(text: [u8]) -> Bool {
+  every c in text { '0' <= c <= '9' }
+}
+
+proof fn value_bounds(digits: [u8]) {
+  require are_digits(digits), digits.size > 0, digits[0] != '0'
+  decreases digits.size
+  claim pow10(digits.size - 1) <= value_of_digits(digits, 10) < pow10(digits.size)
+
+  if digits.size > 1 { value_bounds(digits[..digits.size - 1]) }
+}
+
+// Keeping the first digits divides by a power of ten, and rounds down.
+proof fn first_digits(digits: [u8], kept: Int) {
+  require are_digits(digits), 0 <= kept <= digits.size
+  decreases digits.size
+
+  spec leading = value_of_digits(digits[..kept], 10)
+  spec unit = pow10(digits.size - kept)
+  claim leading * unit <= value_of_digits(digits, 10) < (leading + 1) * unit
+
+  if kept < digits.size {
+    first_digits(digits[..digits.size - 1], kept)
+    prove digits[..digits.size - 1][..kept] == digits[..kept]
+    prove unit == 10 * pow10(digits.size - 1 - kept)
+  }
+}
+
+// Rounding by the next digit alone is as good as rounding by all the rest.
+proof fn one_more_digit_decides(leading: Int, unit: Int, part: Int, whole: Int) {
+  require part >= 0, whole > 0, unit > 0, leading >= 0
+  require leading * unit <= part / whole < (leading + 1) * unit
+  claim is_nearest((leading + 5) / 10, part, whole * (10 * unit))
+  claim if (leading + 5) / 10 == 1_000_000 { is_nearest(100_000, part, whole * (100 * unit)) }
+
+  big.at_most_quotient(leading * unit, part, whole)
+  big.at_most_quotient((leading + 1) * unit, part, whole)
+  rounded = (leading + 5) / 10
+  step = whole * unit
+  prove step > 0
+  prove (10 * rounded - 5) * step <= leading * step
+  prove (leading + 1) * step <= (10 * rounded + 5) * step
+}
+
+proof fn common_factor_cancels(digits: Int, part: Int, whole: Int, factor: Int) {
+  require factor > 0, is_nearest(digits, part * factor, whole * factor)
+  claim is_nearest(digits, part, whole)
+}
+
+proof fn powers_cancel(digits: Int, part: Int, whole: Int, up: Int, down: Int) {
+  require up >= 0, down >= 0, is_nearest(digits, part * pow10(up), whole * pow10(down))
+  claim is_nearest(digits, part * pow10(up - down), whole * pow10(down - up))
+
+  common = min(up, down)
+  pow10_of_sum(up - common, common)
+  pow10_of_sum(down - common, common)
+  prove pow10(up) == pow10(up - down) * pow10(common)
+  prove pow10(down) == pow10(down - up) * pow10(common)
+  common_factor_cancels(digits, part * pow10(up - down), whole * pow10(down - up), pow10(common))
+}
+
+// `long` is part / whole to `places` places, and `leading` is its first seven digits.
+proof fn leading_digits_round(part: Int, whole: Int, places: Int, long: [u8], leading: Int) {
+  require part >= 0, whole > 0, places >= 0
+  require long == decimal(part * pow10(places) / whole), long.size >= 7
+  require leading == value_of_digits(long[..7], 10)
+
+  spec digits = (leading + 5) / 10
+  spec scale = long.size - 6 - places
+  claim 100_000 <= digits <= 1_000_000
+  claim if digits < 1_000_000 {
+    Number { digits, scale }.is_rounding_of(part, whole)
+  } else {
+    Number { digits: 100_000, scale: scale + 1 }.is_rounding_of(part, whole)
+  }
+
+  decimal_back(part * pow10(places) / whole)
+  value_bounds(long[..7])
+  prove pow10(6) == 1_000_000 and pow10(7) == 10_000_000
+  first_digits(long, 7)
+  one_more_digit_decides(leading, pow10(long.size - 7), part * pow10(places), whole)
+  prove pow10(long.size - 6) == 10 * pow10(long.size - 7)
+  prove pow10(long.size - 5) == 100 * pow10(long.size - 7)
+  if digits < 1_000_000 {
+    powers_cancel(digits, part, whole, places, long.size - 6)
+  } else {
+    powers_cancel(100_000, part, whole, places, long.size - 5)
+  }
+}
+
+proof fn six_digits_or_a_carry(number: Int) {
+  require 100_000 <= number <= 1_000_000
+  claim decimal(number).size == if number < 1_000_000 { 6 } else { 7 }
+  claim value_of_digits(decimal(number)[..6], 10)
+    == if number < 1_000_000 { number } else { 100_000 }
+
+  prove decimal(number).size == if number < 1_000_000 { 6 } else { 7 } by {
+    unfold decimal(number) 7
+  }
+
+  decimal_back(number)
+}
