@@ -15,6 +15,7 @@ test "a percentage has six significant digits" {
     ("1.2345649999%", "1.23456%"),
     ("9.999995%", "10.0000%"),
     ("1e-6", "0.000100000%"),
+    ("9.999995e-7", "0.000100000%"),
     ("9e-7", "9.00000e-5%"),
   )
 
@@ -26,6 +27,7 @@ test "only the impossible is 0%, and only the certain is 100%" {
   expect percent(given("1e-400")) == "1.00000e-398%"
   expect percent(given("99.99994%")) == "99.9999%"
   expect percent(given("99.99995%")) == ">99.9999%"
+  expect percent(given("0.{"9".repeat(400)}")) == ">99.9999%"
   expect percent(given("1")) == "100%"
 }
 
@@ -45,5 +47,7 @@ test "a percentage is within half of its last digit" (yes: u32, no: u32) {
 test "only a huge count is rounded" {
   expect count(Nat.zero()) == "0"
   expect count(Nat.from_u64(999_999_999_999)) == "999999999999"
+  expect count(Nat.from_u64(1_000_000_000_000)) == "1.00000e12"
+  expect count(Nat.from_u64(9_999_995_000_000)) == "1.00000e13"
   expect count(Nat.from_u64(1_234_567_000_000)) == "1.23457e12"
 }

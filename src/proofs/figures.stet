@@ -31,10 +31,13 @@ proof fn first_digits(digits: [u8], kept: Int) {
 
 // Rounding by the next digit alone is as good as rounding by all the rest.
 proof fn one_more_digit_decides(leading: Int, unit: Int, part: Int, whole: Int) {
-  require part >= 0, whole > 0, unit > 0, leading >= 0
+  require part >= 0, whole > 0, unit > 0, 1_000_000 <= leading < 10_000_000
   require leading * unit <= part / whole < (leading + 1) * unit
-  claim is_nearest((leading + 5) / 10, part, whole * (10 * unit))
-  claim if (leading + 5) / 10 == 1_000_000 { is_nearest(100_000, part, whole * (100 * unit)) }
+  claim if leading < 9_999_995 {
+    are_nearest_digits((leading + 5) / 10, part, whole * (10 * unit))
+  } else {
+    are_nearest_digits(100_000, part, whole * (100 * unit))
+  }
 
   big.at_most_quotient(leading * unit, part, whole)
   big.at_most_quotient((leading + 1) * unit, part, whole)
@@ -46,13 +49,13 @@ proof fn one_more_digit_decides(leading: Int, unit: Int, part: Int, whole: Int) 
 }
 
 proof fn common_factor_cancels(digits: Int, part: Int, whole: Int, factor: Int) {
-  require factor > 0, is_nearest(digits, part * factor, whole * factor)
-  claim is_nearest(digits, part, whole)
+  require factor > 0, are_nearest_digits(digits, part * factor, whole * factor)
+  claim are_nearest_digits(digits, part, whole)
 }
 
 proof fn powers_cancel(digits: Int, part: Int, whole: Int, up: Int, down: Int) {
-  require up >= 0, down >= 0, is_nearest(digits, part * pow10(up), whole * pow10(down))
-  claim is_nearest(digits, part * pow10(up - down), whole * pow10(down - up))
+  require up >= 0, down >= 0, are_nearest_digits(digits, part * pow10(up), whole * pow10(down))
+  claim are_nearest_digits(digits, part * pow10(up - down), whole * pow10(down - up))
 
   common = min(up, down)
   pow10_of_sum(up - common, common)
@@ -102,4 +105,64 @@ proof fn six_digits_or_a_carry(number: Int) {
   }
 
   decimal_back(number)
+}
+
+proof fn number_reads_as(units: [u8], places: [u8], exponent: Int) {
+  require units.size > 0, are_digits(units), are_digits(places)
+
+  spec digits = value_of_digits(units + places, 10)
+  spec mantissa = units + "." + places
+  claim number_in(mantissa) == Number { digits, scale: -places.size }
+  claim number_in(mantissa + "e" + signed_decimal(exponent))
+    == Number { digits, scale: exponent - places.size }
+
+  cut_join(units, '.', places)
+  cut_join(mantissa, 'e', signed_decimal(exponent))
+  int_reads_back(exponent, 0)
+  prove parsed_int(units + places) == digits
+  prove parsed_int("0") == 0
+}
+
+proof fn leading_zeros_add_nothing(zeros: [u8], digits: [u8]) {
+  require every c in zeros { c == '0' }
+  decreases zeros.size + digits.size
+  claim value_of_digits(zeros + digits, 10) == value_of_digits(digits, 10)
+
+  if digits.size > 0 {
+    leading_zeros_add_nothing(zeros, digits[..digits.size - 1])
+  } else if zeros.size > 0 {
+    leading_zeros_add_nothing(zeros[..zeros.size - 1], digits)
+  }
+}
+
+// Six digits with three places are 100.000 or more, which only the nearly certain rounds to.
+proof fn percentage_bounds(shown: Number, part: Int, whole: Int) {
+  require 0 < part < whole, shown.is_rounding_of(100 * part, whole)
+  claim shown.scale <= -3
+  claim (shown.scale == -3) == (part * 10_000_000 >= whole * 9_999_995)
+  claim shown.scale == -3 or shown.is_between(0, 100)
+
+  prove pow10(2) == 100 and pow10(3) == 1000 and pow10(4) == 10_000 and pow10(5) == 100_000
+
+  if shown.scale > -3 {
+    pow10_grows(-shown.scale, 2)
+    prove part * pow10(-shown.scale) <= part * 100
+    prove whole <= whole * pow10(shown.scale)
+  } else if shown.scale < -4 {
+    pow10_grows(5, -shown.scale)
+    prove part * 100_000 <= part * pow10(-shown.scale)
+  }
+}
+
+proof fn trillion_has_13_digits(number: Int) {
+  require number >= 0
+  claim (decimal(number).size <= 12) == (number < 1_000_000_000_000)
+
+  if number > 0 {
+    size = decimal(number).size
+    decimal_back(number)
+    value_bounds(decimal(number))
+    prove pow10(12) == 1_000_000_000_000
+    if size <= 12 { pow10_grows(size, 12) } else { pow10_grows(12, size - 1) }
+  }
 }
