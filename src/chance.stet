@@ -31,8 +31,21 @@ pub fn Chance.is_below(self, other: Chance) -> Bool {
 }
 
 pub fn Chance.in_lowest_terms(self) -> Chance {
+  // The value is the same. That the terms are the lowest is only tested, as `gcd` itself is.
+  claim result.yes.value() * @no.value() == result.no.value() * @yes.value()
+
   common = @yes.gcd(@no)
-  Chance { yes: quotient(@yes, common), no: quotient(@no, common) }
+  Chance { yes: exact_quotient(@yes, common), no: exact_quotient(@no, common) }
+}
+
+fn exact_quotient(dividend: Nat, divisor: Nat) -> Nat {
+  claim result.value() * divisor.value() == dividend.value()
+
+  if dividend.div_rem(divisor) is some(found) and found.remainder.is_zero() {
+    return found.quotient
+  }
+
+  panic("a common divisor leaves no remainder")
 }
 
 pub fn quotient(dividend: Nat, divisor: Nat) -> Nat {

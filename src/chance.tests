@@ -33,3 +33,10 @@ test "a fraction keeps its value" (yes: u16, no: u16) {
   common = Int(yes).gcd(whole)
   expect parse("{yes}/{whole}") == odds(u64(Int(yes) / common), u64((Int(no) + 1) / common))
 }
+
+test "long numbers are brought to their lowest terms" (twos: u8, threes: u8, shared: u8) {
+  yes = Nat.from_u64(2).pow(twos)
+  no = Nat.from_u64(3).pow(threes)
+  common = Nat.from_u64(2 * 3 * 7).pow(shared)
+  expect Chance { yes: yes.mul(common), no: no.mul(common) }.in_lowest_terms() == Chance { yes, no }
+}

@@ -37,11 +37,27 @@ spec fn are_nearest_digits(digits: Int, part: Int, whole: Int) -> Bool {
     and 9_999_995 * whole <= 100 * part
 }
 
+pub spec fn is_fraction_for(text: [u8], value: Chance) -> Bool {
+  part = value.yes.value()
+  whole = part + value.no.value()
+  if part == 0 { return text == "0" }
+  if part == whole { return text == "1" }
+  fraction_in(text) is some((above, below)) and 0 < above < below and above * whole == below * part
+}
+
+spec fn fraction_in(text: [u8]) -> (Int, Int)? {
+  (above, below) = text.cut('/')
+  (try parsed_int(above), try parsed_int(try below))
+}
+
 // Writes a chance in lowest terms, as in 3/8.
 pub fn fraction(value: Chance) -> Text {
+  claim is_fraction_for(result, value)
+
   if value.yes.is_zero() { return "0" }
   if value.no.is_zero() { return "1" }
   lowest = value.in_lowest_terms()
+  proof fraction_reads_as(lowest.yes.value(), lowest.yes.value() + lowest.no.value())
   "{lowest.yes}/{lowest.whole()}"
 }
 

@@ -123,6 +123,15 @@ proof fn number_reads_as(units: [u8], places: [u8], exponent: Int) {
   prove parsed_int("0") == 0
 }
 
+proof fn fraction_reads_as(above: Int, below: Int) {
+  require above >= 0, below >= 0
+  claim fraction_in(decimal(above) + "/" + decimal(below)) == (above, below)
+
+  cut_join(decimal(above), '/', decimal(below))
+  int_reads_back(above, 0)
+  int_reads_back(below, 0)
+}
+
 proof fn leading_zeros_add_nothing(zeros: [u8], digits: [u8]) {
   require every c in zeros { c == '0' }
   decreases zeros.size + digits.size
