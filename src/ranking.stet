@@ -29,6 +29,25 @@ spec fn is_best_check(ring: Ring, at: Int) -> Bool {
   }
 }
 
+// The report says this in place of a ranking, so it never holds back a useful check.
+pub proof fn no_check_helps_a_broken_ring(ring: Ring) {
+  spec known = ring.bolts.map(bolt => bolt is :found_weak)
+
+  require meaning.has_cluster(ring.rules, known)
+
+  claim not has_useful_check(ring)
+
+  odds = bolt_odds(ring.bolts)
+  meaning.a_found_cluster_is_certain(ring.rules, odds, known, [])
+  meaning.safe_or_forbidden(ring.rules, odds, [], none)
+  prove every at, bolt in ring.bolts {
+    if bolt is :uninspected(_) { risk_left(ring, at).no == 0 }
+  } by {
+    meaning.a_found_cluster_is_certain(ring.rules, after_finding(odds, at, false), known, [])
+    meaning.safe_or_forbidden(ring.rules, after_finding(odds, at, false), [], none)
+  }
+}
+
 spec fn leaves_less(a: Prospect, b: Prospect) -> Bool {
   is_lower(odds_of(a.if_sound), odds_of(b.if_sound))
 }

@@ -14,7 +14,7 @@ proof fn windows_only_gain(less: [Bool], more: [Bool], first: Int, end: Int) {
   if first < end { windows_only_gain(less, more, first + 1, end) }
 }
 
-pub proof fn clusters_stay(rules: [Rule], less: [Bool], more: [Bool]) {
+proof fn clusters_stay(rules: [Rule], less: [Bool], more: [Bool]) {
   require is_within(less, more)
   claim if has_cluster(rules, less) { has_cluster(rules, more) }
 
@@ -45,5 +45,28 @@ pub proof fn safe_weight_only_falls(
     safe_weight_only_falls(rules, odds, less + [true], more + [true], one_fewer(weak))
   } else {
     clusters_stay(rules, less, more)
+  }
+}
+
+// If the bolts that were found weak have a cluster, then so does each pattern that weighs anything.
+pub proof fn a_found_cluster_is_certain(
+  rules: [Rule],
+  odds: [Odds],
+  known: [Bool],
+  decided: [Bool],
+) {
+  require decided.size <= known.size, known.size == odds.size, has_cluster(rules, known)
+  require is_within(known[..decided.size], decided)
+  require every at, is_weak in known { odds[at].no == 0 or not is_weak }
+  decreases odds.size - decided.size
+  claim safe_weight(rules, odds, decided, none) == 0
+
+  if known.get(decided.size) is some(is_weak) {
+    a_found_cluster_is_certain(rules, odds, known, decided + [true])
+    if not is_weak {
+      a_found_cluster_is_certain(rules, odds, known, decided + [false])
+    }
+  } else {
+    clusters_stay(rules, known, decided)
   }
 }
