@@ -8,10 +8,10 @@ const significant_digits = 6
 
 // The number digits * 10^scale. `pow10` of a negative number is 1, so that's also
 // digits * pow10(scale) / pow10(-scale).
-pub spec data Number { digits: Int, scale: Int }
+spec data Number { digits: Int, scale: Int }
 
 // What a reader takes a text such as 0.125 or 1.25e-7 to mean.
-pub spec fn number_in(text: [u8]) -> Number? {
+spec fn number_in(text: [u8]) -> Number? {
   (mantissa, exponent) = text.cut('e')
   (units, after_point) = mantissa.cut('.')
   places = after_point else ""
@@ -21,12 +21,12 @@ pub spec fn number_in(text: [u8]) -> Number? {
   }
 }
 
-pub spec fn Number.is_between(self, low: Int, high: Int) -> Bool {
+spec fn Number.is_between(self, low: Int, high: Int) -> Bool {
   low * pow10(-@scale) < @digits * pow10(@scale) < high * pow10(-@scale)
 }
 
 // Of all the numbers that have six digits, it's the nearest to part / whole.
-pub spec fn Number.is_rounding_of(self, part: Int, whole: Int) -> Bool {
+spec fn Number.is_rounding_of(self, part: Int, whole: Int) -> Bool {
   are_nearest_digits(@digits, part * pow10(-@scale), whole * pow10(@scale))
 }
 

@@ -34,9 +34,17 @@ fn ring_section(ring: Ring) -> Text {
 }
 
 fn risk_section(ring: Ring) -> Text {
+  (rounded, exact) = overall_figures(ring)
+  "Chance of a forbidden cluster: {rounded}\nExactly: {exact}\n"
+}
+
+fn overall_figures(ring: Ring) -> (Text, Text) {
+  claim if risk.overall(ring) returns value {
+    figures.is_percent_for(result.0, value) and figures.is_fraction_for(result.1, value)
+  }
+
   overall = risk.overall(ring)
-  "Chance of a forbidden cluster: {figures.percent(overall)}\n"
-    + "Exactly: {figures.fraction(overall)}\n"
+  (figures.percent(overall), figures.fraction(overall))
 }
 
 fn breakdown_section(ring: Ring, style: Style) -> Text {
@@ -49,6 +57,13 @@ fn breakdown_section(ring: Ring, style: Style) -> Text {
 }
 
 fn breakdown_line(band: Band, style: Style) -> List<Text> {
+  claim result is [_, patterns, forbidden, this_many, with_cluster, if_so]
+    and style.shows_count(patterns, band.totals.patterns)
+    and style.shows_count(forbidden, band.totals.forbidden)
+    and style.shows_chance(this_many, band.totals.chance)
+    and style.shows_chance(with_cluster, band.totals.risk_share)
+    and if band.risk_if_so is some(value) { style.shows_chance(if_so, value) } else { if_so == "-" }
+
   [
     if band.fewest == band.most { "{band.most}" } else { "{band.fewest}-{band.most}" },
     style.count(band.totals.patterns),
@@ -82,16 +97,23 @@ fn prospect_table(title: Str, first_heading: Str, prospects: [Prospect], style: 
   var lines: List<List<Text>> = [
     [first_heading, "Bolt", "Risk if sound or replaced", "Risk if left weak"],
   ]
-  for index, prospect in prospects {
-    lines.push([
-      "{index + 1}",
-      "{prospect.at + 1}",
-      style.chance(prospect.if_sound),
-      style.chance(prospect.if_weak),
-    ])
-  }
+  for index, prospect in prospects { lines.push(prospect_line(index, prospect, style)) }
 
   titled_table(title, lines)
+}
+
+fn prospect_line(index: Int, prospect: Prospect, style: Style) -> List<Text> {
+  claim result is [_, number, if_sound, if_weak]
+    and parsed_int(number) == prospect.at + 1
+    and style.shows_chance(if_sound, prospect.if_sound)
+    and style.shows_chance(if_weak, prospect.if_weak)
+
+  [
+    "{index + 1}",
+    "{prospect.at + 1}",
+    style.chance(prospect.if_sound),
+    style.chance(prospect.if_weak),
+  ]
 }
 
 fn titled_table(title: Str, lines: [List<Text>]) -> Text {
@@ -104,4 +126,12 @@ fn Style.chance(self, value: Chance) -> Text {
 
 fn Style.count(self, value: Nat) -> Text {
   if @is_exact { value.decimal() } else { figures.count(value) }
+}
+
+spec fn Style.shows_chance(self, text: [u8], value: Chance) -> Bool {
+  if @is_exact { figures.is_fraction_for(text, value) } else { figures.is_percent_for(text, value) }
+}
+
+spec fn Style.shows_count(self, text: [u8], count: Nat) -> Bool {
+  if @is_exact { text == decimal(count.value()) } else { figures.is_count_for(text, count.value()) }
 }
