@@ -34,6 +34,16 @@ test "a fraction keeps its value" (yes: u16, no: u16) {
   expect parse("{yes}/{whole}") == odds(u64(Int(yes) / common), u64((Int(no) + 1) / common))
 }
 
+test "a decimal keeps its value, however it's spelled" (digits: u16, zeros: u8) {
+  places = 5 + Int(zeros)
+  padded = Int(digits).zero_pad(places)
+  value = parse("{digits}/1{"0".repeat(places)}") else panic("it's below 1")
+  expect parse("0.{padded}") == value
+  expect parse("{padded[..2]}.{padded[2..]}%") == value
+  expect parse("{digits}e-{places}") == value
+  expect parse("0.{padded}E2%") == value
+}
+
 test "long numbers are brought to their lowest terms" (twos: u8, threes: u8, shared: u8) {
   yes = Nat.from_u64(2).pow(twos)
   no = Nat.from_u64(3).pow(threes)

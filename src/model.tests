@@ -187,3 +187,24 @@ pub fn plan(take ring: Ring, max_checks: Int) -> List<Suggestion> {
   ring.bolts[best.number - 1] = :found_sound
   [best] + plan(ring, max_checks - 1)
 }
+
+// Writes a file for the ring. It goes around from the position `start`, and gives neighbors that
+// are alike as a range, so that one may cross the point where numbering starts.
+pub fn file_for(ring: Ring, start: Size) -> Text {
+  size = ring.bolts.size
+  var text = "bolts {size}\n"
+  numbers = List.filled_by(size, step => (start + step) % size + 1)
+  for run in numbers.chunks_by(number => ring.bolts[number - 1]) {
+    range = if run.size == 1 { "{run[0]}" } else { "{run[0]}-{run[run.size - 1]}" }
+    text.add(match ring.bolts[run[0] - 1] {
+      :uninspected(weakness) => "chance {fraction(weakness)} at {range}\n"
+      :found_weak => "weak {range}\n"
+      :found_sound => "sound {range}\n"
+    })
+  }
+
+  for rule in ring.rules { text.add("forbid {rule.weak} in {rule.width}\n") }
+  text
+}
+
+pub fn fraction(value: Chance) -> Text { "{value.yes}/{value.whole()}".trim_suffix("/1") }

@@ -1,3 +1,5 @@
+import ./model { Sketch }
+
 fn uninspected(text: Str) -> Bolt { :uninspected(parse_chance(text)) }
 
 test "every kind of line is read" {
@@ -23,6 +25,26 @@ test "every kind of line is read" {
       :found_sound,
     ],
     rules: [Rule { weak: 2, width: 3 }, Rule { weak: 3, width: 6 }],
+  }
+}
+
+test "any ring reads back from its file" (sketch: Sketch, start: u8) {
+  ring = sketch.ring()
+  bolts = ring.bolts.map(bolt => match bolt {
+    :uninspected(weakness) => Bolt.uninspected(weakness.in_lowest_terms())
+    else => bolt
+  })
+
+  expect parse(model.file_for(ring, start)) == Ring { bolts, rules: Set.of(ring.rules).keys() }
+}
+
+test "the lines after the size may be in any order" {
+  var left: List<Str> = ["forbid 2 in 3", "chance 2%", "chance 1/2 at 5-2", "weak 1", "sound 2-3"]
+  var text = "bolts 5\n"
+  while not left.is_empty() { text.add("{left.remove(each(0..left.size))}\n") }
+  expect parse(text) == Ring {
+    bolts: [:found_weak, :found_sound, :found_sound, uninspected("2%"), uninspected("50%")],
+    rules: [Rule { weak: 2, width: 3 }],
   }
 }
 
