@@ -1,5 +1,7 @@
 // These tests run the real main on a simulated machine.
 import server/scenarios { CommandResult, run_command, start_command }
+import ./model { Sketch }
+import ./model_report
 
 // This is small enough to work out by hand. It's safe if bolt 5 is sound, and 3 and 4 aren't both
 // weak, which has a chance of 9/10 * (1 - 1/2 * 1/5).
@@ -42,6 +44,50 @@ test "the whole report, from a file or from standard input" with scenarios {
   with_tool(() => {
     expect run_command("ring") == CommandResult { stdout: five_bolts_report }
     expect run_command("-", input: five_bolts) == CommandResult { stdout: five_bolts_report }
+  })
+}
+
+type FewBolts = Int where 1 <= it <= model.max_bolts + 1
+
+test "the whole report is the model's" (
+  sketch: Sketch,
+  start: u8,
+  has_all_rows: Bool,
+  top: FewBolts,
+  plan: FewBolts?,
+) with scenarios {
+  ring = sketch.ring()
+  var command = "- --exact --top {top}"
+  if has_all_rows { command.add(" --all-rows") }
+  if plan is some(max_checks) { command.add(" --plan {max_checks}") }
+
+  with_tool(() => {
+    run = run_command(command, input: model.file_for(ring, start))
+    expect run.exit_code == 0 and run.stderr == ""
+    expect single_spaced(run.stdout) == model_report.lines(ring, has_all_rows, top, plan)
+  })
+}
+
+fn single_spaced(text: Str) -> List<Text> {
+  text.lines().map(line => line.words().list().join(" "))
+}
+
+test "a risk that's nearly certain or nearly impossible is printed as neither" with scenarios {
+  input = "bolts 2\nforbid 1 in 1\nchance 0.{"9".repeat(400)} at 1\nchance 1e-400 at 2"
+  with_tool(() => {
+    lines = single_spaced(run_command("- --plan 2", input: input).stdout)
+    expect lines.has("Chance of a forbidden cluster: >99.9999%")
+    expect lines.has("0 1 0 1.00000e-398% 0% 0%")
+    expect lines.has("1-2 3 3 >99.9999% >99.9999% 100%")
+    expect lines.has("2 2 >99.9999% 100%")
+    expect lines.last_items(2) == ["1 1 1.00000e-398% 100%", "2 2 0% 100%"]
+  })
+}
+
+test "ten bolts are ranked unless --top says otherwise" with scenarios {
+  with_tool(() => {
+    output = run_command("-", input: "bolts 12\nchance 1%\nforbid 2 in 2").stdout
+    expect output.contains("(the best 10 of 12)")
   })
 }
 

@@ -1,0 +1,65 @@
+// What `--exact` should print, by the model's numbers, with one space between a table's cells. It
+// takes its one percentage from figures.stet, which is proved to write that correctly.
+import ./figures
+import ./model { Suggestion, fraction }
+import ./ring { Ring }
+
+pub fn lines(ring: Ring, has_all_rows: Bool, top: Int, plan: Int?) -> List<Text> {
+  summary(ring) + breakdown(ring, has_all_rows) + advice(ring, top, plan)
+}
+
+fn summary(ring: Ring) -> List<Text> {
+  size = if ring.bolts.size == 1 { "1 bolt" } else { "{ring.bolts.size} bolts" }
+  weak = ring.bolts.count(bolt => bolt is :found_weak)
+  sound = ring.bolts.count(bolt => bolt is :found_sound)
+  rules = Set.of(ring.rules).keys()  // A line that's repeated changes nothing.
+  risk = model.risk(ring)
+  ["A ring of {size}, with {weak} found weak and {sound} found sound"]
+    + rules.map(rule => "Forbidden: {rule.weak} or more weak among any {rule.width} in a row")
+    + [
+      "",
+      "Chance of a forbidden cluster: {figures.percent(risk)}",
+      "Exactly: {fraction(risk)}",
+      "",
+    ]
+}
+
+fn breakdown(ring: Ring, has_all_rows: Bool) -> List<Text> {
+  rows = model.breakdown(ring, has_all_rows).map(line => {
+    weak = if line.fewest < line.most { "{line.fewest}-{line.most}" } else { "{line.fewest}" }
+    "{weak} {line.patterns} {line.forbidden} {fraction(line.chance)} {fraction(line.risk_share)} "
+      + (line.risk_if_so.map(fraction) else "-")
+  })
+
+  ["By number of weak bolts:", "Weak Patterns Forbidden Chance With a cluster Risk if so"]
+    + rows
+    + [""]
+}
+
+fn advice(ring: Ring, top: Int, plan: Int?) -> List<Text> {
+  if model.fitting_patterns(ring).all(pattern => model.has_cluster(ring.rules, pattern)) {
+    return [
+      "The bolts found weak already break a rule, so no check would lower the risk.",
+      "Once a weak bolt has been replaced, list it as sound.",
+    ]
+  }
+
+  ranked = model.ranking(ring)
+  if ranked.is_empty() { return ["No single check would lower the risk."] }
+  shown = min(top, ranked.size)
+  ranking =
+    ["Next bolt to check (the best {shown} of {ranked.size}):"] + checks("Rank", ranked[..shown])
+  max_checks = plan else return ranking
+  ranking
+    + ["", "Plan (each step takes the earlier bolts to be sound):"]
+    + checks("Step", model.plan(ring, max_checks))
+}
+
+fn checks(heading: Str, suggestions: [Suggestion]) -> List<Text> {
+  var rows: List<Text> = ["{heading} Bolt Risk if sound or replaced Risk if left weak"]
+  for index, check in suggestions {
+    rows.push("{index + 1} {check.number} {fraction(check.if_sound)} {fraction(check.if_weak)}")
+  }
+
+  rows
+}
