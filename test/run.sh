@@ -28,5 +28,11 @@ expect_text err 'line 4: "11"'
 expect_exit 2 "$PROGRAM" missing
 expect_text err 'no such file or folder'
 
+# Not every system has this device, which acts as a full disk.
+if [ -c /dev/full ]; then
+  expect_exit 3 sh -c '"$PROGRAM" ring > /dev/full'
+  expect_text err 'the output is incomplete'
+fi
+
 expect_exit 0 "$PROGRAM" --help
 expect_text out usage
