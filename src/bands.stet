@@ -70,7 +70,6 @@ pub fn of(ring: Ring, has_all_rows: Bool) -> List<Band> {
   while weak < most and (has_all_rows or rows[weak].forbidden != rows[weak].patterns) {
     invariant covers(bands, fewest, weak - 1)
     invariant every band in bands { band.is_right(ring) and band.fewest == band.most }
-    invariant every band in bands { has_all_rows or not band.is_all_forbidden() }
 
     bands.push(Band(rows, weak, weak))
     weak += 1

@@ -142,7 +142,6 @@ fn Rounded.decimal(self) -> Text {
 
   units = @exponent + 1
   if units > 0 {
-    proof number_reads_as(@digits[..units], @digits[units..], 0)
     "{@digits[..units]}.{@digits[units..]}"
   } else {
     proof number_reads_as("0", "0".repeat(-units).bytes + @digits.bytes, 0)

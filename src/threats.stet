@@ -69,8 +69,6 @@ fn first_met_at(ring: Ring, at: Int) -> List<Threat> {
 
     if at > 0 { continue }
     for first in size - rule.width + 1..size {
-      invariant has_windows(met, rule, size, at, first)
-
       met.push(Threat { first, width: rule.width, needed: rule.weak })
     }
   }

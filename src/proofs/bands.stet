@@ -13,7 +13,6 @@ proof fn findings_limit_the_count(ring: Ring, kind: Kind, weak: Int, decided: [B
   claim weight(ring.rules, bolt_odds(ring.bolts), kind, decided) == 0
 
   if ring.bolts.get(decided.size) is some(next) {
-    prove rest == [next] + ring.bolts[decided.size + 1..]
     if next is not :found_weak {
       findings_limit_the_count(ring, kind, weak, decided + [false])
     }
@@ -76,9 +75,7 @@ proof fn one_more_is_no_safer(ring: Ring, decided: [Bool], weak: Int) {
 
   if ring.bolts.get(decided.size) is some(next) {
     odds = counting_odds(ring.bolts)
-    prove ring.bolts[decided.size..] == [next] + ring.bolts[decided.size + 1..]
     meaning.safe_weight_splits(ring.rules, odds, decided, weak)
-    meaning.safe_weight_splits(ring.rules, odds, decided, weak + 1)
     meaning.safe_weight_only_falls(ring.rules, odds, decided + [false], decided + [true], weak)
     meaning.safe_weight_only_falls(ring.rules, odds, decided + [false], decided + [true], weak - 1)
     is_weak = next is :found_weak

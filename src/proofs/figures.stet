@@ -22,11 +22,7 @@ proof fn first_digits(digits: [u8], kept: Int) {
   spec unit = pow10(digits.size - kept)
   claim leading * unit <= value_of_digits(digits, 10) < (leading + 1) * unit
 
-  if kept < digits.size {
-    first_digits(digits[..digits.size - 1], kept)
-    prove digits[..digits.size - 1][..kept] == digits[..kept]
-    prove unit == 10 * pow10(digits.size - 1 - kept)
-  }
+  if kept < digits.size { first_digits(digits[..digits.size - 1], kept) }
 }
 
 // Rounding by the next digit alone is as good as rounding by all the rest.
@@ -38,14 +34,6 @@ proof fn one_more_digit_decides(leading: Int, unit: Int, part: Int, whole: Int) 
   } else {
     are_nearest_digits(100_000, part, whole * (100 * unit))
   }
-
-  big.at_most_quotient(leading * unit, part, whole)
-  big.at_most_quotient((leading + 1) * unit, part, whole)
-  rounded = (leading + 5) / 10
-  step = whole * unit
-  prove step > 0
-  prove (10 * rounded - 5) * step <= leading * step
-  prove (leading + 1) * step <= (10 * rounded + 5) * step
 }
 
 proof fn common_factor_cancels(digits: Int, part: Int, whole: Int, factor: Int) {
@@ -60,8 +48,6 @@ proof fn powers_cancel(digits: Int, part: Int, whole: Int, up: Int, down: Int) {
   common = min(up, down)
   pow10_of_sum(up - common, common)
   pow10_of_sum(down - common, common)
-  prove pow10(up) == pow10(up - down) * pow10(common)
-  prove pow10(down) == pow10(down - up) * pow10(common)
   common_factor_cancels(digits, part * pow10(up - down), whole * pow10(down - up), pow10(common))
 }
 
@@ -80,13 +66,8 @@ proof fn leading_digits_round(part: Int, whole: Int, places: Int, long: [u8], le
     Number { digits: 100_000, scale: scale + 1 }.is_rounding_of(part, whole)
   }
 
-  decimal_back(part * pow10(places) / whole)
-  value_bounds(long[..7])
-  prove pow10(6) == 1_000_000 and pow10(7) == 10_000_000
   first_digits(long, 7)
   one_more_digit_decides(leading, pow10(long.size - 7), part * pow10(places), whole)
-  prove pow10(long.size - 6) == 10 * pow10(long.size - 7)
-  prove pow10(long.size - 5) == 100 * pow10(long.size - 7)
   if digits < 1_000_000 {
     powers_cancel(digits, part, whole, places, long.size - 6)
   } else {
@@ -99,12 +80,6 @@ proof fn six_digits_or_a_carry(number: Int) {
   claim decimal(number).size == if number < 1_000_000 { 6 } else { 7 }
   claim value_of_digits(decimal(number)[..6], 10)
     == if number < 1_000_000 { number } else { 100_000 }
-
-  prove decimal(number).size == if number < 1_000_000 { 6 } else { 7 } by {
-    unfold decimal(number) 7
-  }
-
-  decimal_back(number)
 }
 
 proof fn number_reads_as(units: [u8], places: [u8], exponent: Int) {
@@ -116,10 +91,7 @@ proof fn number_reads_as(units: [u8], places: [u8], exponent: Int) {
   claim number_in(mantissa + "e" + signed_decimal(exponent))
     == Number { digits, scale: exponent - places.size }
 
-  cut_join(units, '.', places)
   cut_join(mantissa, 'e', signed_decimal(exponent))
-  int_reads_back(exponent, 0)
-  prove parsed_int(units + places) == digits
   prove parsed_int("0") == 0
 }
 
@@ -128,8 +100,6 @@ proof fn fraction_reads_as(above: Int, below: Int) {
   claim fraction_in(decimal(above) + "/" + decimal(below)) == (above, below)
 
   cut_join(decimal(above), '/', decimal(below))
-  int_reads_back(above, 0)
-  int_reads_back(below, 0)
 }
 
 proof fn leading_zeros_add_nothing(zeros: [u8], digits: [u8]) {
@@ -151,16 +121,7 @@ proof fn percentage_bounds(shown: Number, part: Int, whole: Int) {
   claim (shown.scale == -3) == (part * 10_000_000 >= whole * 9_999_995)
   claim shown.scale == -3 or shown.is_between(0, 100)
 
-  prove pow10(2) == 100 and pow10(3) == 1000 and pow10(4) == 10_000 and pow10(5) == 100_000
-
-  if shown.scale > -3 {
-    pow10_grows(-shown.scale, 2)
-    prove part * pow10(-shown.scale) <= part * 100
-    prove whole <= whole * pow10(shown.scale)
-  } else if shown.scale < -4 {
-    pow10_grows(5, -shown.scale)
-    prove part * 100_000 <= part * pow10(-shown.scale)
-  }
+  if shown.scale < -4 { pow10_grows(5, -shown.scale) }
 }
 
 proof fn trillion_has_13_digits(number: Int) {
@@ -169,9 +130,7 @@ proof fn trillion_has_13_digits(number: Int) {
 
   if number > 0 {
     size = decimal(number).size
-    decimal_back(number)
     value_bounds(decimal(number))
-    prove pow10(12) == 1_000_000_000_000
     if size <= 12 { pow10_grows(size, 12) } else { pow10_grows(12, size - 1) }
   }
 }

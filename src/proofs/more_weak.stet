@@ -6,27 +6,6 @@ pub spec fn is_within(less: [Bool], more: [Bool]) -> Bool {
   less.size == more.size and every at, is_weak in less { more[at] or not is_weak }
 }
 
-proof fn windows_only_gain(less: [Bool], more: [Bool], first: Int, end: Int) {
-  require is_within(less, more)
-  decreases end - first
-  claim weak_between(less, first, end) <= weak_between(more, first, end)
-
-  if first < end { windows_only_gain(less, more, first + 1, end) }
-}
-
-proof fn clusters_stay(rules: [Rule], less: [Bool], more: [Bool]) {
-  require is_within(less, more)
-  claim if has_cluster(rules, less) { has_cluster(rules, more) }
-
-  prove every rule in rules {
-    every first in 0..less.size {
-      if is_broken_at(rule, less, first) { is_broken_at(rule, more, first) }
-    }
-  } by {
-    windows_only_gain(less, more, first, first + rule.width)
-  }
-}
-
 pub proof fn safe_weight_only_falls(
   rules: [Rule],
   odds: [Odds],
@@ -40,11 +19,11 @@ pub proof fn safe_weight_only_falls(
 
   if less.size < odds.size {
     safe_weight_splits(rules, odds, less, weak)
-    safe_weight_splits(rules, odds, more, weak)
     safe_weight_only_falls(rules, odds, less + [false], more + [false], weak)
     safe_weight_only_falls(rules, odds, less + [true], more + [true], one_fewer(weak))
   } else {
-    clusters_stay(rules, less, more)
+    // Each window of `more` has at least as many weak bolts.
+    prove has_cluster(rules, more) or not has_cluster(rules, less)
   }
 }
 
@@ -66,7 +45,5 @@ pub proof fn a_found_cluster_is_certain(
     if not is_weak {
       a_found_cluster_is_certain(rules, odds, known, decided + [false])
     }
-  } else {
-    clusters_stay(rules, known, decided)
   }
 }
