@@ -13,9 +13,10 @@
    break a rule.
 2. A cluster that crosses the point where numbering starts counts like any other.
 3. A pattern that breaks several rules, or one rule in several places, is counted once.
-4. The breakdown by number of weak bolts adds up to the overall chance.
-5. A bolt that has been inspected is never suggested again, and no bolt is ranked above one that
-   would leave less risk.
+4. The breakdown by number of weak bolts adds up to the overall chance before it's rounded, whether
+   or not several numbers share a row.
+5. A bolt that has been inspected is never suggested again, none is listed twice in the ranking or
+   in a plan, and no bolt is ranked above one that would leave less risk.
 6. Rotating all the input around the ring leaves the overall chance unchanged.
 7. A risk that's possible is never shown as 0%, and one that isn't certain is never shown as 100%.
 

@@ -95,19 +95,42 @@ cores, each of these took under 150 MB:
 | 1000 | 3 in 7 | 9 s |
 
 ## What's proved, and what's tested
-These are proved for every ring, from the ring as it was read to the exact numbers before they're
-printed, for any run that finishes. src/meaning.stet defines the sums that they speak of.
-- The overall chance is the sum over all the patterns that fit the findings and break a rule. Each
-  counts once, and a cluster may cross the point where numbering starts.
-- Rotating the ring leaves that chance unchanged.
-- For each number of weak bolts, Patterns, Forbidden, Chance and With a cluster are exact, and the
-  last adds up to the overall chance.
-- The ranking has just those uninspected bolts whose check would lower the risk. Both risks beside
-  each are exact, and no bolt is above one that would leave less.
-- A plan has no bolt that was inspected, and none twice.
+These are proved for every ring, from the ring as it was read, for any run that finishes.
+src/meaning.stet defines the sums that they speak of, and `stet prove --list-claims` lists them.
 
-These are only tested: reading the file, rounding and printing, the Risk if so column, the row that
-stands for several counts, the order of ties, and that each step of a plan is the best one and shows
-the right risks. Tests also compare small rings with a model that looks at every pattern.
+**The overall chance**
+- It's the sum over all the patterns that fit the findings and break a rule. Each counts once, and a
+  cluster may cross the point where numbering starts.
+- Rotating the ring leaves it unchanged.
 
-Indexes, and that no chance falls outside 0 to 1, are checked as the program runs.
+**The breakdown,** with or without `--all-rows`
+- Each number of weak bolts that the findings allow is in just one row, in order. Numbers share a
+  row just where every pattern is forbidden, and never with `--all-rows`.
+- Every column of every row is exact before it's rounded, and With a cluster then adds up to the
+  overall chance. Risk if so is left out just where the row has no chance.
+
+**The ranking and the plan**
+- The ranking has just those uninspected bolts whose check would lower the risk, each once. Both
+  risks beside each are exact, no bolt is above one that would leave less, and ties go to the lower
+  number.
+- Each step of a plan is the bolt that would be ranked first once the earlier steps are sound, with
+  the exact risks for that ring. No bolt in it was inspected, and none comes twice.
+- A plan has as many steps as were asked for, or fewer once no single check would lower the risk.
+- If the bolts found weak already break a rule, no single check would lower the risk.
+
+**The figures**
+- Only the impossible is written as 0%, and only the certain as 100%. Any other percentage is
+  `>99.9999%` or reads as a number strictly between the two, so `100.000%` can't appear.
+- A rounded percentage or count is the nearest number of six digits, with halves going up.
+  `>99.9999%` stands for just those that would round to 100%.
+- The overall chance, and each chance and count in a row, is written that way from its own number,
+  or as an exact fraction or count. A suggested bolt is written as its own number.
+
+These are checked as the program runs, and stop it if they fail: indexes, that no chance falls
+outside 0 to 1, and that reducing a fraction leaves no remainder. Given that last check, a
+fraction's text is proved to have its chance's exact value.
+
+These are only tested: reading the file and the options, that a fraction's terms are the lowest, and
+putting the report together, which covers its wording, the rows' labels, which rows and tables it
+prints, the cut at `--top` and the layout. For generated rings of up to nine bolts, a test runs the
+whole command with `--exact`, and compares every line with a model that looks at every pattern.
