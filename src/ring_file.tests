@@ -54,6 +54,13 @@ test "a file saved on Windows is read" {
   expect parse("\u{feff}" + valid.replace("\n", "\r\n")) == parse(valid)
 }
 
+const odd_break = "lines have to end with LF or CR LF, but this has another kind of line break"
+
+test "a finding isn't lost in a comment that ends with a lone CR" {
+  expect mistake_in(valid + "sound 1 # Monday\rweak 3 4\r")
+    == Mistake { line: 4, message: odd_break }
+}
+
 test "saying the same thing twice changes nothing" {
   line = each("chance 0.02\n", "chance 5% at 1\n", "forbid 2 in 3\n", "weak 1\n", "sound 1\n")
   expect parse(valid + line + line) == parse(valid + line)
