@@ -61,6 +61,28 @@ test "a finding isn't lost in a comment that ends with a lone CR" {
     == Mistake { line: 4, message: odd_break }
 }
 
+// These and CR LF are all that Unicode counts as a line break.
+const line_breaks: List<Text> = ["\n", "\r", "\u{b}", "\u{c}", "\u{85}", "\u{2028}", "\u{2029}"]
+
+test "no line is lost, whatever ends the one before it" (sketch: Sketch, pick: u8, remark: Text?) {
+  file = model.file_for(sketch.ring(), 0)
+  lines = file.lines()
+  next = 1 + Int(pick) % (lines.size - 1)
+  comment = remark.map(text => " #{on_one_line(text)}") else ""
+  ending = each(line_breaks + ["\r\n"])
+  changed = lines[..next].join("\n") + comment + ending + lines[next..].join("\n")
+  if ending.ends_with("\n") {
+    expect parse(changed) == parse(file)
+  } else {
+    expect mistake_in(changed)?.line == next
+  }
+}
+
+fn on_one_line(take text: Text) -> Text {
+  for line_break in line_breaks { text = text.replace(line_break, " ") }
+  text
+}
+
 test "saying the same thing twice changes nothing" {
   line = each("chance 0.02\n", "chance 5% at 1\n", "forbid 2 in 3\n", "weak 1\n", "sound 1\n")
   expect parse(valid + line + line) == parse(valid + line)
