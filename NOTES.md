@@ -23,6 +23,8 @@
 ## Other rules
 - A finding overrides a bolt's chance. Each bolt needs one or the other, and nothing is guessed.
 - A line may be repeated, but two different chances or findings for one bolt are refused.
+- Lines end with LF or CR LF. A line with another kind of break inside it, such as a lone CR, is
+  refused, even if that's in a comment.
 - A bolt whose chance is 0 or 1 is still uninspected, and Patterns counts it both ways.
 - The number of weak bolts includes those that were found. Numbers that the findings rule out have
   no row, and one that has no chance shows `-` for Risk if so.

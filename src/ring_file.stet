@@ -20,9 +20,7 @@ type Draft {
 pub fn parse(text: Str) -> Ring {
   var draft: Draft? = none
   for index, line in text.trim_prefix("\u{feff}").lines() {
-    words = line.cut('#').0.words().list()
-    if words.is_empty() { continue }
-    read_line(edit draft, words) catch e { fail Mistake { line: index + 1, message: e.message } }
+    read_line(edit draft, line) catch e { fail Mistake { line: index + 1, message: e.message } }
   }
 
   (draft else fail Mistake { line: none, message: size_comes_first }).finish()
@@ -30,10 +28,24 @@ pub fn parse(text: Str) -> Ring {
 
 const size_comes_first = "the ring's size has to come first, as in \"bolts 24\""
 
-fn read_line(edit draft: Draft?, words: [Str]) {
+fn read_line(edit draft: Draft?, line: Str) {
+  if line.trim().char_list().any(is_odd_line_break) {
+    fail BadLine {
+      message: "lines have to end with LF or CR LF, but this has another kind of line break",
+    }
+  }
+
+  words = line.cut('#').0.words().list()
+  if words.is_empty() { return }
   if edit draft is some(begun) { return begun.add(words[0], words[1..]) }
   ["bolts", size] = words else fail BadLine { message: size_comes_first }
   draft = Draft { size: parse_count(size) }
+}
+
+// Only some editors show these as a new line. So what follows one may be meant as a finding, or as
+// more of a comment, and either guess could hide a risk.
+fn is_odd_line_break(char: Char) -> Bool {
+  char is '\r' | '\u{b}' | '\u{c}' | '\u{85}' | '\u{2028}' | '\u{2029}'
 }
 
 fn Draft.add(edit self, keyword: Str, words: [Str]) {

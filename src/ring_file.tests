@@ -54,6 +54,10 @@ test "a file saved on Windows is read" {
   expect parse("\u{feff}" + valid.replace("\n", "\r\n")) == parse(valid)
 }
 
+test "a spare CR or a page break between lines is harmless" {
+  expect parse(valid.replace("\n", each("\r\r\n", "\n\r", "\n\u{c}\n"))) == parse(valid)
+}
+
 const odd_break = "lines have to end with LF or CR LF, but this has another kind of line break"
 
 test "a finding isn't lost in a comment that ends with a lone CR" {
