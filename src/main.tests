@@ -84,6 +84,14 @@ test "a risk that's nearly certain or nearly impossible is printed as neither" w
   })
 }
 
+// Any two of the four bolts that are left would make eight with the six that were found.
+test "a wide rule is no trouble once few bolts are left to inspect" with scenarios {
+  input = "bolts 48\nforbid 8 in 20\nchance 1/2\nweak 1-6\nsound 7-44"
+  with_tool(() => {
+    expect run_command("-", input: input).stdout.contains("Exactly: 11/16\n")
+  })
+}
+
 test "ten bolts are ranked unless --top says otherwise" with scenarios {
   with_tool(() => {
     output = run_command("-", input: "bolts 12\nchance 1%\nforbid 2 in 2").stdout
