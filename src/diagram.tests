@@ -1,4 +1,4 @@
-import ./model
+import ./model { Sketch }
 import ./ring { Rule }
 
 fn Diagram.has_path(self, pattern: [Bool]) -> Bool {
@@ -25,6 +25,15 @@ test "every pair of rules on seven bolts" {
   rules = model.all_rules(7)
   for index, first in rules {
     for second in rules[..=index] { expect_a_path_for_each_safe_pattern(7, [first, second]) }
+  }
+}
+
+test "no path is spent on a pattern that the findings rule out" (sketch: Sketch) {
+  ring = sketch.ring()
+  diagram = Diagram(ring, 0, [])
+  safe = Set.of(model.fitting_patterns(ring).filter(fit => not model.has_cluster(ring.rules, fit)))
+  for pattern in model.all_patterns(ring.bolts.size) {
+    expect diagram.has_path(pattern) == safe.has(pattern)
   }
 }
 

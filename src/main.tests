@@ -1,7 +1,8 @@
 // These tests run the real main on a simulated machine.
 import server/scenarios { CommandResult, run_command, start_command }
-import ./model { Sketch }
+import ./model { LongSketch, Sketch }
 import ./model_report
+import ./ring { Ring }
 
 // This is small enough to work out by hand. It's safe if bolt 5 is sound, and 3 and 4 aren't both
 // weak, which has a chance of 9/10 * (1 - 1/2 * 1/5).
@@ -56,7 +57,15 @@ test "the whole report is the model's" (
   top: FewBolts,
   plan: FewBolts?,
 ) with scenarios {
-  ring = sketch.ring()
+  expect_models_report(sketch.ring(), start, has_all_rows, top, plan)
+}
+
+test "so is a long ring's, under any rule, once few bolts are left to inspect" (sketch: LongSketch)
+    with scenarios {
+  expect_models_report(sketch.ring(), 0, false, 10, 1)
+}
+
+fn expect_models_report(ring: Ring, start: Size, has_all_rows: Bool, top: Int, plan: Int?) {
   var command = "- --exact --top {top}"
   if has_all_rows { command.add(" --all-rows") }
   if plan is some(max_checks) { command.add(" --plan {max_checks}") }

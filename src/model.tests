@@ -57,6 +57,29 @@ pub fn Sketch.ring(self) -> Ring {
   Ring { bolts: @bolts[..size].map(bolt => bolt.bolt()), rules }
 }
 
+// One bolt of any kind, and then some that were found weak, and some that were found sound.
+data Stretch { bolt: BoltSketch, weak: Int where 0 <= it <= 2, sound: Digit }
+
+// The same for a ring of up to 72 bolts, of which at most six are uninspected.
+pub data LongSketch { stretches: [Stretch; 6], turn: u8, spare_weak: Digit, width: u8 }
+
+// The rule asks for a few more weak bolts than any window has been found to have, if it has room.
+pub fn LongSketch.ring(self) -> Ring {
+  unturned = @stretches.flat_map(
+    stretch => [stretch.bolt.bolt()]
+      + List.filled(stretch.weak, Bolt.found_weak)
+      + List.filled(stretch.sound, Bolt.found_sound)
+  )
+
+  turn = Int(@turn) % unturned.size
+  bolts = unturned[turn..] + unturned[..turn]
+  width = (Int(@width) + 19) % bolts.size + 1
+  found = bolts.map(bolt => bolt is :found_weak)
+  var weak = 1
+  while weak < width and has_cluster([Rule { weak, width }], found) { weak += 1 }
+  Ring { bolts, rules: [Rule { weak: min(weak + @spare_weak % 4, width), width }] }
+}
+
 // Generated numbers are often 0. That stands for "3 in 4" and not "1 in 1", which says little.
 fn sketched_rule(numbers: (u8, u8), size: Int) -> Rule {
   width = (Int(numbers.0) + 3) % size + 1
@@ -78,10 +101,13 @@ fn uninspected(yes: u64, no: u64) -> Bolt {
 }
 
 pub fn fitting_patterns(ring: Ring) -> List<List<Bool>> {
-  var patterns = all_patterns(ring.bolts.size)
-  for at, bolt in ring.bolts {
-    if bolt is :found_weak { patterns.retain(pattern => pattern[at]) }
-    if bolt is :found_sound { patterns.retain(pattern => not pattern[at]) }
+  var patterns: List<List<Bool>> = [[]]
+  for bolt in ring.bolts {
+    patterns = patterns.flat_map(start => match bolt {
+      :uninspected(_) => [start + [false], start + [true]].list()
+      :found_weak => [start + [true]].list()
+      :found_sound => [start + [false]].list()
+    })
   }
 
   patterns
