@@ -1,13 +1,14 @@
 // A decision diagram of the *safe* patterns, which are those that break no rule. It has a layer for
-// each bolt, and one path from top to bottom for each safe pattern. Patterns that leave the same
-// threats share a node, so it has far fewer nodes than there are patterns.
+// each bolt, and one path from top to bottom for each safe pattern that fits the findings. Patterns
+// that leave the same threats share a node, so it has far fewer nodes than there are patterns.
 part proofs/diagram
 
 import ./meaning { Odds, one_fewer, safe_weight, safe_weight_splits }
 import ./ring { Ring }
-import ./threats { Threat, after_bolt, follows, summarizes }
+import ./threats { Threat, after_bolt, fits, follows, summarizes }
 
-// The node that comes next, as an index in the layer below. It's none if a rule is broken.
+// The node that comes next, as an index in the layer below. It's none if a rule is broken or a
+// finding is contradicted.
 pub data Node { if_sound: Size?, if_weak: Size? }
 
 pub fn Node.next(self, is_weak: Bool) -> Size? {

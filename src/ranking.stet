@@ -81,7 +81,7 @@ pub fn rank(ring: Ring) -> List<Prospect> {
 
   now = risk.overall(ring)
   var ranked = List<Prospect>()
-  for at, prospect in risk.prospects(ring) {
+  for at, found in risk.prospects(ring) {
     invariant is_best_first(ranked) and has_ties_in_order(ranked)
     invariant every done in ranked {
       done.at < at and is_worth_checking(ring, done.at) and done.is_right(ring)
@@ -91,7 +91,7 @@ pub fn rank(ring: Ring) -> List<Prospect> {
       if is_worth_checking(ring, done) { ranked.any(each => each.at == done) }
     }
 
-    if ring.bolts[at] is :uninspected(_) and prospect.if_sound.is_below(now) {
+    if found is some(prospect) and prospect.if_sound.is_below(now) {
       insert_in_order(edit ranked, prospect)
     }
   }

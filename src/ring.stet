@@ -11,6 +11,11 @@ pub type Bolt = uninspected(weakness: Chance) | found_weak | found_sound
 pub data Ring { bolts: List<Bolt>, rules: List<Rule> }
   where bolts.size > 0, rules.all(rule => rule.width <= bolts.size)
 
+// Returns false if the bolt has been found to be otherwise.
+pub fn Bolt.may_be(self, is_weak: Bool) -> Bool {
+  if is_weak { self is not :found_sound } else { self is not :found_weak }
+}
+
 // Returns the chance that the bolt is weak.
 pub fn Bolt.weakness(self) -> Chance {
   match self {

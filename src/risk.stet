@@ -40,10 +40,13 @@ pub spec fn Prospect.is_right(self, ring: Ring) -> Bool {
     and is_risk(@if_weak, ring.rules, after_finding(bolt_odds(ring.bolts), @at, true))
 }
 
-// Returns a prospect for each bolt, in order.
-pub fn prospects(ring: Ring) -> List<Prospect> {
+// Returns each bolt's prospect, in order, or none for one that has been inspected.
+pub fn prospects(ring: Ring) -> List<Prospect?> {
   claim result.size == ring.bolts.size
-  claim every at, prospect in result { prospect.at == at and prospect.is_right(ring) } by {
+  claim every at, bolt in ring.bolts { (result[at] is not none) == (bolt is :uninspected(_)) }
+  claim every at, found in result {
+    if found is some(prospect) { prospect.at == at and prospect.is_right(ring) }
+  } by {
     risk_after_finding(ring, at, false)
     risk_after_finding(ring, at, true)
   }
@@ -52,6 +55,7 @@ pub fn prospects(ring: Ring) -> List<Prospect> {
   whole = whole_weight(chances)
   outcomes = safe.by_finding(ring, chances)
   List.filled_by(chances.size, at => {
+    if ring.bolts[at] is not :uninspected(_) { return none }
     others = chance.quotient(whole, chances[at].whole())
     Prospect {
       at,

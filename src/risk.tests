@@ -74,7 +74,9 @@ test "a large ring's breakdown adds up to its risk" {
 test "each prospect is the model's risk after that finding" (sketch: Sketch, pick: u8) {
   ring = sketch.ring()
   at = Int(pick) % ring.bolts.size
-  prospect = prospects(ring)[at]
+  found = prospects(ring)[at]
+  expect (found is none) == (ring.bolts[at] is :found_weak | :found_sound)
+  prospect = found else return
   expect prospect.at == at
   expect prospect.if_sound.in_lowest_terms() == model.risk_after_finding(ring, at, :found_sound)
   expect prospect.if_weak.in_lowest_terms() == model.risk_after_finding(ring, at, :found_weak)

@@ -5,22 +5,27 @@
 // separately, which takes far less memory, and uses every core.
 //
 // Each public function gives what its namesake in weights.stet would for the whole ring's diagram.
+// The chances have to agree with the findings, since no pattern that contradicts one is weighed.
 part proofs/safe
 
 import big { Nat }
 import parallel
 import ./chance { Chance }
-import ./diagram { Diagram }
+import ./diagram { Diagram, heeds_findings }
 import ./meaning { Odds, after_finding, chance_odds, safe_weight }
 import ./ring { Ring }
-import ./threats { Threat, after_bolt, summarizes }
+import ./threats { Threat, after_bolt, fits, summarizes }
 import ./weights { Outcomes, blend, value_at }
 
-// The bolts before `at` have been decided. `threats` is none if they've broken a rule.
+// The bolts before `at` have been decided. `threats` is none if they've broken a rule or
+// contradicted a finding.
 data Branch { at: Size, threats: List<Threat>?, decided: ProofOnly<List<Bool>> }
 
 spec fn Branch.is_part_of(self, ring: Ring) -> Bool {
-  @at < ring.bolts.size and @decided.size == @at and summarizes(ring, @threats, @decided)
+  @at < ring.bolts.size
+    and @decided.size == @at
+    and fits(ring, @decided)
+    and summarizes(ring, @threats, @decided)
 }
 
 fn whole_ring() -> Branch {
@@ -32,7 +37,9 @@ fn whole_ring() -> Branch {
 
 fn Branch.next(self, ring: Ring, is_weak: Bool) -> Branch {
   claim result.decided == @decided + [is_weak]
-  claim if @is_part_of(ring) and @at + 1 < ring.bolts.size { result.is_part_of(ring) }
+  claim if @is_part_of(ring) and @at + 1 < ring.bolts.size and ring.bolts[@at].may_be(is_weak) {
+    result.is_part_of(ring)
+  }
 
   threats = if @threats is some(before) { after_bolt(ring, before, @at, is_weak) } else { none }
   Branch { at: @at + 1, threats, decided: proof_only(@decided + [is_weak]) }
@@ -46,14 +53,16 @@ fn Branch.should_split(self, ring: Ring) -> Bool {
 
 pub fn total(ring: Ring, chances: [Chance]) -> Nat {
   require chances.size == ring.bolts.size
-  claim result.value() == safe_weight(ring.rules, chance_odds(chances), [], none)
+  claim if heeds_findings(ring, chance_odds(chances)) {
+    result.value() == safe_weight(ring.rules, chance_odds(chances), [], none)
+  }
 
   total_from(ring, chances, whole_ring())
 }
 
 fn total_from(ring: Ring, chances: [Chance], branch: Branch) -> Nat {
   require chances.size == ring.bolts.size
-  claim if branch.is_part_of(ring) {
+  claim if branch.is_part_of(ring) and heeds_findings(ring, chance_odds(chances)) {
     result.value() == safe_weight(ring.rules, chance_odds(chances), branch.decided, none)
   } by {
     branch_weights(ring, chances, branch, none)
@@ -76,7 +85,9 @@ fn total_from(ring: Ring, chances: [Chance], branch: Branch) -> Nat {
 pub fn by_count(ring: Ring, chances: [Chance]) -> List<Nat> {
   require chances.size == ring.bolts.size
   claim every weak: Size {
-    value_at(result, weak) == safe_weight(ring.rules, chance_odds(chances), [], weak)
+    if heeds_findings(ring, chance_odds(chances)) {
+      value_at(result, weak) == safe_weight(ring.rules, chance_odds(chances), [], weak)
+    }
   }
 
   by_count_from(ring, chances, whole_ring())
@@ -85,7 +96,7 @@ pub fn by_count(ring: Ring, chances: [Chance]) -> List<Nat> {
 fn by_count_from(ring: Ring, chances: [Chance], branch: Branch) -> List<Nat> {
   require chances.size == ring.bolts.size
   claim every weak: Size {
-    if branch.is_part_of(ring) {
+    if branch.is_part_of(ring) and heeds_findings(ring, chance_odds(chances)) {
       value_at(result, weak) == safe_weight(ring.rules, chance_odds(chances), branch.decided, weak)
     }
   } by {
@@ -108,7 +119,10 @@ fn by_count_from(ring: Ring, chances: [Chance], branch: Branch) -> List<Nat> {
 
 pub fn by_finding(ring: Ring, chances: [Chance]) -> List<Outcomes> {
   require chances.size == ring.bolts.size
-  claim result.size == chances.size and are_safe_outcomes(result, ring, chance_odds(chances), [])
+  claim result.size == chances.size
+  claim if heeds_findings(ring, chance_odds(chances)) {
+    are_safe_outcomes(result, ring, chance_odds(chances), [])
+  }
 
   by_finding_from(ring, chances, whole_ring())
 }
@@ -116,7 +130,7 @@ pub fn by_finding(ring: Ring, chances: [Chance]) -> List<Outcomes> {
 fn by_finding_from(ring: Ring, chances: [Chance], branch: Branch) -> List<Outcomes> {
   require chances.size == ring.bolts.size
   claim result.size == chances.size - branch.at
-  claim if branch.is_part_of(ring) {
+  claim if branch.is_part_of(ring) and heeds_findings(ring, chance_odds(chances)) {
     are_safe_outcomes(result, ring, chance_odds(chances), branch.decided)
   }
 
@@ -137,7 +151,7 @@ fn by_finding_from(ring: Ring, chances: [Chance], branch: Branch) -> List<Outcom
   )
 
   outcomes = weights.blend_outcomes(chances[at], chances[at + 1], if_sound, if_weak)
-  prove if branch.is_part_of(ring) {
+  prove if branch.is_part_of(ring) and heeds_findings(ring, chance_odds(chances)) {
     are_safe_outcomes(outcomes, ring, chance_odds(chances), branch.decided)
   } by {
     split_outcomes(ring, chance_odds(chances), branch.decided, if_sound, if_weak, outcomes)

@@ -9,10 +9,14 @@ import ./ring { Ring, Rule }
 pub data Threat { first: Int, width: Int, needed: Int } where needed >= 1
 
 // Takes the threats that the bolts before `at` have left, which at position 0 is an empty list.
-// Returns those that are left after this bolt, or none if it completes a forbidden cluster.
+// Returns those that are left after this bolt, or none if it completes a forbidden cluster or
+// contradicts its finding.
 pub fn after_bolt(ring: Ring, threats: [Threat], at: Int, is_weak: Bool) -> List<Threat>? {
   require 0 <= at < ring.bolts.size
   claim follows(ring, threats, at, is_weak, result)
+
+  // Such a pattern weighs nothing, but following it would double the work for each inspected bolt.
+  if not ring.bolts[at].may_be(is_weak) { return none }
 
   size = ring.bolts.size
   met = first_met_at(ring, at)

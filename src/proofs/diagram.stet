@@ -21,11 +21,18 @@ pub spec fn Level.paths(self, node: Size?, weak: Int?) -> Int {
   odds.no * below.paths(here.if_sound, weak) + odds.yes * below.paths(here.if_weak, one_fewer(weak))
 }
 
-// Whatever the odds are, the paths weigh what the safe patterns that start with `decided` do.
+// The odds give no weight to anything that a finding rules out.
+pub spec fn heeds_findings(ring: Ring, odds: [Odds]) -> Bool {
+  odds.size == ring.bolts.size and every at, bolt in ring.bolts {
+    (bolt.may_be(true) or odds[at].yes == 0) and (bolt.may_be(false) or odds[at].no == 0)
+  }
+}
+
+// For any such odds, the paths weigh what the safe patterns that start with `decided` do.
 pub spec fn Diagram.continues(self, ring: Ring, decided: [Bool]) -> Bool {
   every odds: [Odds] {
     every weak: Int? {
-      if odds.size == ring.bolts.size and decided.size <= odds.size {
+      if heeds_findings(ring, odds) and fits(ring, decided) {
         @level(odds[decided.size..], 0).paths(0, weak)
           == safe_weight(ring.rules, odds, decided, weak)
       }
@@ -92,7 +99,7 @@ proof fn right_layers_continue(
 
   prove every odds: [Odds] {
     every weak: Int? {
-      if odds.size == ring.bolts.size {
+      if heeds_findings(ring, odds) and fits(ring, decided) {
         diagram.level(odds[decided.size..], 0).paths(0, weak)
           == safe_weight(ring.rules, odds, decided, weak)
       }
@@ -112,7 +119,7 @@ proof fn paths_are_safe_patterns(
   node: Size?,
   weak: Int?,
 ) {
-  require odds.size == ring.bolts.size, 0 <= start <= decided.size <= odds.size
+  require heeds_findings(ring, odds), fits(ring, decided), 0 <= start <= decided.size
   require diagram.layers.size == odds.size - start,
     are_right_layers(ring, start, diagram.layers, history)
   require if node is some(index) {
@@ -130,26 +137,31 @@ proof fn paths_are_safe_patterns(
   if node is some(index) {
     if decided.size < odds.size {
       here = diagram.layers[depth][index]
-      paths_are_safe_patterns(
-        ring,
-        diagram,
-        history,
-        odds,
-        start,
-        decided + [false],
-        here.if_sound,
-        weak,
-      )
-      paths_are_safe_patterns(
-        ring,
-        diagram,
-        history,
-        odds,
-        start,
-        decided + [true],
-        here.if_weak,
-        one_fewer(weak),
-      )
+      if ring.bolts[decided.size].may_be(false) {
+        paths_are_safe_patterns(
+          ring,
+          diagram,
+          history,
+          odds,
+          start,
+          decided + [false],
+          here.if_sound,
+          weak,
+        )
+      }
+
+      if ring.bolts[decided.size].may_be(true) {
+        paths_are_safe_patterns(
+          ring,
+          diagram,
+          history,
+          odds,
+          start,
+          decided + [true],
+          here.if_weak,
+          one_fewer(weak),
+        )
+      }
     }
   } else {
     nothing_safe_follows(ring, odds, decided, weak)
@@ -157,12 +169,14 @@ proof fn paths_are_safe_patterns(
 }
 
 pub proof fn nothing_safe_follows(ring: Ring, odds: [Odds], decided: [Bool], weak: Int?) {
-  require summarizes(ring, none, decided), decided.size <= odds.size, odds.size == ring.bolts.size
+  require summarizes(ring, none, decided), heeds_findings(ring, odds), fits(ring, decided)
   decreases odds.size - decided.size
   claim safe_weight(ring.rules, odds, decided, weak) == 0
 
-  if decided.size < odds.size {
-    nothing_safe_follows(ring, odds, decided + [false], weak)
-    nothing_safe_follows(ring, odds, decided + [true], one_fewer(weak))
+  if ring.bolts.get(decided.size) is some(next) {
+    if next.may_be(false) { nothing_safe_follows(ring, odds, decided + [false], weak) }
+    if next.may_be(true) {
+      nothing_safe_follows(ring, odds, decided + [true], one_fewer(weak))
+    }
   }
 }

@@ -3,7 +3,7 @@ part of safe
 
 // There's a claim for each thing that a branch may do: end, become a diagram or split.
 proof fn branch_weights(ring: Ring, chances: [Chance], branch: Branch, weak: Int?) {
-  require chances.size == ring.bolts.size, branch.is_part_of(ring)
+  require heeds_findings(ring, chance_odds(chances)), branch.is_part_of(ring)
 
   spec odds = chance_odds(chances)
   claim if branch.threats is none { safe_weight(ring.rules, odds, branch.decided, weak) == 0 } by {
@@ -21,7 +21,8 @@ proof fn branch_weights(ring: Ring, chances: [Chance], branch: Branch, weak: Int
       )
 }
 
-// The outcomes are those of the bolts that come after `decided`.
+// The outcomes are those of the bolts that come after `decided`. One that contradicts a finding
+// means nothing.
 pub spec fn are_safe_outcomes(
   outcomes: [Outcomes],
   ring: Ring,
@@ -30,9 +31,15 @@ pub spec fn are_safe_outcomes(
 ) -> Bool {
   every later, pair in outcomes {
     every is_weak: Bool {
-      pair.value(is_weak) == safe_outcome(ring, odds, decided, later, is_weak)
+      if may_be_found(ring, decided.size + later, is_weak) {
+        pair.value(is_weak) == safe_outcome(ring, odds, decided, later, is_weak)
+      }
     }
   }
+}
+
+spec fn may_be_found(ring: Ring, at: Int, is_weak: Bool) -> Bool {
+  ring.bolts.get(at) is some(bolt) and bolt.may_be(is_weak)
 }
 
 pub spec fn safe_outcome(
@@ -52,7 +59,10 @@ proof fn branch_outcomes(ring: Ring, chances: [Chance], branch: Branch) {
   spec odds = chance_odds(chances)
   claim every later: Size {
     every is_weak: Bool {
-      if branch.is_part_of(ring) and branch.threats is none {
+      if branch.is_part_of(ring)
+          and heeds_findings(ring, odds)
+          and branch.threats is none
+          and may_be_found(ring, branch.at + later, is_weak) {
         safe_outcome(ring, odds, branch.decided, later, is_weak) == 0
       }
     }
@@ -68,13 +78,17 @@ proof fn branch_outcomes(ring: Ring, chances: [Chance], branch: Branch) {
   claim every rest: Diagram {
     every later: Size {
       every is_weak: Bool {
-        if branch.is_part_of(ring) and rest.continues(ring, branch.decided) {
+        if branch.is_part_of(ring)
+            and heeds_findings(ring, odds)
+            and rest.continues(ring, branch.decided)
+            and may_be_found(ring, branch.at + later, is_weak) {
           weights.outcome(rest, chance_odds(chances[branch.at..]), later, is_weak)
             == safe_outcome(ring, odds, branch.decided, later, is_weak)
         }
       }
     }
   } by {
+    prove heeds_findings(ring, after_finding(odds, branch.at + later, is_weak))
     prove after_finding(chance_odds(chances[branch.at..]), later, is_weak)
       == after_finding(odds, branch.at + later, is_weak)[branch.at..]
   }
@@ -92,18 +106,26 @@ proof fn split_outcomes(
 
   require at + 1 < odds.size,
     weights.are_blended_outcomes(blended, odds[at], odds[at + 1], if_sound, if_weak)
-  require are_safe_outcomes(if_sound, ring, odds, decided + [false])
-  require are_safe_outcomes(if_weak, ring, odds, decided + [true])
+  require heeds_findings(ring, odds)
+  require if ring.bolts[at].may_be(false) {
+    are_safe_outcomes(if_sound, ring, odds, decided + [false])
+  }
+
+  require if ring.bolts[at].may_be(true) {
+    are_safe_outcomes(if_weak, ring, odds, decided + [true])
+  }
 
   claim are_safe_outcomes(blended, ring, odds, decided)
 
-  outcomes_give_total(ring, odds, decided + [false], if_sound)
-  outcomes_give_total(ring, odds, decided + [true], if_weak)
+  if ring.bolts[at].may_be(false) { outcomes_give_total(ring, odds, decided + [false], if_sound) }
+  if ring.bolts[at].may_be(true) { outcomes_give_total(ring, odds, decided + [true], if_weak) }
   meaning.a_finding_decides(ring.rules, odds, decided, false)
   meaning.a_finding_decides(ring.rules, odds, decided, true)
   prove every later in 1..blended.size {
     every is_weak: Bool {
-      blended[later].value(is_weak) == safe_outcome(ring, odds, decided, later, is_weak)
+      if may_be_found(ring, at + later, is_weak) {
+        blended[later].value(is_weak) == safe_outcome(ring, odds, decided, later, is_weak)
+      }
     }
   } by {
     meaning.safe_weight_splits(ring.rules, after_finding(odds, at + later, is_weak), decided, none)
@@ -111,7 +133,8 @@ proof fn split_outcomes(
 }
 
 proof fn outcomes_give_total(ring: Ring, odds: [Odds], decided: [Bool], outcomes: [Outcomes]) {
-  require decided.size < odds.size,
+  require heeds_findings(ring, odds),
+    decided.size < odds.size,
     outcomes.size > 0,
     are_safe_outcomes(outcomes, ring, odds, decided)
   claim safe_weight(ring.rules, odds, decided, none)

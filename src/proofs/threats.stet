@@ -1,17 +1,23 @@
 // What a list of threats says about a whole pattern.
 part of threats
 
-// The threats stand in for the bolts that are decided: whatever the rest of the pattern is, they
-// give the right verdict on it.
+// The pattern, or the start of one, contradicts no finding.
+pub spec fn fits(ring: Ring, pattern: [Bool]) -> Bool {
+  pattern.size <= ring.bolts.size
+    and every at, is_weak in pattern { ring.bolts[at].may_be(is_weak) }
+}
+
+// The threats stand in for the bolts that are decided: they give the right verdict on each way to
+// finish the pattern that fits the findings.
 pub spec fn summarizes(ring: Ring, threats: List<Threat>?, decided: [Bool]) -> Bool {
   every pattern: [Bool] {
-    if pattern.size == ring.bolts.size and decided.is_prefix_of(pattern) {
+    if pattern.size == ring.bolts.size and fits(ring, pattern) and decided.is_prefix_of(pattern) {
       has_cluster(ring.rules, pattern) == verdict(ring, threats, pattern, decided.size)
     }
   }
 }
 
-// `after` gives the same verdict as `before` on each pattern that has this bolt at `at`.
+// `after` gives the same verdict as `before` on each fitting pattern that has this bolt at `at`.
 pub spec fn follows(
   ring: Ring,
   before: [Threat],
@@ -20,7 +26,7 @@ pub spec fn follows(
   after: List<Threat>?,
 ) -> Bool {
   every pattern: [Bool] {
-    if pattern.size == ring.bolts.size and pattern.get(at) == is_weak {
+    if pattern.size == ring.bolts.size and fits(ring, pattern) and pattern.get(at) == is_weak {
       will_break(ring, before, pattern, at) == verdict(ring, after, pattern, at + 1)
     }
   }
