@@ -92,7 +92,6 @@ proof fn number_reads_as(units: [u8], places: [u8], exponent: Int) {
     == Number { digits, scale: exponent - places.size }
 
   cut_join(mantissa, 'e', signed_decimal(exponent))
-  prove parsed_int("0") == 0
 }
 
 proof fn fraction_reads_as(above: Int, below: Int) {

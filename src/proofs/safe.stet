@@ -88,7 +88,6 @@ proof fn branch_outcomes(ring: Ring, chances: [Chance], branch: Branch) {
       }
     }
   } by {
-    prove heeds_findings(ring, after_finding(odds, branch.at + later, is_weak))
     prove after_finding(chance_odds(chances[branch.at..]), later, is_weak)
       == after_finding(odds, branch.at + later, is_weak)[branch.at..]
   }
