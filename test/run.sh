@@ -25,6 +25,10 @@ expect_text out 'Exactly: 901/1024'
 echo 'weak 11' | cat ring - | expect_exit 1 "$PROGRAM" -
 expect_text err 'line 4: "11"'
 
+# This comment is in Latin-1. Its last byte would start a character in UTF-8.
+printf '# caf\351\nweak 10 1\n' | cat ring - | expect_exit 0 "$PROGRAM" -
+expect_text out 'Chance of a forbidden cluster: 100%'
+
 expect_exit 2 "$PROGRAM" missing
 expect_text err 'no such file or folder'
 
