@@ -4,9 +4,18 @@
 - **What makes a bolt the best one to check?** SPEC.md says "to reduce the remaining risk", but
   looking at a bolt doesn't change the risk on average. So the program assumes that a bolt that's
   found weak gets replaced by a sound one, and ranks by the risk that's left once the bolt is sound.
-  Ranking by how much a check would reveal could give another order.
+  Ranking by how much a check would reveal gives another order: in examples/blade.txt, bolt 3 is
+  fifth, but its result moves the risk more (by variance) than that of bolt 2, which is first.
 - **Is a rule that's wider than the ring a mistake?** It's refused. It could also be read as a rule
   about the whole ring, which can be written with the ring's own size as its width.
+- **Which rings and rules have to be answered, and should larger ones be refused?** SPEC.md gives no
+  sizes, so nothing is refused, and a run may use up the machine's memory. 8 in 20 on 48 uninspected
+  bolts had taken 8 GB after a minute. A limit would give a clear message instead, but would turn
+  away some rings that a patient user could have answered.
+- **Should a range that crosses the start need its own spelling?** `23-2` is read that way, so
+  `sound 15-12`, typed for `sound 12-15`, marks 22 of 24 bolts sound, and can show a risk of 0%.
+  Only the count in the report's first line gives it away. Such ranges could be refused, and written
+  as `23-24 1-2`.
 
 ## Rules that must always hold
 1. The chance is exact: it's the sum of the chances of all the patterns that fit the findings and

@@ -78,21 +78,30 @@ The command prints:
 | `weak BOLTS`, `sound BOLTS` | Findings. List a bolt that has been replaced as sound |
 
 Write P as `0.02`, `2e-2`, `2%` or `1/50`, and BOLTS as `1, 5-8 23-2`. A range counts upward, and
-goes on past the last bolt. The exit code is 0 for any report, whatever the risk, 1 for a mistake in
-the file, 2 for a wrong option or a file that can't be read, and 3 if output was lost.
+goes on past the last bolt, so `15-12` is nearly the whole ring. A comma always separates two bolts,
+so write bolt 1024 without one. A `#` starts a comment.
+
+The exit code is 0 for any report, whatever the risk, 1 for a mistake in the file, 2 for a wrong
+option or a file that can't be read, and 3 if the report couldn't be written. It's 141 if the reader
+of a pipe has gone away, and 102 if memory is refused.
 
 ## How large a ring
-Time grows steeply with a rule's K and W, and the program sets no limit, so a rule such as 10 in 30
-on a large ring, or a ring of millions, will run until it's stopped or memory runs out. On four
-cores, each of these took under 150 MB:
+Time and memory grow steeply with a rule's K and W, and time with about the cube of the ring's size.
+The program sets no limit, so even a small ring may run until it's stopped or memory runs out.
+Findings help, since the patterns that they rule out cost nothing. These were run on four cores,
+with a chance of 2%:
 
-| Bolts | Rule | Time |
-|-:|-|-:|
-| 120 | 3 in 7 | 0.1 s |
-| 120 | 4 in 10 | 2 s |
-| 120 | 5 in 12 | 40 s |
-| 120 | 20 in 120 | 0.1 s |
-| 1000 | 3 in 7 | 9 s |
+| Bolts | Inspected | Rule | Time | Memory |
+|-:|-:|-|-:|-:|
+| 120 | 0 | 3 in 7 | 0.1 s | 13 MB |
+| 120 | 0 | 4 in 10 | 2 s | 25 MB |
+| 120 | 0 | 5 in 12 | 40 s | 110 MB |
+| 120 | 0 | 20 in 120 | 0.1 s | 13 MB |
+| 1000 | 0 | 3 in 7 | 6 s | 80 MB |
+| 4000 | 0 | 2 in 2 | 15 s | 100 MB |
+| 24 | 0 | 12 in 23 | 13 s | 2.3 GB |
+| 48 | 0 | 8 in 20 | stopped at 60 s | 8 GB by then |
+| 48 | 44 | 8 in 20 | under 0.1 s | under 15 MB |
 
 ## What's proved, and what's tested
 These are proved for every ring, from the ring as it was read, for any run that finishes.
@@ -130,7 +139,8 @@ These are checked as the program runs, and stop it if they fail: indexes, that n
 outside 0 to 1, and that reducing a fraction leaves no remainder. Given that last check, a
 fraction's text is proved to have its chance's exact value.
 
-These are only tested: reading the file and the options, that a fraction's terms are the lowest, and
-putting the report together, which covers its wording, the rows' labels, which rows and tables it
-prints, the cut at `--top` and the layout. For generated rings of up to nine bolts, a test runs the
-whole command with `--exact`, and compares every line with a model that looks at every pattern.
+These are only tested: reading the file and the options, that findings cut the work, that a
+fraction's terms are the lowest, and putting the report together, which covers its wording, the
+rows' labels, which rows and tables it prints, the cut at `--top` and the layout. For generated
+rings of up to nine bolts, and of up to 72 with at most six left to inspect, tests run the whole
+command with `--exact`, and compare every line with a model that looks at every pattern that fits.
