@@ -190,6 +190,18 @@ test "each kind of mistake has its message and exit code" with scenarios {
   })
 }
 
+test "a range typed backward is refused, and isn't given an all-clear" with scenarios {
+  blade = "bolts 24\nforbid 3 in 7\nchance 2%\n"
+  with_tool(() => {
+    expect run_command("-", input: blade + "sound 12-15\n").stdout.contains("cluster: 0.165475%")
+    expect run_command("-", input: blade + "sound 15-12\n") == CommandResult {
+      exit_code: 1,
+      stderr: `weakbolts: line 4: "15-12" ends below its start and covers more than half of the `
+        + "ring, so write \"12-15\", or \"15-24 1-12\" to go on past the last bolt\n",
+    }
+  })
+}
+
 test "the help shows the file's format" with scenarios {
   with_tool(() => {
     expect run_command("--help").stdout.contains("forbid 3 in 7")
