@@ -149,6 +149,8 @@ fn parse_positions(words: [Str], ring_size: Size) -> List<Int> {
 
 // A range always counts upward, so one that ends below its start goes on past the last bolt.
 fn parse_range(text: Str, ring_size: Size) -> List<Int> {
+  claim if succeeds and ends_below_start(text) { 2 * result.size <= ring_size }
+
   (from, to) = text.cut('-')
   ends = (parse_position(from, ring_size), parse_position(to else from, ring_size))
   (some(first), some(last)) = ends else fail BadLine {
@@ -156,6 +158,11 @@ fn parse_range(text: Str, ring_size: Size) -> List<Int> {
   }
 
   List.filled_by((last - first).floor_mod(ring_size) + 1, step => (first + step) % ring_size)
+}
+
+spec fn ends_below_start(range: Str) -> Bool {
+  (from, some(to)) = range.cut('-') else return false
+  (from.to_int(), to.to_int()) is (some(first), some(last)) and last < first
 }
 
 fn parse_position(text: Str, ring_size: Size) -> Int? {

@@ -102,6 +102,35 @@ test "a range may cross the point where numbering starts" {
   expect parse_positions(["3-3,", "1", "5,6"], 6) == [2, 0, 4, 5]
 }
 
+test "wherever bolts are listed, a range marks its own, or is refused with both ways to write it" {
+  (listing, marked) = each(
+    ("weak", Bolt.found_weak),
+    ("sound", Bolt.found_sound),
+    ("chance 1/2 at", uninspected("1/2")),
+  )
+
+  size = each(1, 2, 3, 4, 9, 24)
+  start = "bolts {size}\nforbid 1 in 1\nchance 2%\n{listing} "
+  numbers = List.filled_by(size, at => at + 1)
+  for first in numbers {
+    for last in numbers {
+      range = "{first}-{last}"
+      covered = numbers.map(number => {
+        if first <= last { first <= number <= last } else { number >= first or number <= last }
+      })
+
+      var accepted = range
+      if last < first and covered.count(is_in => is_in) > covered.count(is_in => not is_in) {
+        accepted = "{first}-{size} 1-{last}"
+        expect mistake_in(start + range) is some(Mistake { line: some(4), message })
+          and [range, "{last}-{first}", accepted].all(text => message.contains("\"{text}\""))
+      }
+
+      expect parse(start + accepted).bolts.map(bolt => bolt == marked) == covered
+    }
+  }
+}
+
 test "a mistake is reported with its line" {
   (line, message) = each(
     ("bolts 6", "the ring's size is given twice"),
