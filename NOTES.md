@@ -12,10 +12,6 @@
   sizes, so nothing is refused, and a run may use up the machine's memory. 8 in 20 on 48 uninspected
   bolts had taken 8 GB after a minute. A limit would give a clear message instead, but would turn
   away some rings that a patient user could have answered.
-- **Should a range that crosses the start need its own spelling?** `23-2` is read that way, so
-  `sound 15-12`, typed for `sound 12-15`, marks 22 of 24 bolts sound, and can show a risk of 0%.
-  Only the count in the report's first line gives it away. Such ranges could be refused, and written
-  as `23-24 1-2`.
 
 ## Rules that must always hold
 1. The chance is exact: it's the sum of the chances of all the patterns that fit the findings and
@@ -28,6 +24,7 @@
    in a plan, and no bolt is ranked above one that would leave less risk.
 6. Rotating all the input around the ring leaves the overall chance unchanged.
 7. A risk that's possible is never shown as 0%, and one that isn't certain is never shown as 100%.
+8. A range that ends below its start never marks more than half of the ring.
 
 ## Other rules
 - A finding overrides a bolt's chance. Each bolt needs one or the other, and nothing is guessed.

@@ -78,8 +78,13 @@ The command prints:
 | `weak BOLTS`, `sound BOLTS` | Findings. List a bolt that has been replaced as sound |
 
 Write P as `0.02`, `2e-2`, `2%` or `1/50`, and BOLTS as `1, 5-8 23-2`. A range counts upward, and
-goes on past the last bolt, so `15-12` is nearly the whole ring. A comma always separates two bolts,
-so write bolt 1024 without one. A `#` starts a comment.
+goes on past the last bolt. A comma always separates two bolts, so write bolt 1024 without one. A
+`#` starts a comment.
+
+A range that ends below its start may cover at most half of the ring. So on 24 bolts `15-12` is
+refused, and you write `12-15` or `15-24 1-12`. **A long range typed backward still isn't caught:**
+`20-3`, typed for `3-20`, is read as the eight bolts from 20 around to 3. Check the counts in the
+report's first line.
 
 The exit code is 0 for any report, whatever the risk, 1 for a mistake in the file, 2 for a wrong
 option or a file that can't be read, and 3 if the report couldn't be written. It's 141 if the reader

@@ -221,7 +221,7 @@ pub fn file_for(ring: Ring, start: Size) -> Text {
   var text = "bolts {size}\n"
   numbers = List.filled_by(size, step => (start + step) % size + 1)
   for run in numbers.chunks_by(number => ring.bolts[number - 1]) {
-    range = if run.size == 1 { "{run[0]}" } else { "{run[0]}-{run[run.size - 1]}" }
+    range = range_for(run, size)
     text.add(match ring.bolts[run[0] - 1] {
       :uninspected(weakness) => "chance {fraction(weakness)} at {range}\n"
       :found_weak => "weak {range}\n"
@@ -231,6 +231,14 @@ pub fn file_for(ring: Ring, start: Size) -> Text {
 
   for rule in ring.rules { text.add("forbid {rule.weak} in {rule.width}\n") }
   text
+}
+
+// One that crosses the start and covers most of the ring has to be written in two parts.
+fn range_for(numbers: [Int], ring_size: Int) -> Text {
+  (first, last) = (numbers[0], numbers[numbers.size - 1])
+  if first == last { return "{first}" }
+  if last < first and numbers.size > ring_size / 2 { return "{first}-{ring_size} 1-{last}" }
+  "{first}-{last}"
 }
 
 pub fn fraction(value: Chance) -> Text { "{value.yes}/{value.whole()}".trim_suffix("/1") }

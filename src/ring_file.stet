@@ -147,7 +147,8 @@ fn parse_positions(words: [Str], ring_size: Size) -> List<Int> {
   positions
 }
 
-// A range always counts upward, so one that ends below its start goes on past the last bolt.
+// A range always counts upward, so one that ends below its start goes on past the last bolt. If
+// that would cover most of the ring, it may well be a short range that was typed backward.
 fn parse_range(text: Str, ring_size: Size) -> List<Int> {
   claim if succeeds and ends_below_start(text) { 2 * result.size <= ring_size }
 
@@ -157,7 +158,16 @@ fn parse_range(text: Str, ring_size: Size) -> List<Int> {
     message: "\"{text}\" isn't a bolt from 1 to {ring_size}, or a range of them",
   }
 
-  List.filled_by((last - first).floor_mod(ring_size) + 1, step => (first + step) % ring_size)
+  count = (last - first).floor_mod(ring_size) + 1
+  if last < first and 2 * count > ring_size {
+    (low, high) = (last + 1, first + 1)
+    fail BadLine {
+      message: "\"{text}\" ends below its start and covers more than half of the ring, so write "
+        + "\"{low}-{high}\", or \"{high}-{ring_size} 1-{low}\" to go on past the last bolt",
+    }
+  }
+
+  List.filled_by(count, step => (first + step) % ring_size)
 }
 
 spec fn ends_below_start(range: Str) -> Bool {

@@ -39,7 +39,7 @@ test "any ring reads back from its file" (sketch: Sketch, start: u8) {
 }
 
 test "the lines after the size may be in any order" {
-  var left: List<Str> = ["forbid 2 in 3", "chance 2%", "chance 1/2 at 5-2", "weak 1", "sound 2-3"]
+  var left: List<Str> = ["forbid 2 in 3", "chance 2%", "chance 1/2 at 5-1 2", "weak 1", "sound 2-3"]
   var text = "bolts 5\n"
   while not left.is_empty() { text.add("{left.remove(each(0..left.size))}\n") }
   expect parse(text) == Ring {
@@ -96,9 +96,12 @@ test "an inspected bolt needs no chance" {
   expect parse("bolts 2\nforbid 1 in 1\nweak 1\nsound 2").bolts == [:found_weak, :found_sound]
 }
 
-test "a range may cross the point where numbering starts" {
-  expect parse_positions(["5-2"], 6) == [4, 5, 0, 1]
-  expect parse_positions(["2-1"], 3) == [1, 2, 0]
+test "a range of up to half the ring may cross the point where numbering starts" {
+  expect parse_positions(["23-2"], 24) == [22, 23, 0, 1]
+  expect parse_positions(["19-6"], 24) == [18, 19, 20, 21, 22, 23, 0, 1, 2, 3, 4, 5]
+  expect parse_positions(["18-6"], 24) fails BadLine { .. }
+  expect parse_positions(["5-2"], 6) fails BadLine { .. }
+  expect parse_positions(["2-1"], 3) fails BadLine { .. }
   expect parse_positions(["3-3,", "1", "5,6"], 6) == [2, 0, 4, 5]
 }
 
