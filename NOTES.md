@@ -1,17 +1,7 @@
 # Notes
 
 ## Open questions
-- **What makes a bolt the best one to check?** SPEC.md says "to reduce the remaining risk", but
-  looking at a bolt doesn't change the risk on average. So the program assumes that a bolt that's
-  found weak gets replaced by a sound one, and ranks by the risk that's left once the bolt is sound.
-  Ranking by how much a check would reveal gives another order: in examples/blade.txt, bolt 3 is
-  fifth, but its result moves the risk more (by variance) than that of bolt 2, which is first.
-- **Is a rule that's wider than the ring a mistake?** It's refused. It could also be read as a rule
-  about the whole ring, which can be written with the ring's own size as its width.
-- **Which rings and rules have to be answered, and should larger ones be refused?** SPEC.md gives no
-  sizes, so nothing is refused, and a run may use up the machine's memory. 8 in 20 on 48 uninspected
-  bolts had taken 8 GB after a minute. A limit would give a clear message instead, but would turn
-  away some rings that a patient user could have answered.
+None.
 
 ## Rules that must always hold
 1. The chance is exact: it's the sum of the chances of all the patterns that fit the findings and
@@ -25,8 +15,17 @@
 6. Rotating all the input around the ring leaves the overall chance unchanged.
 7. A risk that's possible is never shown as 0%, and one that isn't certain is never shown as 100%.
 8. A range that ends below its start never marks more than half of the ring.
+9. Rotating a ring never changes whether it's too large, and adding a finding never makes it too
+   large.
+10. A file that isn't refused gets the same report with or without `--no-limit`.
 
 ## Other rules
+- The best bolt is the one that leaves the least risk once it's sound or replaced.
+- A rule wider than the ring is refused.
+- A ring of more than 10,000 bolts is refused at its `bolts` line, ahead of any mistake on a later
+  line. A size above 2^48 is a mistake, with or without `--no-limit`.
+- Any mistake in the file is reported ahead of a rule that's over the size limit. Of several such
+  rules, the message names the first in the file.
 - A finding overrides a bolt's chance. Each bolt needs one or the other, and nothing is guessed.
 - A line may be repeated, but two different chances or findings for one bolt are refused.
 - Lines end with LF or CR LF. A line with another kind of break inside it, such as a lone CR, is
