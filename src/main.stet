@@ -3,11 +3,15 @@ import cli
 import io
 import system
 import ./report
-import ./ring_file
+import ./ring_file { Mistake }
+import ./size_limit { TooLarge }
 
 const bad_ring: u8 = 1
 const unreadable_input: u8 = 2
 const lost_output: u8 = 3
+const too_large: u8 = 4
+
+const no_limit_advice = "--no-limit will try anyway, and may use up the machine's memory"
 
 // Works out the exact chance that a ring of bolts has a forbidden cluster of weak ones, and ranks
 // the bolts to inspect next.
@@ -26,6 +30,7 @@ data Options {
   plan: Count?,     // also choose up to N bolts to check in one visit
   exact: Bool,      // show every chance as a fraction, and every count in full
   all_rows: Bool,   // give each number of weak bolts a row, even where a cluster is certain
+  no_limit: Bool,   // try a ring that's too large, which may use up the machine's memory
 }
 
 type Count = Int where it >= 1
@@ -37,9 +42,14 @@ fn main() -> u8 {
   bytes = read_input(options.file) catch e { return stop(unreadable_input, "{e}") }
 
   // A comment may be in any encoding. Elsewhere, the parser refuses all that isn't ASCII.
-  ring = ring_file.parse(bytes.utf8_lossy()) catch mistake {
-    place = if mistake.line is some(number) { "line {number}: " } else { "" }
-    return stop(bad_ring, "{place}{mistake.message}")
+  ring = ring_file.parse(bytes.utf8_lossy(), is_limited: not options.no_limit) catch e {
+    return match e {
+      Mistake(mistake) => {
+        place = if mistake.line is some(number) { "line {number}: " } else { "" }
+        stop(bad_ring, "{place}{mistake.message}")
+      }
+      TooLarge(reason) => stop(too_large, "{reason.message()}; {no_limit_advice}")
+    }
   }
 
   style = report.Style {

@@ -71,9 +71,11 @@ fn expect_models_report(ring: Ring, start: Size, has_all_rows: Bool, top: Int, p
   if plan is some(max_checks) { command.add(" --plan {max_checks}") }
 
   with_tool(() => {
-    run = run_command(command, input: model.file_for(ring, start))
+    input = model.file_for(ring, start)
+    run = run_command(command, input: input)
     expect run.exit_code == 0 and run.stderr == ""
     expect single_spaced(run.stdout) == model_report.lines(ring, has_all_rows, top, plan)
+    expect run_command("{command} --no-limit", input: input) == run
   })
 }
 
@@ -202,9 +204,50 @@ test "a range typed backward is refused, and isn't given an all-clear" with scen
   })
 }
 
-test "the help shows the file's format" with scenarios {
+fn refused_as_too_large(reason: Str) -> CommandResult {
+  CommandResult {
+    exit_code: 4,
+    stderr: "weakbolts: {reason}; --no-limit will try anyway, and may use up the machine's memory\n",
+  }
+}
+
+test "a ring of more than 10,000 bolts is refused, whatever follows its size" with scenarios {
+  size = each(10_001, 99_999_999_999, 1 << 48)
+  rest = each("", "forbid 2 in 2\nsound 1-{size}\n", "waek 1\n", "# a\rb\n")
+  with_tool(() => {
+    expect run_command("-", input: "bolts {size}\n{rest}")
+      == refused_as_too_large("a ring of {size} bolts is too large, as the limit is 10000")
+  })
+}
+
+test "--no-limit reads on past such a size" with scenarios {
+  with_tool(() => {
+    expect run_command("- --no-limit", input: "bolts 10001\nforbid 3 in 2") == CommandResult {
+      exit_code: 1,
+      stderr: "weakbolts: line 2: 3 weak bolts can't be among 2\n",
+    }
+  })
+}
+
+test "a mistake is the same with or without --no-limit" with scenarios {
+  (input, advice) = each(
+    ("bolts 9\nforbid 2 in 3\nchance 10%\nchance 1% at 4, 7-2\n", `"2-7", or "7-9 1-2"`),
+    ("bolts 281474976710657\n", "isn't a possible number of bolts"),
+    ("bolts 10,001\n", "isn't a possible number of bolts"),
+    ("bolts 10001\rchance 2%\n", "another kind of line break"),
+  )
+
+  with_tool(() => {
+    run = run_command("-", input: input)
+    expect run.exit_code == 1 and run.stdout == "" and run.stderr.contains(advice)
+    expect run_command("- --no-limit", input: input) == run
+  })
+}
+
+test "the help shows the file's format, and --no-limit" with scenarios {
   with_tool(() => {
     expect run_command("--help").stdout.contains("forbid 3 in 7")
+    expect run_command("--help").stdout.contains("--no-limit")
   })
 }
 

@@ -1,6 +1,7 @@
 // Reads the text that describes a ring. README.md gives the format.
 import ./chance { Chance }
 import ./ring { Bolt, Ring, Rule }
+import ./size_limit
 
 // `line` is none if something is missing from the file as a whole.
 pub data Mistake { line: Int?, message: Text }
@@ -17,10 +18,13 @@ type Draft {
   findings: Map<Int, Bolt> = Map(),
 }
 
-pub fn parse(text: Str) -> Ring {
+// If `is_limited`, this also refuses a ring that's too large to answer.
+pub fn parse(text: Str, is_limited: Bool = true) -> Ring {
   var draft: Draft? = none
   for index, line in text.trim_prefix("\u{feff}").lines() {
-    read_line(edit draft, line) catch e { fail Mistake { line: index + 1, message: e.message } }
+    read_line(edit draft, line, is_limited) catch BadLine(bad) {
+      fail Mistake { line: index + 1, message: bad.message }
+    }
   }
 
   (draft else fail Mistake { line: none, message: size_comes_first }).finish()
@@ -28,7 +32,7 @@ pub fn parse(text: Str) -> Ring {
 
 const size_comes_first = "the ring's size has to come first, as in \"bolts 24\""
 
-fn read_line(edit draft: Draft?, line: Str) {
+fn read_line(edit draft: Draft?, line: Str, is_limited: Bool) {
   if line.trim().char_list().any(is_odd_line_break) {
     fail BadLine {
       message: "lines have to end with LF or CR LF, but this has another kind of line break",
@@ -38,8 +42,10 @@ fn read_line(edit draft: Draft?, line: Str) {
   words = line.cut('#').0.words().list()
   if words.is_empty() { return }
   if edit draft is some(begun) { return begun.add(words[0], words[1..]) }
-  ["bolts", size] = words else fail BadLine { message: size_comes_first }
-  draft = Draft { size: parse_count(size) }
+  ["bolts", size_text] = words else fail BadLine { message: size_comes_first }
+  size = parse_count(size_text)
+  if is_limited { size_limit.check_size(size) }
+  draft = Draft { size }
 }
 
 // Only some editors show these as a new line. So what follows one may be meant as a finding, or as

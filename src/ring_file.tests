@@ -185,6 +185,6 @@ test "a damaged file is read or refused, and never panics" (position: u16, byte:
 }
 
 fn mistake_in(text: Str) -> Mistake? {
-  _ = parse(text) catch mistake { return mistake }
+  _ = parse(text) catch Mistake(mistake) { return mistake }
   none
 }

@@ -29,6 +29,12 @@ expect_text err 'line 4: "11"'
 printf '# caf\351\nweak 10 1\n' | cat ring - | expect_exit 0 "$PROGRAM" -
 expect_text out 'Chance of a forbidden cluster: 100%'
 
+printf 'bolts 10000\nforbid 2 in 2\nsound 1-10000\n' | expect_exit 0 "$PROGRAM" -
+printf 'bolts 10001\nforbid 2 in 2\nsound 1-10001\n' > long
+expect_exit 4 "$PROGRAM" long
+expect_exit 0 "$PROGRAM" long --no-limit
+expect_text out 'A ring of 10,001 bolts'
+
 expect_exit 2 "$PROGRAM" missing
 expect_text err 'no such file or folder'
 
