@@ -229,9 +229,131 @@ test "--no-limit reads on past such a size" with scenarios {
   })
 }
 
-test "a mistake is the same with or without --no-limit" with scenarios {
+const costly_ring = "bolts 25\nforbid 2 in 3\nforbid 6 in 17\nchance 10%\n"
+
+test "the first rule that's over the limit is named, whatever the chances" with scenarios {
+  (input, rule) = each(
+    (costly_ring, "6 in 17"),
+    ("bolts 48\nforbid 8 in 20\nchance 2%\n", "8 in 20"),
+    ("bolts 48\nforbid 1 in 1\nforbid 8 in 20\nchance 0\n", "8 in 20"),
+    ("bolts 48\nforbid 7 in 19\nforbid 8 in 20\nforbid 6 in 17\nchance 1\n", "7 in 19"),
+  )
+
+  with_tool(() => {
+    expect run_command("-", input: input)
+      == refused_as_too_large("the ring is too large for the rule {rule}")
+  })
+}
+
+test "--no-limit answers a ring whose rule is over the limit" with scenarios {
+  stdout = """
+    A ring of 25 bolts, with 0 found weak and 0 found sound
+    Forbidden: 2 or more weak among any 3 in a row
+    Forbidden: 6 or more weak among any 17 in a row
+
+    Chance of a forbidden cluster: 33.6850%
+    Exactly: 3368503963939090433065021/10000000000000000000000000
+
+    By number of weak bolts:
+    Weak  Patterns  Forbidden     Chance  With a cluster  Risk if so
+       0         1          0   7.17898%              0%          0%
+       1        25          0   19.9416%              0%          0%
+       2       300         50   26.5888%        4.43147%    16.6667%
+       3      2300       1025   22.6497%        10.0939%    44.5652%
+       4     12650       9150   13.8415%        10.0118%    72.3320%
+       5     53130      48125   6.45937%        5.85088%    90.5797%
+       6    177100     173950   2.39236%        2.34981%    98.2213%
+       7    480700     480375  0.721505%       0.721017%    99.9324%
+    8-25  32828226   32828226  0.226131%       0.226131%        100%
+
+    Next bolt to check (the best 3 of 25):
+    Rank  Bolt  Risk if sound or replaced  Risk if left weak
+       1     1                   31.6742%           51.7825%
+       2     2                   31.6742%           51.7825%
+       3     3                   31.6742%           51.7825%
+
+    """
+
+  with_tool(() => {
+    expect run_command("- --top 3 --no-limit", input: costly_ring) == CommandResult { stdout }
+  })
+}
+
+test "any rule is answered once only 24 bolts are uninspected" with scenarios {
+  stdout = """
+    A ring of 25 bolts, with 0 found weak and 1 found sound
+    Forbidden: 2 or more weak among any 3 in a row
+    Forbidden: 6 or more weak among any 17 in a row
+
+    Chance of a forbidden cluster: 31.6742%
+    Exactly: 316742052999071244367099/1000000000000000000000000
+
+    By number of weak bolts:
+    Weak  Patterns  Forbidden     Chance  With a cluster  Risk if so
+       0         1          0   7.97664%              0%          0%
+       1        24          0   21.2711%              0%          0%
+       2       276         46   27.1797%        4.52995%    16.6667%
+       3      2024        902   22.1464%        9.86959%    44.5652%
+       4     10626       7686   12.9187%        9.34438%    72.3320%
+       5     42504      38500   5.74166%        5.20078%    90.5797%
+       6    134596     132202   2.02021%        1.98428%    98.2213%
+       7    346104     345870  0.577204%       0.576814%    99.9324%
+    8-24  16241061   16241061  0.168411%       0.168411%        100%
+
+    Next bolt to check (the best 3 of 24):
+    Rank  Bolt  Risk if sound or replaced  Risk if left weak
+       1     4                   29.5292%           50.9794%
+       2    10                   29.5292%           50.9794%
+       3     3                   29.5719%           50.5954%
+
+    """
+
+  with_tool(() => {
+    expect run_command("- --top 3", input: costly_ring + "sound 7\n") == CommandResult { stdout }
+  })
+}
+
+test "findings bring a rule within the limit, and one on the whole ring has none" with scenarios {
+  input = "bolts 27\nforbid 2 in 3\nforbid 6 in 17\nforbid 8 in 27\nchance 10%\nsound 1\nweak 14\n"
+  stdout = """
+    A ring of 27 bolts, with 1 found weak and 1 found sound
+    Forbidden: 2 or more weak among any 3 in a row
+    Forbidden: 6 or more weak among any 17 in a row
+    Forbidden: 8 or more weak among any 27 in a row
+
+    Chance of a forbidden cluster: 51.9255%
+    Exactly: 519254838159382556390413/1000000000000000000000000
+
+    By number of weak bolts:
+    Weak  Patterns  Forbidden     Chance  With a cluster  Risk if so
+       1         1          0   7.17898%              0%          0%
+       2        25          4   19.9416%        3.19066%    16.0000%
+       3       300        127   26.5888%        11.2559%    42.3333%
+       4      2300       1592   22.6497%        15.6776%    69.2174%
+       5     12650      11147   13.8415%        12.1969%    88.1186%
+       6     53130      51587   6.45937%        6.27177%    97.0958%
+       7    177100     176555   2.39236%        2.38500%    99.6923%
+    8-26  33308926   33308926  0.947636%       0.947636%        100%
+
+    Next bolt to check (the best 3 of 25):
+    Rank  Bolt  Risk if sound or replaced  Risk if left weak
+       1    12                   46.5839%               100%
+       2    13                   46.5839%               100%
+       3    15                   46.5839%               100%
+
+    """
+
+  with_tool(() => {
+    expect run_command("- --top 3", input: input) == CommandResult { stdout }
+  })
+}
+
+test "a mistake is reported ahead of a costly rule, and is the same with --no-limit"
+    with scenarios {
   (input, advice) = each(
     ("bolts 9\nforbid 2 in 3\nchance 10%\nchance 1% at 4, 7-2\n", `"2-7", or "7-9 1-2"`),
+    ("bolts 48\nforbid 8 in 20\nchance 2%\nweak 49\n", "line 4"),
+    ("bolts 48\nforbid 8 in 20\nchance 2% at 1-47\n", "bolt 48 has neither"),
     ("bolts 281474976710657\n", "isn't a possible number of bolts"),
     ("bolts 10,001\n", "isn't a possible number of bolts"),
     ("bolts 10001\rchance 2%\n", "another kind of line break"),

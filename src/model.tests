@@ -214,6 +214,38 @@ pub fn plan(take ring: Ring, max_checks: Int) -> List<Suggestion> {
   [best] + plan(ring, max_checks - 1)
 }
 
+// Returns the first rule that puts the ring over README.md's limit on the number of ways.
+pub fn first_costly_rule(ring: Ring) -> Rule? {
+  if ring.bolts.count(bolt => bolt is :uninspected(_)) <= 24 { return none }
+  twice_around = ring.bolts + ring.bolts
+  for rule in ring.rules {
+    if rule.width == ring.bolts.size { continue }
+    for first in 0..ring.bolts.size {
+      if ways_by_count(twice_around[first..first + rule.width])[rule.weak - 1] > 5000 {
+        return rule
+      }
+    }
+  }
+
+  none
+}
+
+// Counts the patterns that fit these bolts, for each number of weak ones.
+fn ways_by_count(bolts: [Bolt]) -> List<Int> {
+  var ways: List<Int> = [1]
+  for bolt in bolts {
+    var next = List.filled(ways.size + 1, 0)
+    for weak, count in ways {
+      if bolt is not :found_weak { next[weak] += count }
+      if bolt is not :found_sound { next[weak + 1] += count }
+    }
+
+    ways = next
+  }
+
+  ways
+}
+
 // Writes a file for the ring. It goes around from the position `start`, and gives neighbors that
 // are alike as a range, so that one may cross the point where numbering starts.
 pub fn file_for(ring: Ring, start: Size) -> Text {

@@ -1,7 +1,7 @@
 // Reads the text that describes a ring. README.md gives the format.
 import ./chance { Chance }
 import ./ring { Bolt, Ring, Rule }
-import ./size_limit
+import ./size_limit { TooLarge }
 
 // `line` is none if something is missing from the file as a whole.
 pub data Mistake { line: Int?, message: Text }
@@ -27,7 +27,9 @@ pub fn parse(text: Str, is_limited: Bool = true) -> Ring {
     }
   }
 
-  (draft else fail Mistake { line: none, message: size_comes_first }).finish()
+  ring = (draft else fail Mistake { line: none, message: size_comes_first }).finish()
+  if is_limited and size_limit.first_costly_rule(ring) is some(rule) { fail TooLarge.rule(rule) }
+  ring
 }
 
 const size_comes_first = "the ring's size has to come first, as in \"bolts 24\""
