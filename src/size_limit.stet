@@ -1,4 +1,6 @@
 // Decides whether a ring is too large to answer, without doing any of the costly work.
+part proofs/size_limit
+
 import ./ring { Bolt, Ring, Rule }
 
 const max_bolts = 10_000
@@ -23,19 +25,36 @@ pub fn check_size(size: Size) {
 }
 
 pub fn first_costly_rule(ring: Ring) -> Rule? {
+  claim (result is not none)
+    == (has_many_uninspected(ring.bolts)
+      and ring.rules.any(rule => is_over_limit(rule, ring.bolts)))
+  claim if result is some(named) {
+    ring.rules.first_where(rule => is_over_limit(rule, ring.bolts)) == named
+  }
+
   if ring.bolts.count(bolt => bolt is :uninspected(_)) <= few_uninspected { return none }
   ring.rules.first_where(rule => is_costly(rule, ring.bolts))
 }
 
 // Returns true if some window has too many ways to be one weak bolt short of breaking the rule.
 fn is_costly(rule: Rule, bolts: [Bolt]) -> Bool {
+  claim result == is_over_limit(rule, bolts)
+
   if rule.width >= bolts.size { return false }
 
   var uninspected = bolts[..rule.width].count(bolt => bolt is :uninspected(_))
   var found_weak = bolts[..rule.width].count(bolt => bolt is :found_weak)
   for first, leaving in bolts {
+    invariant uninspected == uninspected_in(window(bolts, first, rule.width))
+    invariant found_weak == found_weak_in(window(bolts, first, rule.width))
+    invariant every earlier in 0..first {
+      ways_to_hold(window(bolts, earlier, rule.width), rule.weak - 1) <= max_ways
+    }
+
+    proof ways_are_orders(window(bolts, first, rule.width), rule.weak - 1)
     if has_too_many_ways(uninspected, rule.weak - 1 - found_weak) { return true }
 
+    proof window_slides(bolts, first, rule.width)
     entering = bolts[(first + rule.width) % bolts.size]
     uninspected += Int(entering is :uninspected(_)) - Int(leaving is :uninspected(_))
     found_weak += Int(entering is :found_weak) - Int(leaving is :found_weak)
@@ -47,10 +66,17 @@ fn is_costly(rule: Rule, bolts: [Bolt]) -> Bool {
 // Counts the ways to choose `weak` of the uninspected bolts. The count only grows, so it stops at
 // the limit, long before it could overflow.
 fn has_too_many_ways(uninspected: Int, weak: Int) -> Bool {
+  claim result == (orders(weak, uninspected - weak) > max_ways)
+
+  proof kinds_can_swap(weak, uninspected - weak)
   fewer = min(weak, uninspected - weak)
   more = uninspected - fewer
   var ways = 1
   for chosen in 0..fewer {
+    invariant if fewer >= 0 { ways == orders(chosen, more) and ways <= max_ways }
+
+    proof one_more_thing(chosen, more)
+    proof orders_grow(chosen + 1, fewer, more)
     ways = ways * (more + chosen + 1) / (chosen + 1)
     if ways > max_ways { return true }
   }
