@@ -36,6 +36,33 @@ pub fn first_costly_rule(ring: Ring) -> Rule? {
   ring.rules.first_where(rule => is_costly(rule, ring.bolts))
 }
 
+pub proof fn rotation_keeps_refusal(ring: Ring, turned: Ring, steps: Int) {
+  require 0 <= steps <= ring.bolts.size
+  require turned.rules == ring.rules, turned.bolts == ring.bolts[steps..] + ring.bolts[..steps]
+  claim (first_costly_rule(turned) is none) == (first_costly_rule(ring) is none)
+
+  prove uninspected_in(turned.bolts) == uninspected_in(ring.bolts)
+  prove every rule in ring.rules {
+    is_over_limit(rule, turned.bolts) == is_over_limit(rule, ring.bolts)
+  } by {
+    rotation_adds_no_window(rule, ring.bolts, turned.bolts, steps)
+    rotation_adds_no_window(rule, turned.bolts, ring.bolts, ring.bolts.size - steps)
+  }
+}
+
+pub proof fn a_finding_causes_no_refusal(ring: Ring, checked: Ring, at: Int, finding: Bolt) {
+  require 0 <= at < ring.bolts.size, ring.bolts[at] is :uninspected(_)
+  require checked.rules == ring.rules, checked.bolts == ring.bolts.with_item_at(at, finding)
+  claim if first_costly_rule(ring) is none { first_costly_rule(checked) is none }
+
+  prove uninspected_in(checked.bolts) <= uninspected_in(ring.bolts)
+  prove every rule in ring.rules {
+    if is_over_limit(rule, checked.bolts) { is_over_limit(rule, ring.bolts) }
+  } by {
+    findings_keep_within_limit(rule, ring.bolts, checked.bolts)
+  }
+}
+
 // Returns true if some window has too many ways to be one weak bolt short of breaking the rule.
 fn is_costly(rule: Rule, bolts: [Bolt]) -> Bool {
   claim result == is_over_limit(rule, bolts)

@@ -98,3 +98,44 @@ proof fn window_slides(bolts: [Bolt], first: Int, width: Int) {
 
   prove identical([leaving] + after, before + [entering])
 }
+
+proof fn rotation_adds_no_window(rule: Rule, bolts: [Bolt], turned: [Bolt], steps: Int) {
+  require 0 <= steps <= bolts.size, turned == bolts[steps..] + bolts[..steps]
+  claim if is_over_limit(rule, turned) { is_over_limit(rule, bolts) }
+
+  prove every first in 0..bolts.size {
+    window(turned, first, rule.width) == window(bolts, (first + steps) % bolts.size, rule.width)
+  }
+}
+
+spec fn keeps_findings(before: [Bolt], after: [Bolt]) -> Bool {
+  after.size == before.size
+    and every at, bolt in before { bolt is :uninspected(_) or after[at] == bolt }
+}
+
+proof fn findings_add_no_ways(before: [Bolt], after: [Bolt], weak: Int) {
+  require keeps_findings(before, after)
+  decreases before.size
+  claim ways_to_hold(after, weak) <= ways_to_hold(before, weak)
+
+  if before.size > 0 {
+    findings_add_no_ways(before[..before.size - 1], after[..after.size - 1], weak)
+    findings_add_no_ways(before[..before.size - 1], after[..after.size - 1], weak - 1)
+  }
+}
+
+proof fn findings_keep_within_limit(rule: Rule, before: [Bolt], after: [Bolt]) {
+  require keeps_findings(before, after)
+  claim if is_over_limit(rule, after) { is_over_limit(rule, before) }
+
+  prove every first in 0..before.size {
+    ways_to_hold(window(after, first, rule.width), rule.weak - 1)
+      <= ways_to_hold(window(before, first, rule.width), rule.weak - 1)
+  } by {
+    findings_add_no_ways(
+      window(before, first, rule.width),
+      window(after, first, rule.width),
+      rule.weak - 1,
+    )
+  }
+}
