@@ -41,7 +41,6 @@ pub proof fn rotation_keeps_refusal(ring: Ring, turned: Ring, steps: Int) {
   require turned.rules == ring.rules, turned.bolts == ring.bolts[steps..] + ring.bolts[..steps]
   claim (first_costly_rule(turned) is none) == (first_costly_rule(ring) is none)
 
-  prove uninspected_in(turned.bolts) == uninspected_in(ring.bolts)
   prove every rule in ring.rules {
     is_over_limit(rule, turned.bolts) == is_over_limit(rule, ring.bolts)
   } by {
@@ -55,7 +54,6 @@ pub proof fn a_finding_causes_no_refusal(ring: Ring, checked: Ring, at: Int, fin
   require checked.rules == ring.rules, checked.bolts == ring.bolts.with_item_at(at, finding)
   claim if first_costly_rule(ring) is none { first_costly_rule(checked) is none }
 
-  prove uninspected_in(checked.bolts) <= uninspected_in(ring.bolts)
   prove every rule in ring.rules {
     if is_over_limit(rule, checked.bolts) { is_over_limit(rule, ring.bolts) }
   } by {
