@@ -23,7 +23,8 @@ None.
 - The best bolt is the one that leaves the least risk once it's sound or replaced.
 - A rule wider than the ring is refused.
 - A ring of more than 10,000 bolts is refused at its `bolts` line, ahead of any mistake on a later
-  line. A size above 2^48 is a mistake, with or without `--no-limit`.
+  line. As with a mistake, the message comes once the input has ended. A size above 2^48 is a
+  mistake, with or without `--no-limit`.
 - Any mistake in the file is reported ahead of a rule that's over the size limit. Of several such
   rules, the message names the first in the file.
 - A finding overrides a bolt's chance. Each bolt needs one or the other, and nothing is guessed.

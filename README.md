@@ -65,6 +65,7 @@ The command prints:
 | `--plan N` | Adds a plan of up to N checks |
 | `--exact` | Shows every chance as a fraction, and every count in full |
 | `--all-rows` | Gives each number of weak bolts a row, even where a cluster is certain |
+| `--no-limit` | Lifts both size limits, and so may use up the machine's memory |
 
 ## The file
 `bolts` comes first, and the other lines may be in any order. Name `-` to read standard input.
@@ -87,14 +88,21 @@ refused, and you write `12-15` or `15-24 1-12`. **A long range typed backward st
 report's first line.
 
 The exit code is 0 for any report, whatever the risk, 1 for a mistake in the file, 2 for a wrong
-option or a file that can't be read, and 3 if the report couldn't be written. It's 141 if the reader
-of a pipe has gone away, and 102 if memory is refused.
+option or a file that can't be read, 3 if the report couldn't be written, and 4 for a ring that's
+too large. It's 141 if the reader of a pipe has gone away, and 102 if memory is refused.
 
 ## How large a ring
 Time and memory grow steeply with a rule's K and W, and time with about the cube of the ring's size.
-The program sets no limit, so even a small ring may run until it's stopped or memory runs out.
-Findings help, since the patterns that they rule out cost nothing. These were run on four cores,
-with a chance of 2%:
+So unless you give `--no-limit`, a ring is refused as too large in either of these cases:
+
+1. It has more than 10,000 bolts.
+2. It has more than 24 uninspected bolts, and for some rule K in W that's narrower than the ring,
+   some W bolts in a row can hold exactly K-1 weak ones in more than 5,000 ways that fit the
+   findings. A bolt found weak is one of the K-1, and the chances and other rules play no part. With
+   no findings, 6 in 16 has 4,368 ways, and 6 in 17 has 6,188.
+
+A ring within these limits may still be slow, or need much memory. Findings help, since the patterns
+that they rule out cost nothing. These were run on four cores, with a chance of 2%:
 
 | Bolts | Inspected | Rule | Time | Memory |
 |-:|-:|-|-:|-:|
@@ -105,7 +113,8 @@ with a chance of 2%:
 | 1000 | 0 | 3 in 7 | 6 s | 80 MB |
 | 4000 | 0 | 2 in 2 | 15 s | 100 MB |
 | 24 | 0 | 12 in 23 | 13 s | 2.3 GB |
-| 48 | 0 | 8 in 20 | stopped at 60 s | 8 GB by then |
+| 48 | 0 | 6 in 16 | stopped at 60 s | 430 MB by then |
+| 48 | 0 | 8 in 20, with `--no-limit` | stopped at 60 s | 8 GB by then |
 | 48 | 44 | 8 in 20 | under 0.1 s | under 15 MB |
 
 ## What's proved, and what's tested
@@ -140,11 +149,22 @@ src/meaning.stet defines the sums that they speak of, and `stet prove --list-cla
 - The overall chance, and each chance and count in a row, is written that way from its own number,
   or as an exact fraction or count. A suggested bolt is written as its own number.
 
+**The size limits**
+- The check of a ring's size refuses just those above 10,000. The check of its rules refuses just
+  the rings in case 2 above, and picks the first rule that's over the limit.
+  src/proofs/size_limit.stet defines the ways that it counts.
+- Rotating a ring never changes whether those checks refuse it, and adding a finding never makes
+  them refuse it.
+
+One thing is proved about reading the file: a range that ends below its start never stands for more
+than half of the ring.
+
 These are checked as the program runs, and stop it if they fail: indexes, that no chance falls
 outside 0 to 1, and that reducing a fraction leaves no remainder. Given that last check, a
 fraction's text is proved to have its chance's exact value.
 
-These are only tested: reading the file and the options, that findings cut the work, that a
+These are only tested: the rest of reading the file and the options, when the size limits are
+checked, that `--no-limit` lifts them and changes nothing else, that findings cut the work, that a
 fraction's terms are the lowest, and putting the report together, which covers its wording, the
 rows' labels, which rows and tables it prints, the cut at `--top` and the layout. For generated
 rings of up to nine bolts, and of up to 72 with at most six left to inspect, tests run the whole
