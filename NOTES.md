@@ -16,8 +16,14 @@ None.
 7. A risk that's possible is never shown as 0%, and one that isn't certain is never shown as 100%.
 8. A range that ends below its start never marks more than half of the ring.
 9. Rotating a ring never changes whether it's too large, and adding a finding never makes it too
-   large.
+   large. Both hold with `accept` too.
 10. A file that isn't refused gets the same report with or without `--no-limit`.
+11. Doing a work order leaves exactly the risk that it states, which is acceptable, and skipping any
+    one job leaves too much.
+12. No unreachable bolt is ranked, planned or given a job, no sound bolt gets a job, and no bolt is
+    inspected again.
+13. A ring is called beyond help just when no set of jobs would make it acceptable, and rotating the
+    input never changes the verdict.
 
 ## Other rules
 - The best bolt is the one that leaves the least risk once it's sound or replaced.
@@ -26,18 +32,25 @@ None.
   line. As with a mistake, the message comes once the input has ended. A size above 2^48 is a
   mistake, with or without `--no-limit`.
 - Any mistake in the file is reported ahead of a rule that's over the size limit. Of several such
-  rules, the message names the first in the file.
+  rules, the message names the first in the file, whether it's over the limit now or only once the
+  weak bolts are replaced. That refusal comes even if the verdict would need no work.
 - A finding overrides a bolt's chance. Each bolt needs one or the other, and nothing is guessed.
-- A line may be repeated, but two different chances or findings for one bolt are refused.
+- A line may be repeated, but two different chances or findings for one bolt are refused. So are two
+  different acceptable risks, though one may be written in two ways, as `9/16` and `56.25%`.
+- An unreachable bolt may have either finding. Each counts once in the Unreachable line, however
+  often it's listed.
 - Lines end with LF or CR LF. A line with another kind of break inside it, such as a lone CR, is
   refused, even if that's in a comment.
 - A bolt whose chance is 0 or 1 is still uninspected, and Patterns counts it both ways.
 - The number of weak bolts includes those that were found. Numbers that the findings rule out have
   no row, and one that has no chance shows `-` for Risk if so.
-- A bolt is only suggested if its check alone would lower the risk, so a plan may end early. Ties go
-  to the lower number.
+- A bolt is only ranked or planned if its check alone would lower the risk, so a plan may end early.
+  Ties go to the lower number. If only unreachable bolts would lower it, the report says that no
+  single check would.
 - If the bolts found weak already break a rule, the report says so in place of a ranking.
 - Percentages, and counts of a trillion or more, are rounded to six significant digits, with halves
   going up. The overall chance is always given exactly too.
+- The verdict and the work order go by exact values, so a risk that's too high may be printed with
+  the same six digits as the acceptable one. `--exact` shows the difference.
 - A chance may have up to 5,000 digits, which is the big-number library's limit, and an exponent of
   up to that many either way.
