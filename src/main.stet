@@ -24,6 +24,7 @@ const no_limit_advice = "--no-limit will try anyway, and may use up the machine'
 //     chance 1/10 at 23-2  # other chances for some bolts
 //     weak 4               # what inspections have found
 //     sound 5 12-15
+//     unreachable 24-1     # these can't be inspected or replaced
 data Options {
   file: cli.FileOrDash,
   top: Count = 10,  // how many bolts to rank

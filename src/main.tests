@@ -1,6 +1,6 @@
 // These tests run the real main on a simulated machine.
 import server/scenarios { CommandResult, run_command, start_command }
-import ./model { LongSketch, Sketch }
+import ./model { FewPositions, LongSketch, Sketch }
 import ./model_report
 import ./ring { Ring }
 
@@ -63,6 +63,11 @@ test "the whole report is the model's" (
 test "so is a long ring's, under any rule, once few bolts are left to inspect" (sketch: LongSketch)
     with scenarios {
   expect_models_report(sketch.ring(), 0, false, 10, 1)
+}
+
+test "so is the report on a ring with unreachable bolts" (sketch: Sketch, unreachable: FewPositions)
+    with scenarios {
+  expect_models_report(model.with_unreachable(sketch.ring(), unreachable), 0, false, 10, 10)
 }
 
 fn expect_models_report(ring: Ring, start: Size, has_all_rows: Bool, top: Int, plan: Int?) {
@@ -166,11 +171,57 @@ test "the report says why it suggests no bolt" with scenarios {
   (findings, reason) = each(
     ("weak 5 1", "The bolts found weak already break a rule"),
     ("weak 1 3\nsound 2 4 5", "No single check would lower the risk."),
+    ("unreachable 1-5", "No single check would lower the risk."),
   )
 
   with_tool(() => {
     expect run_command("-", input: "bolts 5\nchance 1%\nforbid 2 in 2\n{findings}").stdout
       .contains(reason)
+  })
+}
+
+test "unreachable bolts count in every chance, but aren't ranked or planned" with scenarios {
+  input = """
+    bolts 7
+    forbid 2 in 3
+    chance 5%
+    chance 20% at 7-1
+    unreachable 7-1
+    unreachable 1
+    """
+
+  stdout = """
+    A ring of 7 bolts, with 0 found weak and 0 found sound
+    Forbidden: 2 or more weak among any 3 in a row
+    Unreachable: 2 of 7
+
+    Chance of a forbidden cluster: 9.66697%
+    Exactly: 966697/10000000
+
+    By number of weak bolts:
+    Weak  Patterns  Forbidden    Chance  With a cluster  Risk if so
+       0         1          0  49.5220%              0%          0%
+       1         7          0  37.7931%              0%          0%
+       2        21         14  10.9830%        7.96501%    72.5215%
+     3-7        99         99  1.70196%        1.70196%        100%
+
+    Next bolt to check (the best 5 of 5):
+    Rank  Bolt  Risk if sound or replaced  Risk if left weak
+       1     2                   7.94500%           42.3844%
+       2     6                   7.94500%           42.3844%
+       3     3                   8.48650%           32.0959%
+       4     5                   8.48650%           32.0959%
+       5     4                   9.02800%           21.8074%
+
+    Plan (each step takes the earlier bolts to be sound):
+    Step  Bolt  Risk if sound or replaced  Risk if left weak
+       1     2                   7.94500%           42.3844%
+       2     6                   6.14000%           42.2400%
+
+    """
+
+  with_tool(() => {
+    expect run_command("- --top 10 --plan 2", input: input) == CommandResult { stdout }
   })
 }
 
@@ -235,6 +286,7 @@ test "the first rule that's over the limit is named, whatever the chances" with 
   (input, rule) = each(
     (costly_ring, "6 in 17"),
     ("bolts 48\nforbid 8 in 20\nchance 2%\n", "8 in 20"),
+    ("bolts 48\nforbid 8 in 20\nchance 2%\nunreachable 1-48\n", "8 in 20"),
     ("bolts 48\nforbid 1 in 1\nforbid 8 in 20\nchance 0\n", "8 in 20"),
     ("bolts 48\nforbid 7 in 19\nforbid 8 in 20\nforbid 6 in 17\nchance 1\n", "7 in 19"),
   )
@@ -369,6 +421,7 @@ test "a mistake is reported ahead of a costly rule, and is the same with --no-li
 test "the help shows the file's format, and --no-limit" with scenarios {
   with_tool(() => {
     expect run_command("--help").stdout.contains("forbid 3 in 7")
+    expect run_command("--help").stdout.contains("unreachable 24-1")
     expect run_command("--help").stdout.contains("--no-limit")
   })
 }

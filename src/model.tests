@@ -80,6 +80,14 @@ pub fn LongSketch.ring(self) -> Ring {
   Ring { bolts, rules: [Rule { weak: min(weak + @spare_weak % 4, width), width }] }
 }
 
+// Up to four bolts of any ring.
+pub data FewPositions { picks: [u8?; 4] }
+
+pub fn with_unreachable(ring: Ring, positions: FewPositions) -> Ring {
+  picked = positions.picks.filter_map(pick => Int(try pick) % ring.bolts.size)
+  Ring { ..ring, unreachable: Set.of(picked) }
+}
+
 // Generated numbers are often 0. That stands for "3 in 4" and not "1 in 1", which says little.
 fn sketched_rule(numbers: (u8, u8), size: Int) -> Rule {
   width = (Int(numbers.0) + 3) % size + 1
@@ -193,7 +201,7 @@ pub fn ranking(ring: Ring) -> List<Suggestion> {
   now = risk(ring)
   var useful = List<Suggestion>()
   for at, bolt in ring.bolts {
-    if bolt is :found_weak | :found_sound { continue }
+    if bolt is :found_weak | :found_sound or ring.unreachable.has(at) { continue }
     if_sound = risk_after_finding(ring, at, :found_sound)
     if if_sound == now { continue }
     if_weak = risk_after_finding(ring, at, :found_weak)
@@ -262,6 +270,7 @@ pub fn file_for(ring: Ring, start: Size) -> Text {
   }
 
   for rule in ring.rules { text.add("forbid {rule.weak} in {rule.width}\n") }
+  for at in ring.unreachable { text.add("unreachable {at + 1}\n") }
   text
 }
 

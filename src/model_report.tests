@@ -13,9 +13,11 @@ fn summary(ring: Ring) -> List<Text> {
   weak = ring.bolts.count(bolt => bolt is :found_weak)
   sound = ring.bolts.count(bolt => bolt is :found_sound)
   rules = Set.of(ring.rules).keys()  // A line that's repeated changes nothing.
+  unreachable = ring.unreachable.size
   risk = model.risk(ring)
   ["A ring of {size}, with {weak} found weak and {sound} found sound"]
     + rules.map(rule => "Forbidden: {rule.weak} or more weak among any {rule.width} in a row")
+    + List<Text>.filled(min(unreachable, 1), "Unreachable: {unreachable} of {ring.bolts.size}")
     + [
       "",
       "Chance of a forbidden cluster: {figures.percent(risk)}",

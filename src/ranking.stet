@@ -12,6 +12,7 @@ spec fn risk_left(ring: Ring, at: Int) -> Odds {
 
 spec fn is_worth_checking(ring: Ring, at: Int) -> Bool {
   ring.bolts.get(at) is some(:uninspected(_))
+    and not ring.unreachable.has(at)
     and is_lower(risk_left(ring, at), risk_odds(ring.rules, bolt_odds(ring.bolts)))
 }
 
@@ -62,8 +63,8 @@ spec fn has_ties_in_order(ranked: [Prospect]) -> Bool {
   }
 }
 
-// Returns the uninspected bolts whose check would lower the risk, best first. Ties are in order of
-// position.
+// Returns the reachable, uninspected bolts whose check would lower the risk, best first. Ties are
+// in order of position.
 pub fn rank(ring: Ring) -> List<Prospect> {
   claim every prospect in result {
     ring.bolts[prospect.at] is :uninspected(_) and prospect.is_right(ring)
@@ -91,7 +92,9 @@ pub fn rank(ring: Ring) -> List<Prospect> {
       if is_worth_checking(ring, done) { ranked.any(each => each.at == done) }
     }
 
-    if found is some(prospect) and prospect.if_sound.is_below(now) {
+    if found is some(prospect)
+        and not ring.unreachable.has(at)
+        and prospect.if_sound.is_below(now) {
       insert_in_order(edit ranked, prospect)
     }
   }
@@ -136,7 +139,7 @@ pub fn plan(take ring: Ring, max_checks: Int) -> List<Prospect> {
 
   var chosen = List<Prospect>()
   while chosen.size < max_checks {
-    invariant ring == after_checks(old ring, chosen) and are_best_steps(chosen, old ring)
+    invariant identical(ring, after_checks(old ring, chosen)) and are_best_steps(chosen, old ring)
     invariant every step in chosen { ring.bolts[step.at] is :found_sound }
     invariant every at, bolt in ring.bolts { bolt is :found_sound or bolt == (old ring).bolts[at] }
 
@@ -164,10 +167,11 @@ spec fn after_checks(ring: Ring, steps: [Prospect]) -> Ring {
   Ring { ..before, bolts: before.bolts.with_item_at(last.at, :found_sound) }
 }
 
-// None of the bolts has been inspected, and none is listed twice.
+// None of the bolts has been inspected or is unreachable, and none is listed twice.
 spec fn are_new_checks(steps: [Prospect], ring: Ring) -> Bool {
   every place, step in steps {
     ring.bolts.get(step.at) is some(:uninspected(_))
+      and not ring.unreachable.has(step.at)
       and every earlier in steps[..place] { earlier.at != step.at }
   }
 }

@@ -30,6 +30,10 @@ fn ring_section(ring: Ring) -> Text {
     text.add("Forbidden: {rule.weak} or more weak among any {rule.width} in a row\n")
   }
 
+  if not ring.unreachable.is_empty() {
+    text.add("Unreachable: {ring.unreachable.size} of {ring.bolts.size}\n")
+  }
+
   text
 }
 

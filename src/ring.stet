@@ -8,8 +8,11 @@ pub data Rule { weak: Size, width: Size } where 1 <= weak <= width
 
 pub type Bolt = uninspected(weakness: Chance) | found_weak | found_sound
 
-pub data Ring { bolts: List<Bolt>, rules: List<Rule> }
-  where bolts.size > 0, rules.all(rule => rule.width <= bolts.size)
+pub data Ring {
+  bolts: List<Bolt>,
+  rules: List<Rule>,
+  unreachable: Set<Int> = Set(),  // the positions that can't be inspected or replaced
+} where bolts.size > 0, rules.all(rule => rule.width <= bolts.size)
 
 // Returns false if the bolt has been found to be otherwise.
 pub fn Bolt.may_be(self, is_weak: Bool) -> Bool {

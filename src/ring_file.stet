@@ -9,13 +9,14 @@ pub data Mistake { line: Int?, message: Text }
 // A mistake whose line number isn't known yet.
 type BadLine { message: Text }
 
-// What the lines so far have said. The Maps' keys are positions.
+// What the lines so far have said. The Maps and the Set hold positions.
 type Draft {
   size: Size,
   rules: List<Rule> = [],
   usual_chance: Chance? = none,
   own_chances: Map<Int, Chance> = Map(),
   findings: Map<Int, Bolt> = Map(),
+  unreachable: Set<Int> = Set(),
 }
 
 // If `is_limited`, this also refuses a ring that's too large to answer.
@@ -62,8 +63,11 @@ fn Draft.add(edit self, keyword: Str, words: [Str]) {
     "chance" => @add_chance(words)
     "weak" => @add_findings(words, :found_weak)
     "sound" => @add_findings(words, :found_sound)
+    "unreachable" => @unreachable.extend(parse_positions(words, @size))
     "bolts" => fail BadLine { message: "the ring's size is given twice" }
-    else => fail BadLine { message: "\"{keyword}\" isn't one of forbid, chance, weak and sound" }
+    else => fail BadLine {
+      message: "\"{keyword}\" isn't one of forbid, chance, weak, sound and unreachable",
+    }
   }
 }
 
@@ -119,7 +123,7 @@ fn Draft.finish(self) -> Ring {
     fail Mistake { line: none, message: "there's no rule, such as \"forbid 3 in 7\"" }
   }
 
-  Ring { bolts: List.filled_by(@size, at => @bolt(at)), rules: @rules }
+  Ring { bolts: List.filled_by(@size, at => @bolt(at)), rules: @rules, unreachable: @unreachable }
 }
 
 fn Draft.bolt(self, at: Int) -> Bolt {

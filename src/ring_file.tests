@@ -13,6 +13,8 @@ test "every kind of line is read" {
     forbid 3 in 6
     weak 3
     sound 5-6
+    unreachable 6-1
+    unreachable 1, 3
     """
 
   expect parse(text) == Ring {
@@ -25,6 +27,7 @@ test "every kind of line is read" {
       :found_sound,
     ],
     rules: [Rule { weak: 2, width: 3 }, Rule { weak: 3, width: 6 }],
+    unreachable: Set.of([0, 2, 5]),
   }
 }
 
@@ -137,7 +140,7 @@ test "wherever bolts are listed, a range marks its own, or is refused with both 
 test "a mistake is reported with its line" {
   (line, message) = each(
     ("bolts 6", "the ring's size is given twice"),
-    ("waek 1", `"waek" isn't one of forbid, chance, weak and sound`),
+    ("waek 1", `"waek" isn't one of forbid, chance, weak, sound and unreachable`),
     ("forbid 2 of 3", `expected a rule such as "forbid 3 in 7"`),
     ("forbid 0 in 3", `"0" isn't a possible number of bolts`),
     ("forbid 4 in 3", "4 weak bolts can't be among 3"),
@@ -147,6 +150,8 @@ test "a mistake is reported with its line" {
     ("chance 3%", "the whole ring is given two different chances"),
     ("chance 3% at", `expected some bolts, such as "1 5-8"`),
     ("weak", `expected some bolts, such as "1 5-8"`),
+    ("unreachable", `expected some bolts, such as "1 5-8"`),
+    ("unreachable 7", `"7" isn't a bolt from 1 to 6, or a range of them`),
     ("weak 0", `"0" isn't a bolt from 1 to 6, or a range of them`),
     ("sound 5-7", `"5-7" isn't a bolt from 1 to 6, or a range of them`),
     ("sound 2 - 4", `"-" isn't a bolt from 1 to 6, or a range of them`),
@@ -169,6 +174,15 @@ test "nothing that's missing is guessed" {
     == Mistake { line: none, message: `there's no rule, such as "forbid 3 in 7"` }
   expect mistake_in("bolts 3\nforbid 2 in 2\nchance 2% at 1\nweak 2")
     == Mistake { line: none, message: "bolt 3 has neither a chance nor a finding" }
+}
+
+test "an unreachable bolt still needs a chance or a finding" {
+  expect mistake_in("bolts 3\nforbid 2 in 2\nchance 2% at 1-2\nunreachable 3")
+    == Mistake { line: none, message: "bolt 3 has neither a chance nor a finding" }
+}
+
+test "a range of unreachable bolts that's typed backward is refused too" {
+  expect mistake_in(valid + "unreachable 3-2")?.line == 4
 }
 
 test "a size that no ring could have is refused" {
