@@ -5,11 +5,18 @@ import system
 import ./report
 import ./ring_file { Mistake }
 import ./size_limit { TooLarge }
+import ./verdict { Verdict }
 
 const bad_ring: u8 = 1
 const unreadable_input: u8 = 2
 const lost_output: u8 = 3
 const too_large: u8 = 4
+
+table verdict_code(found: Verdict) -> u8 {
+  :acceptable     => 0
+  :too_high       => 5
+  :beyond_help(_) => 6
+}
 
 const no_limit_advice = "--no-limit will try anyway, and may use up the machine's memory"
 
@@ -25,6 +32,10 @@ const no_limit_advice = "--no-limit will try anyway, and may use up the machine'
 //     weak 4               # what inspections have found
 //     sound 5 12-15
 //     unreachable 24-1     # these can't be inspected or replaced
+//     accept 0.1%          # the highest risk that's acceptable
+//
+// With accept, the report ends with a verdict. The exit code is 5 if the risk is too high, and 6 if
+// it's too high whatever work is done.
 data Options {
   file: cli.FileOrDash,
   top: Count = 10,  // how many bolts to rank
@@ -60,12 +71,18 @@ fn main() -> u8 {
     max_planned: options.plan,
   }
 
-  text = report.write(ring, style)
+  var text = report.write(ring, style), exit_code: u8 = 0
+  if ring.acceptable_risk is some(limit) {
+    found = verdict.of(ring, limit)
+    text.add("\n{report.verdict_section(limit, found, style)}")
+    exit_code = verdict_code(found)
+  }
+
   io.with_stdout(add => add(text)) catch e {
     return stop(lost_output, "the output is incomplete: {e}")
   }
 
-  0
+  exit_code
 }
 
 fn read_input(file: cli.FileOrDash) -> List<u8> { io.reader_or_stdin(file.path()).read_all() }

@@ -225,6 +225,102 @@ test "unreachable bolts count in every chance, but aren't ranked or planned" wit
   })
 }
 
+test "a risk that's just the acceptable one passes" with scenarios {
+  input = """
+    bolts 4
+    forbid 2 in 2
+    chance 1/2
+    accept 9/16
+    accept 56.25%
+    """
+
+  stdout = """
+    A ring of 4 bolts, with 0 found weak and 0 found sound
+    Forbidden: 2 or more weak among any 2 in a row
+
+    Chance of a forbidden cluster: 56.2500%
+    Exactly: 9/16
+
+    By number of weak bolts:
+    Weak  Patterns  Forbidden  Chance  With a cluster  Risk if so
+       0         1          0    1/16               0           0
+       1         4          0     1/4               0           0
+       2         6          4     3/8             1/4         2/3
+     3-4         5          5    5/16            5/16           1
+
+    Next bolt to check (the best 1 of 4):
+    Rank  Bolt  Risk if sound or replaced  Risk if left weak
+       1     1                        3/8                3/4
+
+    Acceptable risk: 9/16
+    Verdict: acceptable
+
+    """
+
+  with_tool(() => {
+    expect run_command("- --top 1 --exact", input: input) == CommandResult { stdout }
+  })
+}
+
+test "a ring that no work would save gets its least risk" with scenarios {
+  input = """
+    bolts 8
+    forbid 2 in 3
+    chance 10%
+    weak 8
+    sound 4
+    unreachable 8-1, 4
+    accept 5%
+    """
+
+  stdout = """
+    A ring of 8 bolts, with 1 found weak and 1 found sound
+    Forbidden: 2 or more weak among any 3 in a row
+    Unreachable: 3 of 8
+
+    Chance of a forbidden cluster: 35.0461%
+    Exactly: 350461/1000000
+
+    By number of weak bolts:
+    Weak  Patterns  Forbidden    Chance  With a cluster  Risk if so
+       1         1          0  53.1441%              0%          0%
+       2         6          4  35.4294%        23.6196%    66.6667%
+     3-7        57         57  11.4265%        11.4265%        100%
+
+    Next bolt to check (the best 3 of 5):
+    Rank  Bolt  Risk if sound or replaced  Risk if left weak
+       1     2                   27.8290%               100%
+       2     6                   27.8290%               100%
+       3     7                   27.8290%               100%
+
+    Plan (each step takes the earlier bolts to be sound):
+    Step  Bolt  Risk if sound or replaced  Risk if left weak
+       1     2                   27.8290%               100%
+       2     6                   19.8100%               100%
+       3     7                   10.9000%               100%
+       4     3                   10.0000%           19.0000%
+
+    Acceptable risk: 5.00000%
+    Verdict: too high, whatever work is done
+    Least risk that work can leave: 10.0000%
+
+    """
+
+  with_tool(() => {
+    expect run_command("- --top 3 --plan 8", input: input) == CommandResult { exit_code: 6, stdout }
+  })
+}
+
+test "two different acceptable risks are a mistake" with scenarios {
+  with_tool(() => {
+    expect run_command("-", input: "bolts 12\nforbid 3 in 5\nchance 5%\naccept 1%\naccept 0.1%\n")
+      == CommandResult {
+        exit_code: 1,
+        stderr: "weakbolts: line 5: two different acceptable risks are given\n",
+      }
+  })
+}
+
 test "each kind of mistake has its message and exit code" with scenarios {
   with_tool(() => {
     expect run_command("-", input: "bolts 5\nforbid 3 in 2") == CommandResult {
@@ -422,12 +518,22 @@ test "the help shows the file's format, and --no-limit" with scenarios {
   with_tool(() => {
     expect run_command("--help").stdout.contains("forbid 3 in 7")
     expect run_command("--help").stdout.contains("unreachable 24-1")
+    expect run_command("--help").stdout.contains("accept 0.1%")
     expect run_command("--help").stdout.contains("--no-limit")
   })
 }
 
 test "a reader that goes away ends the tool with 141" with scenarios {
   with_tool(() => {
+    process = start_command("ring")
+    process.close_output()
+    expect process.wait_for_exit(1m) == 141
+  })
+}
+
+test "so it does when the verdict has a code of its own" with scenarios {
+  input = "{five_bolts}\naccept 0\n{each("", "unreachable 1-5")}"
+  scenarios.run(main, autostart: false, files: [("ring", input)], () => {
     process = start_command("ring")
     process.close_output()
     expect process.wait_for_exit(1m) == 141

@@ -8,6 +8,7 @@ import ./ranking
 import ./ring { Ring }
 import ./risk { Prospect }
 import ./threats
+import ./verdict { Verdict }
 
 pub data Style { is_exact: Bool, has_all_rows: Bool, max_ranked: Int, max_planned: Int? }
 
@@ -118,6 +119,16 @@ fn prospect_line(index: Int, prospect: Prospect, style: Style) -> List<Text> {
     style.chance(prospect.if_sound),
     style.chance(prospect.if_weak),
   ]
+}
+
+// This follows the rest of the report, if the file gives an acceptable risk.
+pub fn verdict_section(limit: Chance, found: Verdict, style: Style) -> Text {
+  "Acceptable risk: {style.chance(limit)}\n" + match found {
+    :acceptable => "Verdict: acceptable\n"
+    :too_high => "Verdict: too high\n"
+    :beyond_help(least_risk) => "Verdict: too high, whatever work is done\n"
+      + "Least risk that work can leave: {style.chance(least_risk)}\n"
+  }
 }
 
 fn titled_table(title: Str, lines: [List<Text>]) -> Text {

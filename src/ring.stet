@@ -12,7 +12,20 @@ pub data Ring {
   bolts: List<Bolt>,
   rules: List<Rule>,
   unreachable: Set<Int> = Set(),  // the positions that can't be inspected or replaced
+  acceptable_risk: Chance? = none,
 } where bolts.size > 0, rules.all(rule => rule.width <= bolts.size)
+
+// A *job* replaces a reachable bolt that was found weak, or inspects a reachable one that hasn't
+// been, and replaces it if it's weak. Either leaves its bolt sound.
+pub fn Ring.after_every_job(self) -> Ring { @made_sound(bolt => bolt is not :found_sound) }
+
+fn Ring.made_sound(self, is_chosen: fn(Bolt) -> Bool) -> Ring {
+  bolts = List.filled_by(@bolts.size, at => {
+    if is_chosen(@bolts[at]) and not @unreachable.has(at) { Bolt.found_sound } else { @bolts[at] }
+  })
+
+  Ring { ..self, bolts }
+}
 
 // Returns false if the bolt has been found to be otherwise.
 pub fn Bolt.may_be(self, is_weak: Bool) -> Bool {

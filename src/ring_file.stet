@@ -17,6 +17,7 @@ type Draft {
   own_chances: Map<Int, Chance> = Map(),
   findings: Map<Int, Bolt> = Map(),
   unreachable: Set<Int> = Set(),
+  acceptable_risk: Chance? = none,
 }
 
 // If `is_limited`, this also refuses a ring that's too large to answer.
@@ -64,9 +65,10 @@ fn Draft.add(edit self, keyword: Str, words: [Str]) {
     "weak" => @add_findings(words, :found_weak)
     "sound" => @add_findings(words, :found_sound)
     "unreachable" => @unreachable.extend(parse_positions(words, @size))
+    "accept" => @add_acceptable_risk(words)
     "bolts" => fail BadLine { message: "the ring's size is given twice" }
     else => fail BadLine {
-      message: "\"{keyword}\" isn't one of forbid, chance, weak, sound and unreachable",
+      message: "\"{keyword}\" isn't one of forbid, chance, weak, sound, unreachable and accept",
     }
   }
 }
@@ -118,12 +120,27 @@ fn Draft.add_findings(edit self, words: [Str], finding: Bolt) {
   }
 }
 
+fn Draft.add_acceptable_risk(edit self, words: [Str]) {
+  [text] = words else fail BadLine { message: "expected one chance, as in \"accept 1%\"" }
+  limit = parse_chance(text)
+  if @acceptable_risk is some(earlier) and earlier != limit {
+    fail BadLine { message: "two different acceptable risks are given" }
+  }
+
+  @acceptable_risk = limit
+}
+
 fn Draft.finish(self) -> Ring {
   if @rules.is_empty() {
     fail Mistake { line: none, message: "there's no rule, such as \"forbid 3 in 7\"" }
   }
 
-  Ring { bolts: List.filled_by(@size, at => @bolt(at)), rules: @rules, unreachable: @unreachable }
+  Ring {
+    bolts: List.filled_by(@size, at => @bolt(at)),
+    rules: @rules,
+    unreachable: @unreachable,
+    acceptable_risk: @acceptable_risk,
+  }
 }
 
 fn Draft.bolt(self, at: Int) -> Bolt {

@@ -15,6 +15,7 @@ test "every kind of line is read" {
     sound 5-6
     unreachable 6-1
     unreachable 1, 3
+    accept 0.5%
     """
 
   expect parse(text) == Ring {
@@ -28,6 +29,7 @@ test "every kind of line is read" {
     ],
     rules: [Rule { weak: 2, width: 3 }, Rule { weak: 3, width: 6 }],
     unreachable: Set.of([0, 2, 5]),
+    acceptable_risk: parse_chance("1/200"),
   }
 }
 
@@ -140,7 +142,7 @@ test "wherever bolts are listed, a range marks its own, or is refused with both 
 test "a mistake is reported with its line" {
   (line, message) = each(
     ("bolts 6", "the ring's size is given twice"),
-    ("waek 1", `"waek" isn't one of forbid, chance, weak, sound and unreachable`),
+    ("waek 1", `"waek" isn't one of forbid, chance, weak, sound, unreachable and accept`),
     ("forbid 2 of 3", `expected a rule such as "forbid 3 in 7"`),
     ("forbid 0 in 3", `"0" isn't a possible number of bolts`),
     ("forbid 4 in 3", "4 weak bolts can't be among 3"),
@@ -152,6 +154,9 @@ test "a mistake is reported with its line" {
     ("weak", `expected some bolts, such as "1 5-8"`),
     ("unreachable", `expected some bolts, such as "1 5-8"`),
     ("unreachable 7", `"7" isn't a bolt from 1 to 6, or a range of them`),
+    ("accept", `expected one chance, as in "accept 1%"`),
+    ("accept 1 %", `expected one chance, as in "accept 1%"`),
+    ("accept 2", `"2" isn't a chance from 0 to 1, such as 0.02, 2% or 1/50`),
     ("weak 0", `"0" isn't a bolt from 1 to 6, or a range of them`),
     ("sound 5-7", `"5-7" isn't a bolt from 1 to 6, or a range of them`),
     ("sound 2 - 4", `"-" isn't a bolt from 1 to 6, or a range of them`),

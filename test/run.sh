@@ -35,13 +35,20 @@ expect_exit 4 "$PROGRAM" long
 expect_exit 0 "$PROGRAM" long --no-limit
 expect_text out 'A ring of 10,001 bolts'
 
+echo 'accept 50%' | cat ring - > risky
+expect_exit 5 "$PROGRAM" risky
+echo 'unreachable 1-10' | cat risky - > hopeless
+expect_exit 6 "$PROGRAM" hopeless
+
 expect_exit 2 "$PROGRAM" missing
 expect_text err 'no such file or folder'
 
 # Not every system has this device, which acts as a full disk.
 if [ -c /dev/full ]; then
-  expect_exit 3 sh -c '"$PROGRAM" ring > /dev/full'
-  expect_text err 'the output is incomplete'
+  for file in ring risky hopeless; do
+    expect_exit 3 sh -c '"$PROGRAM" "$0" > /dev/full' "$file"
+    expect_text err 'the output is incomplete'
+  done
 fi
 
 expect_exit 0 "$PROGRAM" --help
