@@ -496,6 +496,29 @@ test "findings bring a rule within the limit, and one on the whole ring has none
   })
 }
 
+// Each window of 18 has one weak bolt, and 2,380 ways to hold five. Once it's replaced, that's
+// 6,188.
+const costly_once_replaced = "bolts 36\nforbid 2 in 3\nforbid 6 in 18\nchance 10%\nweak 1 19\n"
+
+test "with accept, a rule is refused if replacing the weak bolts would put it over the limit"
+    with scenarios {
+  more = each("accept 1%", "accept 1", "accept 1%\nunreachable 1", "accept 1%\nforbid 8 in 20")
+  with_tool(() => {
+    expect run_command("-", input: costly_once_replaced + more)
+      == refused_as_too_large("the ring is too large for the rule 6 in 18")
+  })
+}
+
+test "it's answered with no accept, with those bolts out of reach, or with --no-limit"
+    with scenarios {
+  (command, more, exit_code) =
+    each(("-", "", 0), ("-", "accept 1\nunreachable 1 19", 0), ("- --no-limit", "accept 40%", 5))
+
+  with_tool(() => {
+    expect run_command(command, input: costly_once_replaced + more).exit_code == exit_code
+  })
+}
+
 test "a mistake is reported ahead of a costly rule, and is the same with --no-limit"
     with scenarios {
   (input, advice) = each(

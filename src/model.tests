@@ -225,12 +225,20 @@ pub fn plan(take ring: Ring, max_checks: Int) -> List<Suggestion> {
 // Returns the first rule that puts the ring over README.md's limit on the number of ways.
 pub fn first_costly_rule(ring: Ring) -> Rule? {
   if ring.bolts.count(bolt => bolt is :uninspected(_)) <= 24 { return none }
-  twice_around = ring.bolts + ring.bolts
+  var replaced = ring.bolts
+  for at, bolt in ring.bolts {
+    if ring.acceptable_risk is not none and bolt is :found_weak and not ring.unreachable.has(at) {
+      replaced[at] = :found_sound
+    }
+  }
+
   for rule in ring.rules {
     if rule.width == ring.bolts.size { continue }
-    for first in 0..ring.bolts.size {
-      if ways_by_count(twice_around[first..first + rule.width])[rule.weak - 1] > 5000 {
-        return rule
+    for twice_around in [ring.bolts + ring.bolts, replaced + replaced] {
+      for first in 0..ring.bolts.size {
+        if ways_by_count(twice_around[first..first + rule.width])[rule.weak - 1] > 5000 {
+          return rule
+        }
       }
     }
   }

@@ -19,6 +19,8 @@ pub data Ring {
 // been, and replaces it if it's weak. Either leaves its bolt sound.
 pub fn Ring.after_every_job(self) -> Ring { @made_sound(bolt => bolt is not :found_sound) }
 
+pub fn Ring.after_replacements(self) -> Ring { @made_sound(bolt => bolt is :found_weak) }
+
 fn Ring.made_sound(self, is_chosen: fn(Bolt) -> Bool) -> Ring {
   bolts = List.filled_by(@bolts.size, at => {
     if is_chosen(@bolts[at]) and not @unreachable.has(at) { Bolt.found_sound } else { @bolts[at] }

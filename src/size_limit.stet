@@ -26,14 +26,19 @@ pub fn check_size(size: Size) {
 
 pub fn first_costly_rule(ring: Ring) -> Rule? {
   claim (result is not none)
-    == (has_many_uninspected(ring.bolts)
-      and ring.rules.any(rule => is_over_limit(rule, ring.bolts)))
+    == (has_many_uninspected(ring.bolts) and ring.rules.any(rule => is_refusable(rule, ring)))
   claim if result is some(named) {
-    ring.rules.first_where(rule => is_over_limit(rule, ring.bolts)) == named
+    ring.rules.first_where(rule => is_refusable(rule, ring)) == named
   }
 
   if ring.bolts.count(bolt => bolt is :uninspected(_)) <= few_uninspected { return none }
-  ring.rules.first_where(rule => is_costly(rule, ring.bolts))
+
+  // A work order starts from this ring, whose windows may have more ways than they do now.
+  replaced = ring.after_replacements()
+  ring.rules.first_where(
+    rule => is_costly(rule, ring.bolts)
+      or (ring.acceptable_risk is not none and is_costly(rule, replaced.bolts))
+  )
 }
 
 pub proof fn rotation_keeps_refusal(ring: Ring, turned: Ring, steps: Int) {

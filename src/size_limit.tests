@@ -1,4 +1,5 @@
-import ./model
+import ./chance { Chance }
+import ./model { FewPositions }
 
 fn is_refused(size: Int, weak: Size, width: Size) -> Bool {
   first_costly_rule(model.even_ring(size, [Rule { weak, width }])) is not none
@@ -64,6 +65,19 @@ test "as findings are added, the rule that's refused is the model's" (
   findings: [Finding; 16],
 ) {
   var ring = sketch.ring()
+  for finding in findings {
+    expect first_costly_rule(ring) == model.first_costly_rule(ring)
+    ring = finding.added_to(ring)
+  }
+}
+
+test "so it is with an acceptable risk, and some bolts out of reach" (
+  sketch: NearLimit,
+  findings: [Finding; 16],
+  unreachable: FewPositions,
+) {
+  var ring = model.with_unreachable(sketch.ring(), unreachable)
+  ring.acceptable_risk = Chance.known(false)
   for finding in findings {
     expect first_costly_rule(ring) == model.first_costly_rule(ring)
     ring = finding.added_to(ring)

@@ -4,6 +4,18 @@ part of size_limit
 // The numbers are written out, so that a slip in a constant doesn't change the claims too.
 spec fn has_many_uninspected(bolts: [Bolt]) -> Bool { uninspected_in(bolts) > 24 }
 
+spec fn is_refusable(rule: Rule, ring: Ring) -> Bool {
+  is_over_limit(rule, ring.bolts)
+    or (ring.acceptable_risk is not none and is_over_limit(rule, once_replaced(ring)))
+}
+
+spec fn once_replaced(ring: Ring) -> [Bolt] {
+  range_list(0, ring.bolts.size).map(at => {
+    bolt = ring.bolts.get(at) else Bolt.found_sound
+    if bolt is :found_weak and not ring.unreachable.has(at) { Bolt.found_sound } else { bolt }
+  })
+}
+
 spec fn is_over_limit(rule: Rule, bolts: [Bolt]) -> Bool {
   rule.width < bolts.size and any first in 0..bolts.size {
     ways_to_hold(window(bolts, first, rule.width), rule.weak - 1) > 5000
