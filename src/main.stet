@@ -14,7 +14,7 @@ const too_large: u8 = 4
 
 table verdict_code(found: Verdict) -> u8 {
   :acceptable     => 0
-  :too_high       => 5
+  :too_high(_)    => 5
   :beyond_help(_) => 6
 }
 
@@ -34,8 +34,8 @@ const no_limit_advice = "--no-limit will try anyway, and may use up the machine'
 //     unreachable 24-1     # these can't be inspected or replaced
 //     accept 0.1%          # the highest risk that's acceptable
 //
-// With accept, the report ends with a verdict. The exit code is 5 if the risk is too high, and 6 if
-// it's too high whatever work is done.
+// With accept, the report ends with a verdict. If the risk is too high, a work order follows and
+// the exit code is 5. If it's too high whatever work is done, the code is 6.
 data Options {
   file: cli.FileOrDash,
   top: Count = 10,  // how many bolts to rank

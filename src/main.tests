@@ -2,6 +2,7 @@
 import server/scenarios { CommandResult, run_command, start_command }
 import ./model { FewPositions, LongSketch, Sketch }
 import ./model_report
+import ./model_verdict { LimitSketch }
 import ./ring { Ring }
 
 // This is small enough to work out by hand. It's safe if bolt 5 is sound, and 3 and 4 aren't both
@@ -70,6 +71,17 @@ test "so is the report on a ring with unreachable bolts" (sketch: Sketch, unreac
   expect_models_report(model.with_unreachable(sketch.ring(), unreachable), 0, false, 10, 10)
 }
 
+test "so are the verdict and the work order, whatever --top and --plan say" (
+  sketch: Sketch,
+  unreachable: FewPositions,
+  limit: LimitSketch,
+  top: FewBolts,
+  plan: FewBolts?,
+) with scenarios {
+  ring = model.with_unreachable(sketch.ring(), unreachable)
+  expect_models_report(model_verdict.with_limit(ring, limit), 0, false, top, plan)
+}
+
 fn expect_models_report(ring: Ring, start: Size, has_all_rows: Bool, top: Int, plan: Int?) {
   var command = "- --exact --top {top}"
   if has_all_rows { command.add(" --all-rows") }
@@ -78,7 +90,7 @@ fn expect_models_report(ring: Ring, start: Size, has_all_rows: Bool, top: Int, p
   with_tool(() => {
     input = model.file_for(ring, start)
     run = run_command(command, input: input)
-    expect run.exit_code == 0 and run.stderr == ""
+    expect run.exit_code == model_verdict.exit_code(ring) and run.stderr == ""
     expect single_spaced(run.stdout) == model_report.lines(ring, has_all_rows, top, plan)
     expect run_command("{command} --no-limit", input: input) == run
   })
@@ -259,6 +271,141 @@ test "a risk that's just the acceptable one passes" with scenarios {
 
   with_tool(() => {
     expect run_command("- --top 1 --exact", input: input) == CommandResult { stdout }
+  })
+}
+
+test "a risk that's too high gets a work order" with scenarios {
+  input = """
+    bolts 16
+    forbid 3 in 7
+    forbid 2 in 2
+    chance 2%
+    chance 10% at 15-2
+    weak 6
+    sound 10-11
+    unreachable 16-1
+    accept 1.5%
+    """
+
+  stdout = """
+    A ring of 16 bolts, with 1 found weak and 2 found sound
+    Forbidden: 3 or more weak among any 7 in a row
+    Forbidden: 2 or more weak among any 2 in a row
+    Unreachable: 2 of 16
+
+    Chance of a forbidden cluster: 9.01130%
+    Exactly: 55000599693599617/610351562500000000
+
+    By number of weak bolts:
+    Weak  Patterns  Forbidden     Chance  With a cluster  Risk if so
+       1         1          0   54.7022%              0%          0%
+       2        13          2   34.3594%        2.23274%    6.49819%
+       3        78         45   9.33769%        5.25558%    56.2835%
+       4       286        267   1.44798%        1.37027%    94.6327%
+    5-14      7814       7814  0.152710%       0.152710%        100%
+
+    Next bolt to check (the best 3 of 11):
+    Rank  Bolt  Risk if sound or replaced  Risk if left weak
+       1     2                   6.97741%           27.3163%
+       2     5                   7.15439%               100%
+       3     7                   7.15439%               100%
+
+    Acceptable risk: 1.50000%
+    Verdict: too high
+
+    Work order:
+    Bolt      Job  Risk if skipped
+       2  inspect         2.45621%
+       6  replace         5.94440%
+      15  inspect         2.45035%
+    Risk after the work: 1.28549%
+
+    """
+
+  with_tool(() => {
+    expect run_command("- --top 3", input: input) == CommandResult { exit_code: 5, stdout }
+  })
+}
+
+test "so does a ring whose weak bolts already break a rule" with scenarios {
+  input = """
+    bolts 10
+    forbid 2 in 2
+    chance 1%
+    weak 9-2
+    accept 2%
+    """
+
+  stdout = """
+    A ring of 10 bolts, with 4 found weak and 0 found sound
+    Forbidden: 2 or more weak among any 2 in a row
+
+    Chance of a forbidden cluster: 100%
+    Exactly: 1
+
+    By number of weak bolts:
+    Weak  Patterns  Forbidden  Chance  With a cluster  Risk if so
+    4-10        64         64    100%            100%        100%
+
+    The bolts found weak already break a rule, so no check would lower the risk.
+    Once a weak bolt has been replaced, list it as sound.
+
+    Acceptable risk: 2.00000%
+    Verdict: too high
+
+    Work order:
+    Bolt      Job  Risk if skipped
+       1  replace             100%
+       9  replace             100%
+    Risk after the work: 1.03930%
+
+    """
+
+  with_tool(() => {
+    expect run_command("- --top 3", input: input) == CommandResult { exit_code: 5, stdout }
+  })
+}
+
+test "so does a ring that no single check would help" with scenarios {
+  input = """
+    bolts 6
+    forbid 2 in 2
+    chance 10%
+    chance 1 at 3-6
+    accept 0
+    """
+
+  stdout = """
+    A ring of 6 bolts, with 0 found weak and 0 found sound
+    Forbidden: 2 or more weak among any 2 in a row
+
+    Chance of a forbidden cluster: 100%
+    Exactly: 1
+
+    By number of weak bolts:
+    Weak  Patterns  Forbidden  Chance  With a cluster  Risk if so
+       0         1          0       0               0           -
+       1         6          0       0               0           -
+       2        15          6       0               0           -
+       3        20         18       0               0           -
+     4-6        22         22       1               1           1
+
+    No single check would lower the risk.
+
+    Acceptable risk: 0
+    Verdict: too high
+
+    Work order:
+    Bolt      Job  Risk if skipped
+       1  inspect             1/10
+       3  inspect                1
+       5  inspect                1
+    Risk after the work: 0
+
+    """
+
+  with_tool(() => {
+    expect run_command("- --top 3 --exact", input: input) == CommandResult { exit_code: 5, stdout }
   })
 }
 

@@ -212,7 +212,7 @@ pub fn ranking(ring: Ring) -> List<Suggestion> {
   useful
 }
 
-fn compare(a: Chance, b: Chance) -> Int { a.yes.mul(b.whole()).compare(b.yes.mul(a.whole())) }
+pub fn compare(a: Chance, b: Chance) -> Int { a.yes.mul(b.whole()).compare(b.yes.mul(a.whole())) }
 
 pub fn plan(take ring: Ring, max_checks: Int) -> List<Suggestion> {
   if max_checks == 0 { return [] }
@@ -279,6 +279,7 @@ pub fn file_for(ring: Ring, start: Size) -> Text {
 
   for rule in ring.rules { text.add("forbid {rule.weak} in {rule.width}\n") }
   for at in ring.unreachable { text.add("unreachable {at + 1}\n") }
+  if ring.acceptable_risk is some(limit) { text.add("accept {fraction(limit)}\n") }
   text
 }
 

@@ -2,10 +2,11 @@
 // takes its one percentage from figures.stet, which is proved to write that correctly.
 import ./figures
 import ./model { Suggestion, fraction }
+import ./model_verdict { all_jobs, is_enough, risk_after }
 import ./ring { Ring }
 
 pub fn lines(ring: Ring, has_all_rows: Bool, top: Int, plan: Int?) -> List<Text> {
-  summary(ring) + breakdown(ring, has_all_rows) + advice(ring, top, plan)
+  summary(ring) + breakdown(ring, has_all_rows) + advice(ring, top, plan) + verdict(ring)
 }
 
 fn summary(ring: Ring) -> List<Text> {
@@ -64,4 +65,27 @@ fn checks(heading: Str, suggestions: [Suggestion]) -> List<Text> {
   }
 
   rows
+}
+
+fn verdict(ring: Ring) -> List<Text> {
+  limit = ring.acceptable_risk else return []
+  start: List<Text> = ["", "Acceptable risk: {fraction(limit)}"]
+  if is_enough(ring, [], limit) { return start + ["Verdict: acceptable"] }
+  if not is_enough(ring, all_jobs(ring), limit) {
+    return start + [
+      "Verdict: too high, whatever work is done",
+      "Least risk that work can leave: {fraction(risk_after(ring, all_jobs(ring)))}",
+    ]
+  }
+
+  jobs = model_verdict.work_order(ring, limit)
+  rows = jobs.map(job => {
+    action = if model_verdict.is_replacement(ring, job) { "replace" } else { "inspect" }
+    "{job} {action} {fraction(model_verdict.risk_if_skipped(ring, jobs, job))}"
+  })
+
+  start
+    + ["Verdict: too high", "", "Work order:", "Bolt Job Risk if skipped"]
+    + rows
+    + ["Risk after the work: {fraction(risk_after(ring, jobs))}"]
 }

@@ -9,6 +9,7 @@ import ./ring { Ring }
 import ./risk { Prospect }
 import ./threats
 import ./verdict { Verdict }
+import ./work_order { Job, WorkOrder }
 
 pub data Style { is_exact: Bool, has_all_rows: Bool, max_ranked: Int, max_planned: Int? }
 
@@ -125,10 +126,21 @@ fn prospect_line(index: Int, prospect: Prospect, style: Style) -> List<Text> {
 pub fn verdict_section(limit: Chance, found: Verdict, style: Style) -> Text {
   "Acceptable risk: {style.chance(limit)}\n" + match found {
     :acceptable => "Verdict: acceptable\n"
-    :too_high => "Verdict: too high\n"
+    :too_high(order) => "Verdict: too high\n\n{work_table(order, style)}"
     :beyond_help(least_risk) => "Verdict: too high, whatever work is done\n"
       + "Least risk that work can leave: {style.chance(least_risk)}\n"
   }
+}
+
+fn work_table(order: WorkOrder, style: Style) -> Text {
+  var lines: List<List<Text>> = [["Bolt", "Job", "Risk if skipped"]]
+  for job in order.jobs { lines.push(job_line(job, style)) }
+
+  titled_table("Work order", lines) + "Risk after the work: {style.chance(order.risk_after)}\n"
+}
+
+fn job_line(job: Job, style: Style) -> List<Text> {
+  ["{job.at + 1}", job.action.name, style.chance(job.if_skipped)]
 }
 
 fn titled_table(title: Str, lines: [List<Text>]) -> Text {
