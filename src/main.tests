@@ -658,6 +658,7 @@ test "with accept, a rule is refused if replacing the weak bolts would put it ov
 
 test "it's answered with no accept, with those bolts out of reach, or with --no-limit"
     with scenarios {
+  set_time_limit(120s)
   (command, more, exit_code) =
     each(("-", "", 0), ("-", "accept 1\nunreachable 1 19", 0), ("- --no-limit", "accept 40%", 5))
 

@@ -67,8 +67,7 @@ fn job_at(ring: Ring, worked: Ring, at: Size) -> Job {
   Job { at, action, if_skipped: risk.overall(skipped) }
 }
 
-// Of the jobs that can be dropped, returns the one that leaves the least risk, or the last that
-// does.
+// Of the jobs that can be dropped, returns the one that leaves the least risk. Ties go to the last.
 fn least_needed(jobs: [Job], limit: Chance) -> Job? {
   var least: Job? = none
   for job in jobs {

@@ -30,3 +30,17 @@ expect_same_when_rotated 200 '20 in 200'
 printf 'bolts 200\nchance 10%%\nforbid 200 in 200\n' | "$PROGRAM" - > out
 grep -qx "Exactly: 1/1$(printf '%0200d' 0)" out
 grep -qx 'Chance of a forbidden cluster: 1.00000e-198%' out
+
+# An order for 96 bolts may take a few seconds. Doing it has to leave the risk that it states.
+printf 'bolts 96\nforbid 3 in 7\nchance 2%%\n' > ring
+for limit in 0.5% 0.01% 0; do
+  started=$(date +%s)
+  code=0
+  echo "accept $limit" | cat ring - | "$PROGRAM" - --exact > order || code=$?
+  [ "$code" = 5 ]
+  [ $(($(date +%s) - started)) -le 5 ]
+
+  awk '$2 == "inspect" { print "sound", $1 }' order | cat ring - > worked
+  echo "accept $limit" | cat worked - | "$PROGRAM" - > out
+  grep -qxF "Exactly: $(sed -n 's/^Risk after the work: //p' order)" out
+done
