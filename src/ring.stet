@@ -15,6 +15,19 @@ pub data Ring {
   acceptable_risk: Chance? = none,
 } where bolts.size > 0, rules.all(rule => rule.width <= bolts.size)
 
+// All of the input has been moved around, so that the position `steps` is now the first.
+pub spec fn Ring.is_rotation_of(self, ring: Ring, steps: Int) -> Bool {
+  size = ring.bolts.size
+  0 <= steps <= size
+    and @rules == ring.rules
+    and @acceptable_risk == ring.acceptable_risk
+    and @bolts == ring.bolts[steps..] + ring.bolts[..steps]
+    and every at in 0..size {
+      @unreachable.has(at)
+        == ring.unreachable.has(if at + steps < size { at + steps } else { at + steps - size })
+    }
+}
+
 // A *job* replaces a reachable bolt that was found weak, or inspects a reachable one that hasn't
 // been, and replaces it if it's weak. Either leaves its bolt sound.
 pub fn Ring.after_every_job(self) -> Ring { @made_sound(bolt => bolt is not :found_sound) }

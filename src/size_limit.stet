@@ -42,13 +42,14 @@ pub fn first_costly_rule(ring: Ring) -> Rule? {
 }
 
 pub proof fn rotation_keeps_refusal(ring: Ring, turned: Ring, steps: Int) {
-  require 0 <= steps <= ring.bolts.size
-  require turned.rules == ring.rules, turned.bolts == ring.bolts[steps..] + ring.bolts[..steps]
+  require turned.is_rotation_of(ring, steps)
   claim (first_costly_rule(turned) is none) == (first_costly_rule(ring) is none)
 
-  prove every rule in ring.rules {
-    is_over_limit(rule, turned.bolts) == is_over_limit(rule, ring.bolts)
-  } by {
+  replaced = once_replaced(ring)
+  prove once_replaced(turned) == replaced[steps..] + replaced[..steps]
+  prove every rule in ring.rules { is_refusable(rule, turned) == is_refusable(rule, ring) } by {
+    rotation_adds_no_window(rule, replaced, once_replaced(turned), steps)
+    rotation_adds_no_window(rule, once_replaced(turned), replaced, ring.bolts.size - steps)
     rotation_adds_no_window(rule, ring.bolts, turned.bolts, steps)
     rotation_adds_no_window(rule, turned.bolts, ring.bolts, ring.bolts.size - steps)
   }
@@ -57,11 +58,13 @@ pub proof fn rotation_keeps_refusal(ring: Ring, turned: Ring, steps: Int) {
 pub proof fn a_finding_causes_no_refusal(ring: Ring, checked: Ring, at: Int, finding: Bolt) {
   require 0 <= at < ring.bolts.size, ring.bolts[at] is :uninspected(_)
   require checked.rules == ring.rules, checked.bolts == ring.bolts.with_item_at(at, finding)
+  require checked.unreachable == ring.unreachable, checked.acceptable_risk == ring.acceptable_risk
   claim if first_costly_rule(ring) is none { first_costly_rule(checked) is none }
 
   prove every rule in ring.rules {
-    if is_over_limit(rule, checked.bolts) { is_over_limit(rule, ring.bolts) }
+    if is_refusable(rule, checked) { is_refusable(rule, ring) }
   } by {
+    findings_keep_within_limit(rule, once_replaced(ring), once_replaced(checked))
     findings_keep_within_limit(rule, ring.bolts, checked.bolts)
   }
 }
