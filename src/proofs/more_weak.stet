@@ -47,3 +47,79 @@ pub proof fn a_found_cluster_is_certain(
     }
   }
 }
+
+// Some bolts may have been made sound, and the others have kept their odds.
+pub spec fn is_sounder(after: [Odds], before: [Odds]) -> Bool {
+  after.size == before.size and every at, odds in before {
+    odds.yes >= 0
+      and odds.no >= 0
+      and odds.yes + odds.no > 0
+      and (after[at] == odds or after[at] == found(false))
+  }
+}
+
+pub proof fn sound_bolts_add_no_risk(rules: [Rule], before: [Odds], after: [Odds]) {
+  require is_sounder(after, before)
+
+  spec (was, now) = (risk_odds(rules, before), risk_odds(rules, after))
+  claim not is_lower(was, now) and was.yes + was.no > 0 and now.yes + now.no > 0
+
+  safe_share_only_grows(rules, before, after, [])
+  safe_or_forbidden(rules, before, [], none)
+  safe_or_forbidden(rules, after, [], none)
+}
+
+proof fn safe_share_only_grows(rules: [Rule], before: [Odds], after: [Odds], decided: [Bool]) {
+  require is_sounder(after, before)
+  decreases before.size - decided.size
+
+  spec whole_before = unruled_weight(before, decided.size, none)
+  spec whole_after = unruled_weight(after, decided.size, none)
+  claim whole_before > 0 and whole_after > 0
+  claim safe_weight(rules, before, decided, none) * whole_after
+    <= safe_weight(rules, after, decided, none) * whole_before
+
+  if decided.size < before.size {
+    safe_weight_splits(rules, before, decided, none)
+    safe_weight_splits(rules, after, decided, none)
+    safe_share_only_grows(rules, before, after, decided + [false])
+    safe_share_only_grows(rules, before, after, decided + [true])
+    safe_weight_only_falls(rules, before, decided + [false], decided + [true], none)
+    one_more_bolt(
+      before[decided.size],
+      after[decided.size],
+      rest_after(rules, before, decided),
+      rest_after(rules, after, decided),
+    )
+  }
+}
+
+// What the bolts after the next one weigh: their safe patterns for each way that it goes, and all.
+spec data Rest { if_sound: Int, if_weak: Int, whole: Int }
+
+spec fn rest_after(rules: [Rule], odds: [Odds], decided: [Bool]) -> Rest {
+  Rest {
+    if_sound: safe_weight(rules, odds, decided + [false], none),
+    if_weak: safe_weight(rules, odds, decided + [true], none),
+    whole: unruled_weight(odds, decided.size + 1, none),
+  }
+}
+
+proof fn one_more_bolt(was: Odds, now: Odds, before: Rest, after: Rest) {
+  require was.yes >= 0, was.no >= 0, now == was or now == found(false)
+  require before.if_weak <= before.if_sound, after.whole > 0
+  require before.if_sound * after.whole <= after.if_sound * before.whole
+  require before.if_weak * after.whole <= after.if_weak * before.whole
+
+  spec safe_before = was.no * before.if_sound + was.yes * before.if_weak
+  spec safe_after = now.no * after.if_sound + now.yes * after.if_weak
+  claim safe_before * ((now.yes + now.no) * after.whole)
+    <= safe_after * ((was.yes + was.no) * before.whole)
+
+  if now == was {
+    prove safe_before * after.whole <= safe_after * before.whole
+  } else {
+    prove safe_before <= (was.yes + was.no) * before.if_sound
+    prove safe_before * after.whole <= (was.yes + was.no) * before.if_sound * after.whole
+  }
+}

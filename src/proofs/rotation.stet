@@ -18,6 +18,14 @@ pub proof fn rotation_keeps_weight(rules: [Rule], odds: [Odds], kind: Kind, step
   }
 }
 
+pub proof fn rotation_keeps_risk_odds(rules: [Rule], odds: [Odds], steps: Int) {
+  require 0 <= steps <= odds.size, every rule in rules { rule.width <= odds.size }
+  claim risk_odds(rules, rotated(odds, steps)) == risk_odds(rules, odds)
+
+  rotation_keeps_weight(rules, odds, Kind { is_forbidden: true, weak: none }, steps)
+  rotation_keeps_weight(rules, odds, Kind { is_forbidden: none, weak: none }, steps)
+}
+
 // Each pattern of the rotated ring is one of the original's, whose first bolt is decided last.
 proof fn first_bolt_goes_last(rules: [Rule], odds: [Odds], kind: Kind, decided: [Bool]) {
   require decided.size < odds.size, every rule in rules { rule.width <= odds.size }
