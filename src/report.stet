@@ -140,6 +140,11 @@ fn work_table(order: WorkOrder, style: Style) -> Text {
 }
 
 fn job_line(job: Job, style: Style) -> List<Text> {
+  claim result is [number, action, if_skipped]
+    and parsed_int(number) == job.at + 1
+    and action == (if job.action is :replace { "replace" } else { "inspect" })
+    and style.shows_chance(if_skipped, job.if_skipped)
+
   ["{job.at + 1}", job.action.name, style.chance(job.if_skipped)]
 }
 

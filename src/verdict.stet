@@ -12,6 +12,10 @@ pub fn of(ring: Ring, limit: Chance) -> Verdict {
   claim (result is :acceptable) == is_enough(ring, [], limit)
   claim (result is :beyond_help(_)) == not is_enough(ring, all_jobs(ring), limit)
 
+  claim if result is :too_high(order) {
+    order.has_proper_jobs(ring) and order.meets(ring, limit) and order.needs_every_job(ring, limit)
+  }
+
   // No ring is given up on that some jobs would save, and no jobs leave less than the least risk.
   claim if result is :beyond_help(least) { odds_of(least) == risk_after(ring, all_jobs(ring)) }
   claim every done: [Int] {
