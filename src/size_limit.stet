@@ -46,7 +46,6 @@ pub proof fn rotation_keeps_refusal(ring: Ring, turned: Ring, steps: Int) {
   claim (first_costly_rule(turned) is none) == (first_costly_rule(ring) is none)
 
   replaced = once_replaced(ring)
-  prove once_replaced(turned) == replaced[steps..] + replaced[..steps]
   prove every rule in ring.rules { is_refusable(rule, turned) == is_refusable(rule, ring) } by {
     rotation_adds_no_window(rule, replaced, once_replaced(turned), steps)
     rotation_adds_no_window(rule, once_replaced(turned), replaced, ring.bolts.size - steps)

@@ -84,9 +84,6 @@ fn best_inspection(worked: Ring) -> Prospect? {
 
   var best: Prospect? = none
   for at, found in risk.prospects(worked) {
-    invariant if best is some(so_far) { can_inspect(worked, so_far.at) and so_far.is_right(worked) }
-    invariant every seen in 0..at { best is not none or not can_inspect(worked, seen) }
-
     prospect = found else continue
     if worked.unreachable.has(at) { continue }
     if best is some(earlier) and not prospect.if_sound.is_below(earlier.if_sound) { continue }
@@ -102,8 +99,6 @@ fn without_spare_jobs(ring: Ring, take worked: Ring, limit: Chance) -> WorkOrder
   claim result.meets(ring, limit) and result.needs_every_job(ring, limit)
 
   loop {
-    invariant is_worked_from(worked, ring) and not is_lower(odds_of(limit), risk_of(worked))
-
     listed = jobs_done(ring, worked)
     spare = least_needed(listed, limit) else {
       order = WorkOrder { jobs: listed, risk_after: risk.overall(worked) }

@@ -115,11 +115,4 @@ proof fn one_more_bolt(was: Odds, now: Odds, before: Rest, after: Rest) {
   spec safe_after = now.no * after.if_sound + now.yes * after.if_weak
   claim safe_before * ((now.yes + now.no) * after.whole)
     <= safe_after * ((was.yes + was.no) * before.whole)
-
-  if now == was {
-    prove safe_before * after.whole <= safe_after * before.whole
-  } else {
-    prove safe_before <= (was.yes + was.no) * before.if_sound
-    prove safe_before * after.whole <= (was.yes + was.no) * before.if_sound * after.whole
-  }
 }

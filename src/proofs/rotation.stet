@@ -23,7 +23,6 @@ pub proof fn rotation_keeps_risk_odds(rules: [Rule], odds: [Odds], steps: Int) {
   claim risk_odds(rules, rotated(odds, steps)) == risk_odds(rules, odds)
 
   rotation_keeps_weight(rules, odds, Kind { is_forbidden: true, weak: none }, steps)
-  rotation_keeps_weight(rules, odds, Kind { is_forbidden: none, weak: none }, steps)
 }
 
 // Each pattern of the rotated ring is one of the original's, whose first bolt is decided last.
