@@ -1,7 +1,8 @@
 # Weak Bolts Side by Side
 
 `weakbolts` works out the exact chance that a ring of bolts has a forbidden cluster of weak ones,
-breaks it down by number of weak bolts, and ranks the bolts to inspect next.
+breaks it down by number of weak bolts, and ranks the bolts to inspect next. Given an acceptable
+risk, it also says whether the ring meets it, and if not, what work would.
 
     stet build -o tmp/weakbolts
     tmp/weakbolts examples/blade.txt --top 4 --plan 3
@@ -67,6 +68,43 @@ The command prints:
 | `--all-rows` | Gives each number of weak bolts a row, even where a cluster is certain |
 | `--no-limit` | Lifts both size limits, and so may use up the machine's memory |
 
+## The verdict and the work order
+Add these lines to the file above:
+
+    unreachable 24-1     # these can't be inspected or replaced
+    accept 2%            # the highest risk that's acceptable
+
+The report then ends with:
+
+    Acceptable risk: 2.00000%
+    Verdict: too high
+
+    Work order:
+    Bolt      Job  Risk if skipped
+       2  inspect         2.63505%
+       4  replace         4.45641%
+      23  inspect         2.64646%
+    Risk after the work: 1.49268%
+
+A job is to **replace** a reachable bolt that was found weak, or to **inspect** a reachable one that
+hasn't been, and replace it if it's weak. **Risk if skipped** is the risk with all the other jobs
+done.
+
+| Verdict | When | Exit code | Followed by |
+|-|-|-|-|
+| `acceptable` | The risk is at most the acceptable one | 0 | Nothing |
+| `too high` | It's higher, and doing every job would be enough | 5 | A work order |
+| `too high, whatever work is done` | Otherwise | 6 | The risk with every job done |
+
+No job in an order can be skipped, but **a shorter order may exist.** It's chosen in three steps,
+which `--top` and `--plan` don't change:
+
+1. Take every replacement.
+2. While the risk is too high, add the inspection that leaves the least risk, even if it lowers
+   nothing. Ties go to the lower number.
+3. While some job can be dropped with the risk still acceptable, drop the one that leaves the least
+   risk. On a tie, drop the higher number.
+
 ## The file
 `bolts` comes first, and the other lines may be in any order. Name `-` to read standard input.
 
@@ -77,6 +115,8 @@ The command prints:
 | `chance P` | The chance of weakness of each bolt that has none of its own |
 | `chance P at BOLTS` | The chance for some bolts |
 | `weak BOLTS`, `sound BOLTS` | Findings. List a bolt that has been replaced as sound |
+| `unreachable BOLTS` | Bolts that can't be inspected or replaced. They count in every chance, but are never ranked, planned or given a job |
+| `accept P` | The highest acceptable risk, which adds a verdict |
 
 Write P as `0.02`, `2e-2`, `2%` or `1/50`, and BOLTS as `1, 5-8 23-2`. A range counts upward, and
 goes on past the last bolt. A comma always separates two bolts, so write bolt 1024 without one. A
@@ -87,9 +127,10 @@ refused, and you write `12-15` or `15-24 1-12`. **A long range typed backward st
 `20-3`, typed for `3-20`, is read as the eight bolts from 20 around to 3. Check the counts in the
 report's first line.
 
-The exit code is 0 for any report, whatever the risk, 1 for a mistake in the file, 2 for a wrong
-option or a file that can't be read, 3 if the report couldn't be written, and 4 for a ring that's
-too large. It's 141 if the reader of a pipe has gone away, and 102 if memory is refused.
+The exit code is 0 for a report with no verdict, whatever the risk, and otherwise the verdict's. A
+failure's code comes first: 1 for a mistake in the file, 2 for a wrong option or a file that can't
+be read, 3 if the report couldn't be written, and 4 for a ring that's too large. It's 141 if the
+reader of a pipe has gone away, and 102 if memory is refused.
 
 ## How large a ring
 Time and memory grow steeply with a rule's K and W, and time with about the cube of the ring's size.
@@ -99,7 +140,8 @@ So unless you give `--no-limit`, a ring is refused as too large in either of the
 2. It has more than 24 uninspected bolts, and for some rule K in W that's narrower than the ring,
    some W bolts in a row can hold exactly K-1 weak ones in more than 5,000 ways that fit the
    findings. A bolt found weak is one of the K-1, and the chances and other rules play no part. With
-   no findings, 6 in 16 has 4,368 ways, and 6 in 17 has 6,188.
+   no findings, 6 in 16 has 4,368 ways, and 6 in 17 has 6,188. With `accept`, a rule is also over
+   the limit if it would be once every reachable bolt found weak is replaced.
 
 A ring within these limits may still be slow, or need much memory. Findings help, since the patterns
 that they rule out cost nothing. These were run on four cores, with a chance of 2%:
@@ -117,9 +159,22 @@ that they rule out cost nothing. These were run on four cores, with a chance of 
 | 48 | 0 | 8 in 20, with `--no-limit` | stopped at 60 s | 8 GB by then |
 | 48 | 44 | 8 in 20 | under 0.1 s | under 15 MB |
 
+A work order works out the risk again for each inspection that it adds, and for every job each time
+that it drops one. So it can take far longer than the rest of the report:
+
+| Bolts | Found weak | Rule | Acceptable risk | Jobs | Time | Memory |
+|-:|-:|-|-:|-:|-:|-:|
+| 96 | 0 | 3 in 7 | 0.1% | 45 | 0.3 s | 13 MB |
+| 300 | 0 | 3 in 7 | 0.1% | 173 | 3 s | 17 MB |
+| 800 | 0 | 3 in 7 | 0.1% | 529 | 50 s | 60 MB |
+| 120 | 0 | 4 in 10 | 0.01% | 50 | 11 s | 28 MB |
+| 1000 | 1000 | 2 in 2 | 0% | 500 | 30 s | 13 MB |
+| 48 | every other one | 16 in 32 | 1% | | stopped at 70 s | 60 MB by then |
+
 ## What's proved, and what's tested
 These are proved for every ring, from the ring as it was read, for any run that finishes.
-src/meaning.stet defines the sums that they speak of, and `stet prove --list-claims` lists them.
+src/meaning.stet and src/jobs.stet define the terms that they use, and `stet prove --list-claims`
+lists them.
 
 **The overall chance**
 - It's the sum over all the patterns that fit the findings and break a rule. Each counts once, and a
@@ -133,13 +188,25 @@ src/meaning.stet defines the sums that they speak of, and `stet prove --list-cla
   overall chance. Risk if so is left out just where the row has no chance.
 
 **The ranking and the plan**
-- The ranking has just those uninspected bolts whose check would lower the risk, each once. Both
-  risks beside each are exact, no bolt is above one that would leave less, and ties go to the lower
-  number.
+- The ranking has just those reachable, uninspected bolts whose check would lower the risk, each
+  once. Both risks beside each are exact, no bolt is above one that would leave less, and ties go to
+  the lower number.
 - Each step of a plan is the bolt that would be ranked first once the earlier steps are sound, with
-  the exact risks for that ring. No bolt in it was inspected, and none comes twice.
+  the exact risks for that ring. No bolt in it was inspected or is unreachable, and none comes
+  twice.
 - A plan has as many steps as were asked for, or fewer once no single check would lower the risk.
 - If the bolts found weak already break a rule, no single check would lower the risk.
+
+**The verdict and the work order**
+- A ring is acceptable just when its exact risk is at most the acceptable one, and beyond help just
+  when no set of jobs would make it so. The least risk is then exact, and no jobs leave less.
+- Rotating the ring and its unreachable bolts changes neither the verdict nor the least risk.
+- Doing a work order leaves exactly the risk that it states, which is acceptable. Skipping any one
+  job leaves exactly the risk beside it, which is too much.
+- Each job replaces a reachable bolt found weak, or inspects a reachable uninspected one. They're in
+  order of number, and no bolt has two.
+
+That the order is the very one which the three steps leave is only tested.
 
 **The figures**
 - Only the impossible is written as 0%, and only the certain as 100%. Any other percentage is
@@ -147,7 +214,8 @@ src/meaning.stet defines the sums that they speak of, and `stet prove --list-cla
 - A rounded percentage or count is the nearest number of six digits, with halves going up.
   `>99.9999%` stands for just those that would round to 100%.
 - The overall chance, and each chance and count in a row, is written that way from its own number,
-  or as an exact fraction or count. A suggested bolt is written as its own number.
+  or as an exact fraction or count. A suggested bolt is written as its own number, and a job as its
+  own number and kind.
 
 **The size limits**
 - The check of a ring's size refuses just those above 10,000. The check of its rules refuses just
@@ -166,6 +234,7 @@ fraction's text is proved to have its chance's exact value.
 These are only tested: the rest of reading the file and the options, when the size limits are
 checked, that `--no-limit` lifts them and changes nothing else, that findings cut the work, that a
 fraction's terms are the lowest, and putting the report together, which covers its wording, the
-rows' labels, which rows and tables it prints, the cut at `--top` and the layout. For generated
-rings of up to nine bolts, and of up to 72 with at most six left to inspect, tests run the whole
-command with `--exact`, and compare every line with a model that looks at every pattern that fits.
+rows' labels, which rows and tables it prints, the cut at `--top`, the verdict's lines outside the
+table, the layout and the exit code. For generated rings of up to nine bolts, and of up to 72 with at
+most six left to inspect, tests run the whole command with `--exact`, and compare every line with a
+model that looks at every pattern that fits. Only the small ones have unreachable bolts or a verdict.
