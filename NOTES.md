@@ -1,7 +1,9 @@
 # Notes
 
 ## Open questions
-None.
+- Should the report say when a due bolt is left out of the plan? One that has been inspected or is
+  unreachable can't be planned, by rules 5 and 12. For now it's left out without a word, since rule
+  16 allows neither a refusal nor a change to the rest of the report.
 
 ## Rules that must always hold
 1. The chance is exact: it's the sum of the chances of all the patterns that fit the findings and
@@ -24,6 +26,10 @@ None.
     inspected again.
 13. A ring is called beyond help just when no set of jobs would make it acceptable, and rotating the
     input never changes the verdict.
+14. Both risks beside every step of a plan are exact.
+15. No step that's marked `best` comes before one that's marked `due`.
+16. Listing bolts as due changes nothing but the plan: the chances, the ranking, the verdict, the
+    work order and the exit code stay as they were.
 
 ## Other rules
 - The best bolt is the one that leaves the least risk once it's sound or replaced.
@@ -44,10 +50,14 @@ None.
 - A bolt whose chance is 0 or 1 is still uninspected, and Patterns counts it both ways.
 - The number of weak bolts includes those that were found. Numbers that the findings rule out have
   no row, and one that has no chance shows `-` for Risk if so.
-- A bolt is only ranked or planned if its check alone would lower the risk, so a plan may end early.
-  Ties go to the lower number. If only unreachable bolts would lower it, the report says that no
-  single check would.
+- A bolt is only ranked, or planned as `best`, if its check alone would lower the risk, so a plan may
+  end early. Ties go to the lower number. If only unreachable bolts would lower it, the report says
+  that no single check would.
 - If the bolts found weak already break a rule, the report says so in place of a ranking.
+- A plan that has steps follows either of those messages, and one that has none isn't printed. It
+  may have `best` steps even then, since a check can start to help once the due bolts are sound.
+- A due bolt that's left out of the plan uses up none of its N steps. The plan has its Why column
+  even if every due bolt is left out.
 - Percentages, and counts of a trillion or more, are rounded to six significant digits, with halves
   going up. The overall chance is always given exactly too.
 - The verdict and the work order go by exact values, so a risk that's too high may be printed with
