@@ -12,10 +12,12 @@ pub data Ring {
   bolts: List<Bolt>,
   rules: List<Rule>,
   unreachable: Set<Int> = Set(),  // the positions that can't be inspected or replaced
+  due: List<Int> = [],  // the positions that the schedule names for the next visit, in its order
   acceptable_risk: Chance? = none,
 } where bolts.size > 0, rules.all(rule => rule.width <= bolts.size)
 
-// All of the input has been moved around, so that the position `steps` is now the first.
+// All of the input has been moved around, so that the position `steps` is now the first. Any bolts
+// may be due in either ring.
 pub spec fn Ring.is_rotation_of(self, ring: Ring, steps: Int) -> Bool {
   size = ring.bolts.size
   0 <= steps <= size

@@ -9,7 +9,7 @@ pub data Mistake { line: Int?, message: Text }
 // A mistake whose line number isn't known yet.
 type BadLine { message: Text }
 
-// What the lines so far have said. The Maps and the Set hold positions.
+// What the lines so far have said. The Maps and the Sets hold positions.
 type Draft {
   size: Size,
   rules: List<Rule> = [],
@@ -17,6 +17,7 @@ type Draft {
   own_chances: Map<Int, Chance> = Map(),
   findings: Map<Int, Bolt> = Map(),
   unreachable: Set<Int> = Set(),
+  due: Set<Int> = Set(),  // in the order in which they were first listed
   acceptable_risk: Chance? = none,
 }
 
@@ -65,10 +66,11 @@ fn Draft.add(edit self, keyword: Str, words: [Str]) {
     "weak" => @add_findings(words, :found_weak)
     "sound" => @add_findings(words, :found_sound)
     "unreachable" => @unreachable.extend(parse_positions(words, @size))
+    "due" => @due.extend(parse_positions(words, @size))
     "accept" => @add_acceptable_risk(words)
     "bolts" => fail BadLine { message: "the ring's size is given twice" }
     else => fail BadLine {
-      message: "\"{keyword}\" isn't one of forbid, chance, weak, sound, unreachable and accept",
+      message: "\"{keyword}\" isn't one of forbid, chance, weak, sound, unreachable, due and accept",
     }
   }
 }
@@ -139,6 +141,7 @@ fn Draft.finish(self) -> Ring {
     bolts: List.filled_by(@size, at => @bolt(at)),
     rules: @rules,
     unreachable: @unreachable,
+    due: @due.keys(),
     acceptable_risk: @acceptable_risk,
   }
 }

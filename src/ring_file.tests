@@ -15,6 +15,7 @@ test "every kind of line is read" {
     sound 5-6
     unreachable 6-1
     unreachable 1, 3
+    due 4
     accept 0.5%
     """
 
@@ -29,6 +30,7 @@ test "every kind of line is read" {
     ],
     rules: [Rule { weak: 2, width: 3 }, Rule { weak: 3, width: 6 }],
     unreachable: Set.of([0, 2, 5]),
+    due: [3],
     acceptable_risk: parse_chance("1/200"),
   }
 }
@@ -142,7 +144,7 @@ test "wherever bolts are listed, a range marks its own, or is refused with both 
 test "a mistake is reported with its line" {
   (line, message) = each(
     ("bolts 6", "the ring's size is given twice"),
-    ("waek 1", `"waek" isn't one of forbid, chance, weak, sound, unreachable and accept`),
+    ("waek 1", `"waek" isn't one of forbid, chance, weak, sound, unreachable, due and accept`),
     ("forbid 2 of 3", `expected a rule such as "forbid 3 in 7"`),
     ("forbid 0 in 3", `"0" isn't a possible number of bolts`),
     ("forbid 4 in 3", "4 weak bolts can't be among 3"),
@@ -154,6 +156,8 @@ test "a mistake is reported with its line" {
     ("weak", `expected some bolts, such as "1 5-8"`),
     ("unreachable", `expected some bolts, such as "1 5-8"`),
     ("unreachable 7", `"7" isn't a bolt from 1 to 6, or a range of them`),
+    ("due", `expected some bolts, such as "1 5-8"`),
+    ("due 3 7", `"7" isn't a bolt from 1 to 6, or a range of them`),
     ("accept", `expected one chance, as in "accept 1%"`),
     ("accept 1 %", `expected one chance, as in "accept 1%"`),
     ("accept 2", `"2" isn't a chance from 0 to 1, such as 0.02, 2% or 1/50`),
@@ -188,6 +192,17 @@ test "an unreachable bolt still needs a chance or a finding" {
 
 test "a range of unreachable bolts that's typed backward is refused too" {
   expect mistake_in(valid + "unreachable 3-2")?.line == 4
+}
+
+test "due bolts add up in the file's order, each at its first mention" {
+  text = "bolts 24\nforbid 2 in 2\ndue 9, 4\nchance 2%\ndue 23-1 4 3-5\ndue 24"
+  expect parse(text).due.map(at => at + 1) == [9, 4, 23, 24, 1, 3, 5]
+}
+
+test "a list of due bolts has the same mistakes as any other" {
+  bolts = each("", ",", "0", "5-7", "3-2", "2 - 4", "x")
+  expect mistake_in("{valid}due {bolts}")?.line == 4
+  expect mistake_in("{valid}due {bolts}") == mistake_in("{valid}weak {bolts}")
 }
 
 test "a size that no ring could have is refused" {
