@@ -32,6 +32,7 @@ const no_limit_advice = "--no-limit will try anyway, and may use up the machine'
 //     weak 4               # what inspections have found
 //     sound 5 12-15
 //     unreachable 24-1     # these can't be inspected or replaced
+//     due 8 20             # --plan starts with these, whatever the risk
 //     accept 0.1%          # the highest risk that's acceptable
 //
 // With accept, the report ends with a verdict. If the risk is too high, a work order follows and

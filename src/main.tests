@@ -468,6 +468,155 @@ test "two different acceptable risks are a mistake" with scenarios {
   })
 }
 
+test "a plan starts with the due bolts, and chooses the rest around them" with scenarios {
+  input = """
+    bolts 16
+    forbid 2 in 2
+    chance 2%
+    due 2, 6
+    """
+
+  stdout = """
+    A ring of 16 bolts, with 0 found weak and 0 found sound
+    Forbidden: 2 or more weak among any 2 in a row
+
+    Chance of a forbidden cluster: 0.625849%
+    Exactly: 9549696548556025105199201/1525878906250000000000000000
+
+    By number of weak bolts:
+    Weak  Patterns  Forbidden        Chance  With a cluster  Risk if so
+       0         1          0      72.3798%              0%          0%
+       1        16          0      23.6342%              0%          0%
+       2       120         16      3.61748%       0.482331%    13.3333%
+       3       560        208     0.344522%       0.127965%    37.1429%
+       4      1820       1160    0.0228510%      0.0145643%    63.7363%
+       5      4368       3696   0.00111923%    0.000947041%    84.6154%
+       6      8008       7672   4.18760e-5%     4.01189e-5%    95.8042%
+       7     11440      11376   1.22087e-6%     1.21404e-6%    99.4406%
+       8     12870      12868   2.80303e-8%     2.80259e-8%    99.9845%
+    9-16     26333      26333  5.15831e-10%    5.15831e-10%        100%
+
+    Next bolt to check (the best 2 of 16):
+    Rank  Bolt  Risk if sound or replaced  Risk if left weak
+       1     1                  0.548583%           4.41187%
+       2     2                  0.548583%           4.41187%
+
+    Plan (each step takes the earlier bolts to be sound):
+    Step  Bolt  Risk if sound or replaced  Risk if left weak   Why
+       1     2                  0.548583%           4.41187%   due
+       2     6                  0.471257%           4.33757%   due
+       3     4                  0.392368%           4.33683%  best
+       4     8                  0.314168%           4.22415%  best
+
+    """
+
+  with_tool(() => {
+    expect run_command("- --top 2 --plan 4", input: input) == CommandResult { stdout }
+  })
+}
+
+test "due bolts that don't all fit are taken in the file's order" with scenarios {
+  input = """
+    bolts 12
+    forbid 3 in 5
+    chance 5%
+    chance 20% at 5-6
+    weak 4
+    sound 8
+    due 10
+    due 12-2
+    """
+
+  stdout = """
+    A ring of 12 bolts, with 1 found weak and 1 found sound
+    Forbidden: 3 or more weak among any 5 in a row
+
+    Chance of a forbidden cluster: 10.4380%
+    Exactly: 16700722573/160000000000
+
+    By number of weak bolts:
+    Weak  Patterns  Forbidden     Chance  With a cluster  Risk if so
+       1         1          0   42.4589%              0%          0%
+       2        10          0   39.1069%              0%          0%
+       3        45         15   14.8856%        7.38767%    49.6296%
+       4       120         92   3.11060%        2.61228%    83.9801%
+    5-11       848        848  0.437994%       0.437994%        100%
+
+    Next bolt to check (the best 2 of 10):
+    Rank  Bolt  Risk if sound or replaced  Risk if left weak
+       1     5                   4.32972%           34.8709%
+       2     6                   5.10157%           31.7835%
+
+    Plan (each step takes the earlier bolts to be sound):
+    Step  Bolt  Risk if sound or replaced  Risk if left weak  Why
+       1    10                   10.3440%           12.2223%  due
+       2    12                   9.87445%           19.2661%  due
+       3     1                   8.88360%           28.7007%  due
+
+    """
+
+  with_tool(() => {
+    expect run_command("- --top 2 --plan 3", input: input) == CommandResult { stdout }
+  })
+}
+
+test "a due bolt is planned even if its check lowers nothing" with scenarios {
+  input = """
+    bolts 6
+    forbid 2 in 2
+    chance 1/10
+    sound 2 4
+    due 3  # between two sound bolts
+    """
+
+  stdout = """
+    A ring of 6 bolts, with 0 found weak and 2 found sound
+    Forbidden: 2 or more weak among any 2 in a row
+
+    Chance of a forbidden cluster: 1.90000%
+    Exactly: 19/1000
+
+    By number of weak bolts:
+    Weak  Patterns  Forbidden      Chance  With a cluster  Risk if so
+       0         1          0  6561/10000               0           0
+       1         4          0    729/2500               0           0
+       2         6          2    243/5000         81/5000         1/3
+       3         4          3      9/2500        27/10000         3/4
+       4         1          1     1/10000         1/10000           1
+
+    Next bolt to check (the best 2 of 3):
+    Rank  Bolt  Risk if sound or replaced  Risk if left weak
+       1     6                          0             19/100
+       2     1                      1/100               1/10
+
+    Plan (each step takes the earlier bolts to be sound):
+    Step  Bolt  Risk if sound or replaced  Risk if left weak   Why
+       1     3                    19/1000            19/1000   due
+       2     6                          0             19/100  best
+
+    """
+
+  with_tool(() => {
+    expect run_command("- --top 2 --plan 6 --exact", input: input) == CommandResult { stdout }
+  })
+}
+
+test "a plan says why even if none of the due bolts can be checked" with scenarios {
+  input = "{five_bolts}\ndue {each("1", "2", "1-2")}"
+  plan = """
+
+    Plan (each step takes the earlier bolts to be sound):
+    Step  Bolt  Risk if sound or replaced  Risk if left weak   Why
+       1     3                   10.0000%           28.0000%  best
+
+    """
+
+  with_tool(() => {
+    expect run_command("- --plan 1", input: input)
+      == CommandResult { stdout: five_bolts_report + plan }
+  })
+}
+
 test "each kind of mistake has its message and exit code" with scenarios {
   with_tool(() => {
     expect run_command("-", input: "bolts 5\nforbid 3 in 2") == CommandResult {
@@ -689,6 +838,7 @@ test "the help shows the file's format, and --no-limit" with scenarios {
   with_tool(() => {
     expect run_command("--help").stdout.contains("forbid 3 in 7")
     expect run_command("--help").stdout.contains("unreachable 24-1")
+    expect run_command("--help").stdout.contains("due 8 20")
     expect run_command("--help").stdout.contains("accept 0.1%")
     expect run_command("--help").stdout.contains("--no-limit")
   })

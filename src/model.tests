@@ -88,6 +88,11 @@ pub fn with_unreachable(ring: Ring, positions: FewPositions) -> Ring {
   Ring { ..ring, unreachable: Set.of(picked) }
 }
 
+// A bolt may be listed twice, and may have been inspected or be unreachable.
+pub fn with_due(ring: Ring, positions: FewPositions) -> Ring {
+  Ring { ..ring, due: positions.picks.filter_map(pick => Int(try pick) % ring.bolts.size) }
+}
+
 // Generated numbers are often 0. That stands for "3 in 4" and not "1 in 1", which says little.
 fn sketched_rule(numbers: (u8, u8), size: Int) -> Rule {
   width = (Int(numbers.0) + 3) % size + 1
@@ -214,12 +219,26 @@ pub fn ranking(ring: Ring) -> List<Suggestion> {
 
 pub fn compare(a: Chance, b: Chance) -> Int { a.yes.mul(b.whole()).compare(b.yes.mul(a.whole())) }
 
-pub fn plan(take ring: Ring, max_checks: Int) -> List<Suggestion> {
+pub data Step { check: Suggestion, why: Text }
+
+pub fn plan(take ring: Ring, max_checks: Int) -> List<Step> {
   if max_checks == 0 { return [] }
-  ranked = ranking(ring)
-  best = ranked.first() else return []
-  ring.bolts[best.number - 1] = :found_sound
-  [best] + plan(ring, max_checks - 1)
+  step = next_step(ring) else return []
+  ring.bolts[step.check.number - 1] = :found_sound
+  [step] + plan(ring, max_checks - 1)
+}
+
+fn next_step(ring: Ring) -> Step? {
+  waiting =
+    ring.due.filter(at => ring.bolts[at] is :uninspected(_) and not ring.unreachable.has(at))
+  at = waiting.first() else return Step { check: try ranking(ring).first(), why: "best" }
+  check = Suggestion {
+    number: at + 1,
+    if_sound: risk_after_finding(ring, at, :found_sound),
+    if_weak: risk_after_finding(ring, at, :found_weak),
+  }
+
+  Step { check, why: "due" }
 }
 
 // Returns the first rule that puts the ring over README.md's limit on the number of ways.
@@ -279,6 +298,7 @@ pub fn file_for(ring: Ring, start: Size) -> Text {
 
   for rule in ring.rules { text.add("forbid {rule.weak} in {rule.width}\n") }
   for at in ring.unreachable { text.add("unreachable {at + 1}\n") }
+  for at in ring.due { text.add("due {at + 1}\n") }
   if ring.acceptable_risk is some(limit) { text.add("accept {fraction(limit)}\n") }
   text
 }

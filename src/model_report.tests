@@ -53,9 +53,18 @@ fn advice(ring: Ring, top: Int, plan: Int?) -> List<Text> {
   ranking =
     ["Next bolt to check (the best {shown} of {ranked.size}):"] + checks("Rank", ranked[..shown])
   max_checks = plan else return ranking
-  ranking
-    + ["", "Plan (each step takes the earlier bolts to be sound):"]
-    + checks("Step", model.plan(ring, max_checks))
+  ranking + planned(ring, max_checks)
+}
+
+fn planned(ring: Ring, max_checks: Int) -> List<Text> {
+  steps = model.plan(ring, max_checks)
+  var rows = checks("Step", steps.map(step => step.check))
+  if not ring.due.is_empty() {
+    rows[0].add(" Why")
+    for index, step in steps { rows[index + 1].add(" {step.why}") }
+  }
+
+  ["", "Plan (each step takes the earlier bolts to be sound):"] + rows
 }
 
 fn checks(heading: Str, suggestions: [Suggestion]) -> List<Text> {

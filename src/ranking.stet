@@ -127,9 +127,34 @@ fn insert_in_order(edit ranked: List<Prospect>, prospect: Prospect) {
   ranked.insert(low, prospect)
 }
 
-// Chooses up to `max_checks` bolts for one visit. Each is the best once those before it are sound,
-// since the top of one ranking is often several bolts that guard against the same cluster.
-pub fn plan(take ring: Ring, max_checks: Int) -> List<Prospect> {
+// The checks for one visit. Each step takes those before it to be sound.
+pub data Plan { due: List<Prospect>, best: List<Prospect> }
+
+pub fn Plan.steps(self) -> List<Prospect> { @due + @best }
+
+// Chooses up to `max_checks` bolts, starting with those that are due.
+pub fn plan(take ring: Ring, max_checks: Int) -> Plan {
+  due = check_due_bolts(edit ring, max_checks)
+  Plan { due, best: best_checks(ring, max_checks - due.size) }
+}
+
+// Takes the due bolts in order, whether or not they lower the risk, and leaves each one sound. Even
+// one that's due is passed over if it has been inspected or is unreachable.
+fn check_due_bolts(edit ring: Ring, max_checks: Int) -> List<Prospect> {
+  var chosen = List<Prospect>()
+  for at in copy ring.due {
+    if chosen.size >= max_checks { break }
+    if ring.bolts[at] is not :uninspected(_) or ring.unreachable.has(at) { continue }
+    chosen.push(risk.prospect_at(ring, at))
+    ring.bolts[at] = :found_sound
+  }
+
+  chosen
+}
+
+// Each check is the best once those before it are sound, since the top of one ranking is often
+// several bolts that guard against the same cluster.
+fn best_checks(take ring: Ring, max_checks: Int) -> List<Prospect> {
   claim are_new_checks(result, old ring)
   claim are_best_steps(result, old ring)
 

@@ -4,7 +4,7 @@ import unicode
 import ./bands { Band }
 import ./chance { Chance }
 import ./figures
-import ./ranking
+import ./ranking { Plan }
 import ./ring { Ring }
 import ./risk { Prospect }
 import ./threats
@@ -90,22 +90,32 @@ fn advice_section(ring: Ring, style: Style) -> Text {
   if ranked.is_empty() { return "No single check would lower the risk.\n" }
   best = ranked.first_items(style.max_ranked)
   title = "Next bolt to check (the best {best.size} of {ranked.size})"
-  ranked_table = prospect_table(title, "Rank", best, style)
+  ranked_table = titled_table(title, prospect_lines("Rank", best, style))
 
   max_planned = style.max_planned else return ranked_table
-  planned = ranking.plan(ring, max_planned)
-  ranked_table
-    + "\n"
-    + prospect_table("Plan (each step takes the earlier bolts to be sound)", "Step", planned, style)
+  plan = ranking.plan(ring, max_planned)
+  ranked_table + "\n" + plan_table(plan, not ring.due.is_empty(), style)
 }
 
-fn prospect_table(title: Str, first_heading: Str, prospects: [Prospect], style: Style) -> Text {
+fn plan_table(plan: Plan, says_why: Bool, style: Style) -> Text {
+  var lines = prospect_lines("Step", plan.steps(), style)
+  if says_why {
+    lines[0].push("Why")
+    for step in 1..lines.size {
+      lines[step].push(if step <= plan.due.size { "due" } else { "best" })
+    }
+  }
+
+  titled_table("Plan (each step takes the earlier bolts to be sound)", lines)
+}
+
+fn prospect_lines(first_heading: Str, prospects: [Prospect], style: Style) -> List<List<Text>> {
   var lines: List<List<Text>> = [
     [first_heading, "Bolt", "Risk if sound or replaced", "Risk if left weak"],
   ]
   for index, prospect in prospects { lines.push(prospect_line(index, prospect, style)) }
 
-  titled_table(title, lines)
+  lines
 }
 
 fn prospect_line(index: Int, prospect: Prospect, style: Style) -> List<Text> {

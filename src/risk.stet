@@ -7,7 +7,7 @@ import ./meaning {
   Kind, after_finding, bolt_odds, chance_odds, counting_odds, is_chance_of, is_risk, odds_of,
   unruled_weight, weight,
 }
-import ./ring { Ring }
+import ./ring { Bolt, Ring }
 import ./safe
 import ./weights { value_at, with_count }
 
@@ -63,6 +63,22 @@ pub fn prospects(ring: Ring) -> List<Prospect?> {
       if_weak: risk_from(outcomes[at].if_weak, others),
     }
   })
+}
+
+// Returns one bolt's prospect, which takes less work than finding them all.
+pub fn prospect_at(ring: Ring, at: Size) -> Prospect {
+  claim result.at == at and result.is_right(ring)
+
+  Prospect {
+    at,
+    if_sound: overall(Ring { ..ring, bolts: with_finding(ring.bolts, at, :found_sound) }),
+    if_weak: overall(Ring { ..ring, bolts: with_finding(ring.bolts, at, :found_weak) }),
+  }
+}
+
+fn with_finding(take bolts: List<Bolt>, at: Size, finding: Bolt) -> List<Bolt> {
+  bolts[at] = finding
+  bolts
 }
 
 // The patterns that have one number of weak bolts, including those that were found.
