@@ -82,6 +82,16 @@ test "so are the verdict and the work order, whatever --top and --plan say" (
   expect_models_report(model_verdict.with_limit(ring, limit), 0, false, top, plan)
 }
 
+test "so is the report on a ring with due bolts" (
+  sketch: Sketch,
+  unreachable: FewPositions,
+  due: FewPositions,
+  plan: FewBolts,
+) with scenarios {
+  ring = model.with_unreachable(sketch.ring(), unreachable)
+  expect_models_report(model.with_due(ring, due), 0, false, 10, plan)
+}
+
 fn expect_models_report(ring: Ring, start: Size, has_all_rows: Bool, top: Int, plan: Int?) {
   var command = "- --exact --top {top}"
   if has_all_rows { command.add(" --all-rows") }
@@ -614,6 +624,104 @@ test "a plan says why even if none of the due bolts can be checked" with scenari
   with_tool(() => {
     expect run_command("- --plan 1", input: input)
       == CommandResult { stdout: five_bolts_report + plan }
+  })
+}
+
+test "due bolts are planned even if the weak bolts already break a rule" with scenarios {
+  input = """
+    bolts 6
+    forbid 2 in 2
+    chance 10%
+    weak 6-1
+    due 4 3
+    """
+
+  stdout = """
+    A ring of 6 bolts, with 2 found weak and 0 found sound
+    Forbidden: 2 or more weak among any 2 in a row
+
+    Chance of a forbidden cluster: 100%
+    Exactly: 1
+
+    By number of weak bolts:
+    Weak  Patterns  Forbidden  Chance  With a cluster  Risk if so
+     2-6        16         16    100%            100%        100%
+
+    The bolts found weak already break a rule, so no check would lower the risk.
+    Once a weak bolt has been replaced, list it as sound.
+
+    Plan (each step takes the earlier bolts to be sound):
+    Step  Bolt  Risk if sound or replaced  Risk if left weak  Why
+       1     4                       100%               100%  due
+       2     3                       100%               100%  due
+
+    """
+
+  with_tool(() => {
+    expect run_command("- --plan 3", input: input) == CommandResult { stdout }
+  })
+}
+
+test "so they are where no single check would lower the risk" with scenarios {
+  input = """
+    bolts 6
+    forbid 2 in 2
+    chance 10%
+    sound 2 4 6
+    due 5
+    """
+
+  stdout = """
+    A ring of 6 bolts, with 0 found weak and 3 found sound
+    Forbidden: 2 or more weak among any 2 in a row
+
+    Chance of a forbidden cluster: 0%
+    Exactly: 0
+
+    By number of weak bolts:
+    Weak  Patterns  Forbidden     Chance  With a cluster  Risk if so
+       0         1          0   72.9000%              0%          0%
+       1         3          0   24.3000%              0%          0%
+       2         3          0   2.70000%              0%          0%
+       3         1          0  0.100000%              0%          0%
+
+    No single check would lower the risk.
+
+    Plan (each step takes the earlier bolts to be sound):
+    Step  Bolt  Risk if sound or replaced  Risk if left weak  Why
+       1     5                         0%                 0%  due
+
+    """
+
+  with_tool(() => {
+    expect run_command("- --plan 2", input: input) == CommandResult { stdout }
+  })
+}
+
+// Bolts 1-3 are sure to be weak, and so are 6-7. No one check breaks up both clusters.
+test "a check may start to help once the due bolts are sound" with scenarios {
+  input = "bolts 9\nforbid 2 in 2\nchance 0\nchance 1 at 1-3 6-7\ndue 7"
+  ending = """
+    No single check would lower the risk.
+
+    Plan (each step takes the earlier bolts to be sound):
+    Step  Bolt  Risk if sound or replaced  Risk if left weak   Why
+       1     7                       100%               100%   due
+       2     2                         0%               100%  best
+
+    """
+
+  with_tool(() => {
+    expect run_command("- --plan 3", input: input).stdout.ends_with(ending)
+  })
+}
+
+test "a plan with no steps isn't printed" with scenarios {
+  findings = each("weak 5 1", "weak 1 3\nsound 2 4", "unreachable 1-5")
+  input = "bolts 5\nchance 0\nforbid 2 in 2\n{findings}\n"
+  with_tool(() => {
+    expect run_command("- --plan 2", input: input + each("", "due 1"))
+      == run_command("-", input: input)
   })
 }
 

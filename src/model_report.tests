@@ -6,7 +6,11 @@ import ./model_verdict { all_jobs, is_enough, risk_after }
 import ./ring { Ring }
 
 pub fn lines(ring: Ring, has_all_rows: Bool, top: Int, plan: Int?) -> List<Text> {
-  summary(ring) + breakdown(ring, has_all_rows) + advice(ring, top, plan) + verdict(ring)
+  summary(ring)
+    + breakdown(ring, has_all_rows)
+    + advice(ring, top)
+    + planned(ring, plan)
+    + verdict(ring)
 }
 
 fn summary(ring: Ring) -> List<Text> {
@@ -39,7 +43,7 @@ fn breakdown(ring: Ring, has_all_rows: Bool) -> List<Text> {
     + [""]
 }
 
-fn advice(ring: Ring, top: Int, plan: Int?) -> List<Text> {
+fn advice(ring: Ring, top: Int) -> List<Text> {
   if model.fitting_patterns(ring).all(pattern => model.has_cluster(ring.rules, pattern)) {
     return [
       "The bolts found weak already break a rule, so no check would lower the risk.",
@@ -50,14 +54,12 @@ fn advice(ring: Ring, top: Int, plan: Int?) -> List<Text> {
   ranked = model.ranking(ring)
   if ranked.is_empty() { return ["No single check would lower the risk."] }
   shown = min(top, ranked.size)
-  ranking =
-    ["Next bolt to check (the best {shown} of {ranked.size}):"] + checks("Rank", ranked[..shown])
-  max_checks = plan else return ranking
-  ranking + planned(ring, max_checks)
+  ["Next bolt to check (the best {shown} of {ranked.size}):"] + checks("Rank", ranked[..shown])
 }
 
-fn planned(ring: Ring, max_checks: Int) -> List<Text> {
-  steps = model.plan(ring, max_checks)
+fn planned(ring: Ring, max_checks: Int?) -> List<Text> {
+  steps = model.plan(ring, max_checks else 0)
+  if steps.is_empty() { return [] }
   var rows = checks("Step", steps.map(step => step.check))
   if not ring.due.is_empty() {
     rows[0].add(" Why")

@@ -81,20 +81,30 @@ fn breakdown_line(band: Band, style: Style) -> List<Text> {
 }
 
 fn advice_section(ring: Ring, style: Style) -> Text {
-  if threats.is_already_broken(ring) {
-    return "The bolts found weak already break a rule, so no check would lower the risk.\n"
+  is_broken = threats.is_already_broken(ring)
+  ranked = if is_broken { List<Prospect>() } else { ranking.rank(ring) }
+  advice = if is_broken {
+    "The bolts found weak already break a rule, so no check would lower the risk.\n"
       + "Once a weak bolt has been replaced, list it as sound.\n"
+  } else if ranked.is_empty() {
+    "No single check would lower the risk.\n"
+  } else {
+    ranking_table(ranked, style)
   }
 
-  ranked = ranking.rank(ring)
-  if ranked.is_empty() { return "No single check would lower the risk.\n" }
+  max_planned = style.max_planned else return advice
+
+  // With nothing ranked, only a due bolt could start a plan.
+  if ranked.is_empty() and ring.due.is_empty() { return advice }
+  plan = ranking.plan(ring, max_planned)
+  if plan.steps().is_empty() { return advice }
+  advice + "\n" + plan_table(plan, not ring.due.is_empty(), style)
+}
+
+fn ranking_table(ranked: [Prospect], style: Style) -> Text {
   best = ranked.first_items(style.max_ranked)
   title = "Next bolt to check (the best {best.size} of {ranked.size})"
-  ranked_table = titled_table(title, prospect_lines("Rank", best, style))
-
-  max_planned = style.max_planned else return ranked_table
-  plan = ranking.plan(ring, max_planned)
-  ranked_table + "\n" + plan_table(plan, not ring.due.is_empty(), style)
+  titled_table(title, prospect_lines("Rank", best, style))
 }
 
 fn plan_table(plan: Plan, says_why: Bool, style: Style) -> Text {
