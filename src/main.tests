@@ -725,6 +725,114 @@ test "a plan with no steps isn't printed" with scenarios {
   })
 }
 
+test "due bolts have no part in the work order" with scenarios {
+  input = """
+    bolts 10
+    forbid 2 in 3
+    chance 3%
+    weak 5
+    unreachable 10-1
+    due 8
+    accept 1%
+    """
+
+  stdout = """
+    A ring of 10 bolts, with 1 found weak and 0 found sound
+    Forbidden: 2 or more weak among any 3 in a row
+    Unreachable: 2 of 10
+
+    Chance of a forbidden cluster: 12.0026%
+    Exactly: 120025883748871317/1000000000000000000
+
+    By number of weak bolts:
+    Weak  Patterns  Forbidden     Chance  With a cluster  Risk if so
+       1         1          0   76.0231%              0%          0%
+       2         9          4   21.1611%        9.40492%    44.4444%
+       3        36         33   2.61786%        2.39971%    91.6667%
+    4-10       466        466  0.197959%       0.197959%        100%
+
+    Next bolt to check (the best 2 of 7):
+    Rank  Bolt  Risk if sound or replaced  Risk if left weak
+       1     3                   9.28102%               100%
+       2     4                   9.28102%               100%
+
+    Plan (each step takes the earlier bolts to be sound):
+    Step  Bolt  Risk if sound or replaced  Risk if left weak   Why
+       1     8                   11.8549%           16.7778%   due
+       2     3                   9.12877%               100%  best
+
+    Acceptable risk: 1.00000%
+    Verdict: too high
+
+    Work order:
+    Bolt      Job  Risk if skipped
+       2  inspect         1.02068%
+       5  replace         11.7050%
+       8  inspect         1.02068%
+    Risk after the work: 0.692633%
+
+    """
+
+  with_tool(() => {
+    expect run_command("- --top 2 --plan 2", input: input) == CommandResult { exit_code: 5, stdout }
+  })
+}
+
+test "without --plan, due bolts change nothing" with scenarios {
+  input = """
+    bolts 8
+    forbid 3 in 4
+    chance 10%
+    due 7 3
+    """
+
+  stdout = """
+    A ring of 8 bolts, with 0 found weak and 0 found sound
+    Forbidden: 3 or more weak among any 4 in a row
+
+    Chance of a forbidden cluster: 1.88025%
+    Exactly: 376049/20000000
+
+    By number of weak bolts:
+    Weak  Patterns  Forbidden      Chance  With a cluster  Risk if so
+       0         1          0    43.0467%              0%          0%
+       1         8          0    38.2638%              0%          0%
+       2        28          0    14.8803%              0%          0%
+       3        56         24    3.30674%        1.41718%    42.8571%
+       4        70         64   0.459270%       0.419904%    91.4286%
+     5-8        93         93  0.0431650%      0.0431650%        100%
+
+    Next bolt to check (the best 2 of 8):
+    Rank  Bolt  Risk if sound or replaced  Risk if left weak
+       1     1                   1.23508%           7.68673%
+       2     2                   1.23508%           7.68673%
+
+    """
+
+  with_tool(() => {
+    expect run_command("- --top 2", input: input) == CommandResult { stdout }
+  })
+}
+
+test "due bolts change nothing but the plan, on any ring" (
+  sketch: Sketch,
+  unreachable: FewPositions,
+  due: FewPositions,
+  limit: LimitSketch,
+  plan: FewBolts,
+) with scenarios {
+  ring = model_verdict.with_limit(model.with_unreachable(sketch.ring(), unreachable), limit)
+  input = model.file_for(model.with_due(ring, due), 0)
+  with_tool(() => {
+    plain = run_command("- --exact", input: model.file_for(ring, 0))
+    expect run_command("- --exact", input: input) == plain
+
+    planned = run_command("- --exact --plan {plan}", input: input)
+    others = planned.stdout.split_text("\n\n").filter(section => not section.starts_with("Plan"))
+    expect CommandResult { ..planned, stdout: others.join("\n\n") } == plain
+  })
+}
+
 test "each kind of mistake has its message and exit code" with scenarios {
   with_tool(() => {
     expect run_command("-", input: "bolts 5\nforbid 3 in 2") == CommandResult {
@@ -736,6 +844,12 @@ test "each kind of mistake has its message and exit code" with scenarios {
       exit_code: 1,
       stderr: "weakbolts: bolt 1 has neither a chance nor a finding\n",
     }
+
+    expect run_command("- --plan 2", input: "bolts 12\nforbid 3 in 5\nchance 5%\ndue 3 13\n")
+      == CommandResult {
+        exit_code: 1,
+        stderr: "weakbolts: line 4: \"13\" isn't a bolt from 1 to 12, or a range of them\n",
+      }
 
     expect run_command("x")
       == CommandResult { exit_code: 2, stderr: "weakbolts: \"x\": no such file or folder\n" }

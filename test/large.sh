@@ -44,3 +44,13 @@ for limit in 0.5% 0.01% 0; do
   echo "accept $limit" | cat worked - | "$PROGRAM" - > out
   grep -qxF "Exactly: $(sed -n 's/^Risk after the work: //p' order)" out
 done
+
+# Every bolt is due. Part of the way through the plan, a step's two risks have to be those of a file
+# with its findings.
+printf 'bolts 300\nforbid 3 in 7\nchance 2%%\n' > ring
+echo 'due 201-300 1-200' | cat ring - | "$PROGRAM" - --exact --plan 1000 > plan
+[ "$(grep -c ' due$' plan)" = 300 ]
+set -- $(awk '$1 == 150 && $5 == "due"' plan)
+[ "$2" = 50 ]
+printf 'sound 201-50\n' | cat ring - | "$PROGRAM" - | grep -xF "Exactly: $3" > out
+printf 'sound 201-49\nweak 50\n' | cat ring - | "$PROGRAM" - | grep -xF "Exactly: $4" > out
