@@ -134,15 +134,36 @@ pub fn Plan.steps(self) -> List<Prospect> { @due + @best }
 
 // Chooses up to `max_checks` bolts, starting with those that are due.
 pub fn plan(take ring: Ring, max_checks: Int) -> Plan {
+  spec steps = result.due + result.best
+  claim are_new_checks(steps, old ring) and have_exact_risks(steps, old ring)
+  claim are_first_due(result.due, old ring, max_checks)
+  claim are_best_steps(result.best, after_checks(old ring, result.due))
+
+  // It has as many steps as were asked for, unless no further check would lower the risk.
+  claim steps.size <= max(max_checks, 0)
+  claim steps.size >= max_checks or not has_useful_check(after_checks(old ring, steps))
+
+  spec start = ring
   due = check_due_bolts(edit ring, max_checks)
-  Plan { due, best: best_checks(ring, max_checks - due.size) }
+  best = best_checks(ring, max_checks - due.size)
+  proof steps_join(start, due, best)
+  Plan { due, best }
 }
 
 // Takes the due bolts in order, whether or not they lower the risk, and leaves each one sound. Even
 // one that's due is passed over if it has been inspected or is unreachable.
 fn check_due_bolts(edit ring: Ring, max_checks: Int) -> List<Prospect> {
+  claim identical(ring, after_checks(old ring, result))
+  claim are_new_checks(result, old ring) and have_exact_risks(result, old ring)
+  claim are_first_due(result, old ring, max_checks)
+
   var chosen = List<Prospect>()
-  for at in copy ring.due {
+  for place, at in copy ring.due {
+    invariant identical(ring, after_checks(old ring, chosen)) and chosen.size <= max(max_checks, 0)
+    invariant are_new_checks(chosen, old ring) and have_exact_risks(chosen, old ring)
+    invariant positions(chosen) == checkable(old ring, (old ring).due[..place])
+
+    proof checkable_grows(old ring, (old ring).due, place)
     if chosen.size >= max_checks { break }
     if ring.bolts[at] is not :uninspected(_) or ring.unreachable.has(at) { continue }
     chosen.push(risk.prospect_at(ring, at))
@@ -177,6 +198,27 @@ fn best_checks(take ring: Ring, max_checks: Int) -> List<Prospect> {
   chosen
 }
 
+// Each step has the two risks of the ring in which those before it are sound.
+spec fn have_exact_risks(steps: [Prospect], ring: Ring) -> Bool {
+  every place, step in steps { step.is_right(after_checks(ring, steps[..place])) }
+}
+
+// The steps are the due bolts that can be checked, in order, or the first `max_checks` of them.
+spec fn are_first_due(steps: [Prospect], ring: Ring, max_checks: Int) -> Bool {
+  all = checkable(ring, ring.due)
+  positions(steps) == all[..min(max(max_checks, 0), all.size)]
+}
+
+spec fn positions(steps: [Prospect]) -> [Int] { steps.map(step => Int(step.at)) }
+
+// The listed bolts that are uninspected and reachable, each where it's first listed.
+spec fn checkable(ring: Ring, listed: [Int]) -> [Int] {
+  last = listed.last() else return []
+  before = checkable(ring, listed[..listed.size - 1])
+  can_check = ring.bolts.get(last) is some(:uninspected(_)) and not ring.unreachable.has(last)
+  if can_check and not before.has(last) { before + [last] } else { before }
+}
+
 // Each step is the best check once those before it are sound, and has that ring's two risks.
 spec fn are_best_steps(steps: [Prospect], ring: Ring) -> Bool {
   every place, step in steps {
@@ -186,6 +228,12 @@ spec fn are_best_steps(steps: [Prospect], ring: Ring) -> Bool {
 }
 
 spec fn after_checks(ring: Ring, steps: [Prospect]) -> Ring {
+  claim identical(result, Ring { ..ring, bolts: result.bolts })
+  claim result.bolts.size == ring.bolts.size
+  claim every at, bolt in result.bolts {
+    if steps.any(step => step.at == at) { bolt is :found_sound } else { bolt == ring.bolts[at] }
+  }
+
   last = steps.last() else return ring
   before = after_checks(ring, steps[..steps.size - 1])
   if last.at >= before.bolts.size { return before }

@@ -65,7 +65,7 @@ pub fn prospects(ring: Ring) -> List<Prospect?> {
   })
 }
 
-// Returns one bolt's prospect, which takes less work than finding them all.
+// Returns one bolt's prospect. On a long ring, that's quicker than finding them all.
 pub fn prospect_at(ring: Ring, at: Size) -> Prospect {
   claim result.at == at and result.is_right(ring)
 
