@@ -98,7 +98,8 @@ fn advice_section(ring: Ring, style: Style) -> Text {
   if ranked.is_empty() and ring.due.is_empty() { return advice }
   plan = ranking.plan(ring, max_planned)
   if plan.steps().is_empty() { return advice }
-  advice + "\n" + plan_table(plan, not ring.due.is_empty(), style)
+  lines = plan_lines(plan, not ring.due.is_empty(), style)
+  advice + "\n" + titled_table("Plan (each step takes the earlier bolts to be sound)", lines)
 }
 
 fn ranking_table(ranked: [Prospect], style: Style) -> Text {
@@ -107,19 +108,31 @@ fn ranking_table(ranked: [Prospect], style: Style) -> Text {
   titled_table(title, prospect_lines("Rank", best, style))
 }
 
-fn plan_table(plan: Plan, says_why: Bool, style: Style) -> Text {
-  var lines = prospect_lines("Step", plan.steps(), style)
-  if says_why {
-    lines[0].push("Why")
-    for step in 1..lines.size {
-      lines[step].push(if step <= plan.due.size { "due" } else { "best" })
+fn plan_lines(plan: Plan, says_why: Bool, style: Style) -> List<List<Text>> {
+  claim result.size == 1 + plan.due.size + plan.best.size
+  claim every place, step in plan.due + plan.best { style.shows_prospect(result[1 + place], step) }
+
+  // The due steps come first, and only they are marked as due.
+  claim every place, line in result[1..] {
+    if says_why {
+      line is [_, _, _, _, why] and why == (if place < plan.due.size { "due" } else { "best" })
     }
   }
 
-  titled_table("Plan (each step takes the earlier bolts to be sound)", lines)
+  lines = prospect_lines("Step", plan.steps(), style)
+  if not says_why { return lines }
+  List.filled_by(lines.size, row => {
+    why = if row == 0 { "Why" } else if row <= plan.due.size { "due" } else { "best" }
+    lines[row] + [why]
+  })
 }
 
 fn prospect_lines(first_heading: Str, prospects: [Prospect], style: Style) -> List<List<Text>> {
+  claim result.size == 1 + prospects.size
+  claim every place, prospect in prospects {
+    result[1 + place].size == 4 and style.shows_prospect(result[1 + place], prospect)
+  }
+
   var lines: List<List<Text>> = [
     [first_heading, "Bolt", "Risk if sound or replaced", "Risk if left weak"],
   ]
@@ -129,10 +142,7 @@ fn prospect_lines(first_heading: Str, prospects: [Prospect], style: Style) -> Li
 }
 
 fn prospect_line(index: Int, prospect: Prospect, style: Style) -> List<Text> {
-  claim result is [_, number, if_sound, if_weak]
-    and parsed_int(number) == prospect.at + 1
-    and style.shows_chance(if_sound, prospect.if_sound)
-    and style.shows_chance(if_weak, prospect.if_weak)
+  claim result.size == 4 and style.shows_prospect(result, prospect)
 
   [
     "{index + 1}",
@@ -182,6 +192,13 @@ fn Style.count(self, value: Nat) -> Text {
 
 spec fn Style.shows_chance(self, text: [u8], value: Chance) -> Bool {
   if @is_exact { figures.is_fraction_for(text, value) } else { figures.is_percent_for(text, value) }
+}
+
+spec fn Style.shows_prospect(self, line: [Text], prospect: Prospect) -> Bool {
+  line is [_, number, if_sound, if_weak, ..]
+    and parsed_int(number) == prospect.at + 1
+    and @shows_chance(if_sound, prospect.if_sound)
+    and @shows_chance(if_weak, prospect.if_weak)
 }
 
 spec fn Style.shows_count(self, text: [u8], count: Nat) -> Bool {
