@@ -39,12 +39,30 @@ pub fn of(ring: Ring, limit: Chance) -> Verdict {
 pub proof fn rotation_keeps_verdict(ring: Ring, turned: Ring, steps: Int, limit: Chance) {
   require turned.is_rotation_of(ring, steps)
   claim if of(ring, limit) returns before and of(turned, limit) returns after {
-    match before {
-      :acceptable => after is :acceptable
-      :too_high(_) => after is :too_high(_)
-      :beyond_help(least) => after is :beyond_help(same) and odds_of(same) == odds_of(least)
-    }
+    are_alike(before, after)
   }
 
   jobs.rotation_keeps_both_ends(ring, turned, steps)
+}
+
+pub proof fn due_bolts_change_no_verdict(ring: Ring, listed: Ring, limit: Chance) {
+  require identical(listed, Ring { ..ring, due: listed.due })
+  claim if risk.overall(ring) returns before and risk.overall(listed) returns after {
+    odds_of(after) == odds_of(before)
+  }
+
+  claim if of(ring, limit) returns before and of(listed, limit) returns after {
+    are_alike(before, after)
+  }
+
+  jobs.rotation_keeps_both_ends(ring, listed, 0)
+}
+
+// They're the same, apart from any work order.
+spec fn are_alike(before: Verdict, after: Verdict) -> Bool {
+  match before {
+    :acceptable => after is :acceptable
+    :too_high(_) => after is :too_high(_)
+    :beyond_help(least) => after is :beyond_help(same) and odds_of(same) == odds_of(least)
+  }
 }
