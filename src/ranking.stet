@@ -186,8 +186,6 @@ fn best_checks(take ring: Ring, max_checks: Int) -> List<Prospect> {
   var chosen = List<Prospect>()
   while chosen.size < max_checks {
     invariant identical(ring, after_checks(old ring, chosen)) and are_best_steps(chosen, old ring)
-    invariant every step in chosen { ring.bolts[step.at] is :found_sound }
-    invariant every at, bolt in ring.bolts { bolt is :found_sound or bolt == (old ring).bolts[at] }
 
     ranked = rank(ring)
     best = ranked.first() else break

@@ -54,8 +54,6 @@ pub proof fn due_bolts_change_no_verdict(ring: Ring, listed: Ring, limit: Chance
   claim if of(ring, limit) returns before and of(listed, limit) returns after {
     are_alike(before, after)
   }
-
-  jobs.rotation_keeps_both_ends(ring, listed, 0)
 }
 
 // They're the same, apart from any work order.

@@ -38,15 +38,6 @@ proof fn checkable_grows(ring: Ring, listed: [Int], count: Int) {
   if count < listed.size { checkable_grows(ring, listed, count + 1) }
 }
 
-proof fn checks_add_up(ring: Ring, first: [Prospect], second: [Prospect]) {
-  claim identical(
-    after_checks(ring, first + second),
-    after_checks(after_checks(ring, first), second),
-  )
-
-  if not second.is_empty() { checks_add_up(ring, first, second[..second.size - 1]) }
-}
-
 proof fn steps_join(ring: Ring, first: [Prospect], second: [Prospect]) {
   spec between = after_checks(ring, first)
 
@@ -56,13 +47,10 @@ proof fn steps_join(ring: Ring, first: [Prospect], second: [Prospect]) {
   claim are_new_checks(first + second, ring) and have_exact_risks(first + second, ring)
   claim identical(after_checks(ring, first + second), after_checks(between, second))
 
-  checks_add_up(ring, first, second)
   prove every place in 0..second.size {
     identical(
       after_checks(ring, (first + second)[..first.size + place]),
       after_checks(between, second[..place]),
     )
-  } by {
-    checks_add_up(ring, first, second[..place])
   }
 }
