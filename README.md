@@ -57,8 +57,8 @@ The command prints:
   chance of a cluster, supposing that many are weak.
 - The **ranking** assumes that a bolt that's found weak is replaced, and puts first the one that
   then leaves the least risk. Add each finding to the file, and run it again.
-- A **plan** is for checking several bolts in one visit. Each step is the best after those before
-  it. Another set of the same size may be better as a whole.
+- A **plan** is for checking several bolts in one visit. After any bolts that are due, each step
+  is the best after those before it. Another set of the same size may be better as a whole.
 
 | Option | What it does |
 |-|-|
@@ -68,8 +68,28 @@ The command prints:
 | `--all-rows` | Gives each number of weak bolts a row, even where a cluster is certain |
 | `--no-limit` | Lifts both size limits, and so may use up the machine's memory |
 
+## Bolts that are due
+If the maintenance schedule names bolts for the next visit, add them to the file above:
+
+    due 8 1
+
+With `--plan 4`, the plan then starts with them, and chooses its other checks around them:
+
+    Plan (each step takes the earlier bolts to be sound):
+    Step  Bolt  Risk if sound or replaced  Risk if left weak   Why
+       1     8                   8.84232%           21.5272%   due
+       2     1                   6.16128%           32.9716%   due
+       3     2                   4.01293%           25.4965%  best
+       4     3                   2.05401%               100%  best
+
+Due bolts come in the file's order, even where a check lowers nothing. They count toward `--plan N`,
+so if they don't all fit, the plan is the first N. They change nothing but the plan.
+
+**A due bolt is left out, with no message, if it has a finding or is unreachable.** To have one
+checked again, remove its finding. A bolt that's listed twice is planned once, at its first place.
+
 ## The verdict and the work order
-Add these lines to the file above:
+Add these lines to the first file above:
 
     unreachable 24-1     # these can't be inspected or replaced
     accept 2%            # the highest risk that's acceptable
@@ -116,6 +136,7 @@ which `--top` and `--plan` don't change:
 | `chance P at BOLTS` | The chance for some bolts |
 | `weak BOLTS`, `sound BOLTS` | Findings. List a bolt that has been replaced as sound |
 | `unreachable BOLTS` | Bolts that can't be inspected or replaced. They count in every chance, but are never ranked, planned or given a job |
+| `due BOLTS` | Bolts to check at the next visit, whatever the risk. A plan starts with them. Such lines add up |
 | `accept P` | The highest acceptable risk, which adds a verdict |
 
 Write P as `0.02`, `2e-2`, `2%` or `1/50`, and BOLTS as `1, 5-8 23-2`. A range counts upward, and
@@ -159,6 +180,9 @@ that they rule out cost nothing. These were run on four cores, with a chance of 
 | 48 | 0 | 8 in 20, with `--no-limit` | stopped at 60 s | 8 GB by then |
 | 48 | 44 | 8 in 20 | under 0.1 s | under 15 MB |
 
+A plan works out the risks again at each step. With every bolt due and planned, 1,000 bolts with 3 in
+7 took 30 s, and 2,000 with 2 in 2 took 12 s. 4,000 with 2 in 2 was stopped at 70 s.
+
 A work order works out the risk again for each inspection that it adds, and for every job each time
 that it drops one. So it can take far longer than the rest of the report:
 
@@ -191,10 +215,15 @@ lists them.
 - The ranking has just those reachable, uninspected bolts whose check would lower the risk, each
   once. Both risks beside each are exact, no bolt is above one that would leave less, and ties go to
   the lower number.
-- Each step of a plan is the bolt that would be ranked first once the earlier steps are sound, with
-  the exact risks for that ring. No bolt in it was inspected or is unreachable, and none comes
-  twice.
-- A plan has as many steps as were asked for, or fewer once no single check would lower the risk.
+- A plan begins with the due bolts that are reachable and uninspected, in the order listed, or with
+  as many of them as fit. Each later step is the bolt that would be ranked first once the earlier
+  steps are sound. In the Why column, the first kind are marked `due` and the rest `best`.
+- Both risks beside every step are exact, with the earlier steps sound. No bolt in a plan was
+  inspected or is unreachable, and none comes twice.
+- A plan has as many steps as were asked for, or fewer once no due bolt is left and no single check
+  would lower the risk.
+- Listing bolts as due changes neither the overall chance, the verdict nor the least risk. That it
+  leaves the rest of the report and the exit code alone, apart from the plan, is only tested.
 - If the bolts found weak already break a rule, no single check would lower the risk.
 
 **The verdict and the work order**
@@ -234,7 +263,8 @@ fraction's text is proved to have its chance's exact value.
 These are only tested: the rest of reading the file and the options, when the size limits are
 checked, that `--no-limit` lifts them and changes nothing else, that findings cut the work, that a
 fraction's terms are the lowest, and putting the report together, which covers its wording, the
-rows' labels, which rows and tables it prints, the cut at `--top`, the verdict's lines outside the
-table, the layout and the exit code. For generated rings of up to nine bolts, and of up to 72 with at
-most six left to inspect, tests run the whole command with `--exact`, and compare every line with a
-model that looks at every pattern that fits. Only the small ones have unreachable bolts or a verdict.
+rows' labels, which rows, columns and tables it prints, the cut at `--top`, the verdict's lines
+outside the table, the layout and the exit code. For generated rings of up to nine bolts, and of up
+to 72 with at most six left to inspect, tests run the whole command with `--exact`, and compare
+every line with a model that looks at every pattern that fits. Only the small ones have unreachable
+bolts, due bolts or a verdict.
