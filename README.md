@@ -85,8 +85,8 @@ With `--plan 4`, the plan then starts with them, and chooses its other checks ar
 Due bolts come in the file's order, even where a check lowers nothing. They count toward `--plan N`,
 so if they don't all fit, the plan is the first N. They change nothing but the plan.
 
-**A due bolt is left out, with no message, if it has a finding or is unreachable.** To have one
-checked again, remove its finding. A bolt that's listed twice is planned once, at its first place.
+**A due bolt is left out, with no message, if it has a finding or is unreachable.** A bolt that's
+listed twice is planned once, at its first place.
 
 ## The verdict and the work order
 Add these lines to the first file above:
