@@ -196,9 +196,10 @@ that it drops one. So it can take far longer than the rest of the report:
 | 48 | every other one | 16 in 32 | 1% | | stopped at 70 s | 60 MB by then |
 
 ## What's proved, and what's tested
-These are proved for every ring, from the ring as it was read, for any run that finishes.
-src/meaning.stet and src/jobs.stet define the terms that they use, and `stet prove --list-claims`
-lists them.
+The rules below are proved for every ring, in any run that finishes. The proofs start once the file
+has been read, and end before the report is put together. Those two jobs are only tested, apart from
+what's listed here, and nothing is proved about time or memory. `stet prove --list-claims` lists the
+claims, and src/meaning.stet and src/jobs.stet define their terms.
 
 **The overall chance**
 - It's the sum over all the patterns that fit the findings and break a rule. Each counts once, and a
@@ -217,19 +218,20 @@ lists them.
   the lower number.
 - A plan begins with the due bolts that are reachable and uninspected, in the order listed, or with
   as many of them as fit. Each later step is the bolt that would be ranked first once the earlier
-  steps are sound. In the Why column, the first kind are marked `due` and the rest `best`.
+  steps are sound. The Why column marks the due steps `due`, and the later ones `best`.
 - Both risks beside every step are exact, with the earlier steps sound. No bolt in a plan was
   inspected or is unreachable, and none comes twice.
 - A plan has as many steps as were asked for, or fewer once no due bolt is left and no single check
   would lower the risk.
-- Listing bolts as due changes neither the overall chance, the verdict nor the least risk. That it
-  leaves the rest of the report and the exit code alone, apart from the plan, is only tested.
+- Listing bolts as due doesn't change the overall chance, the verdict or the least risk that work
+  can leave. That it changes nothing else but the plan is only tested.
 - If the bolts found weak already break a rule, no single check would lower the risk.
 
 **The verdict and the work order**
-- A ring is acceptable just when its exact risk is at most the acceptable one, and beyond help just
-  when no set of jobs would make it so. The least risk is then exact, and no jobs leave less.
-- Rotating the ring and its unreachable bolts changes neither the verdict nor the least risk.
+- A ring is acceptable just when its exact risk is at most the acceptable one.
+- It's "too high, whatever work is done" just when no set of jobs would make it acceptable. The
+  least risk that work can leave is then exact, and no jobs leave less.
+- Rotating the ring and its unreachable bolts changes neither the verdict nor that least risk.
 - Doing a work order leaves exactly the risk that it states, which is acceptable. Skipping any one
   job leaves exactly the risk beside it, which is too much.
 - Each job replaces a reachable bolt found weak, or inspects a reachable uninspected one. They're in
@@ -242,16 +244,17 @@ That the order is the very one which the three steps leave is only tested.
   `>99.9999%` or reads as a number strictly between the two, so `100.000%` can't appear.
 - A rounded percentage or count is the nearest number of six digits, with halves going up.
   `>99.9999%` stands for just those that would round to 100%.
-- The overall chance, and each chance and count in a row, is written that way from its own number,
-  or as an exact fraction or count. A suggested bolt is written as its own number, and a job as its
-  own number and kind.
+- The overall chance, and each chance and count in a table, shows the value that was worked out for
+  it, either rounded that way or exactly. Each row of a ranking, plan or work order names the right
+  bolt, and a work order's names the right job.
 
 **The size limits**
 - The check of a ring's size refuses just those above 10,000. The check of its rules refuses just
   the rings in case 2 above, and picks the first rule that's over the limit.
   src/proofs/size_limit.stet defines the ways that it counts.
-- Rotating a ring never changes whether those checks refuse it, and adding a finding never makes
-  them refuse it.
+- Rotating a ring never changes whether those checks refuse it, and a finding for an uninspected
+  bolt never makes them refuse it. Changing a finding can, as when a weak bolt is replaced and then
+  listed as sound.
 
 One thing is proved about reading the file: a range that ends below its start never stands for more
 than half of the ring.
@@ -260,11 +263,18 @@ These are checked as the program runs, and stop it if they fail: indexes, that n
 outside 0 to 1, and that reducing a fraction leaves no remainder. Given that last check, a
 fraction's text is proved to have its chance's exact value.
 
-These are only tested: the rest of reading the file and the options, when the size limits are
-checked, that `--no-limit` lifts them and changes nothing else, that findings cut the work, that a
-fraction's terms are the lowest, and putting the report together, which covers its wording, the
-rows' labels, which rows, columns and tables it prints, the cut at `--top`, the verdict's lines
-outside the table, the layout and the exit code. For generated rings of up to nine bolts, and of up
-to 72 with at most six left to inspect, tests run the whole command with `--exact`, and compare
-every line with a model that looks at every pattern that fits. Only the small ones have unreachable
-bolts, due bolts or a verdict.
+**Only tested**
+- Reading the options, and the rest of reading the file.
+- Putting the report together: its wording and layout, the rows' labels, which rows, columns and
+  tables it prints, and the cut at `--top`.
+- That the verdict which was worked out is the one in the Verdict line and the exit code, and that
+  the risks printed outside the work order's table are the ones that were worked out.
+- When the size limits are checked, and that `--no-limit` lifts them and changes nothing else.
+- That a fraction is in lowest terms.
+- That findings cut the work. They don't always cut it much: REVIEWS.md has a ring that takes a
+  second or three minutes, depending on where its numbering starts.
+
+Tests run the whole command with `--exact` on generated rings, and compare every line with a model
+that looks at every pattern that fits the findings. Those rings have up to nine bolts, or up to 72
+with at most six left to inspect. Only the small ones have unreachable bolts, due bolts or a
+verdict.
