@@ -63,3 +63,68 @@ the ring has 24 bolts at 2%, with 3 in 7.
    the limit as it's written, but a reader of rule 9 in NOTES.md wouldn't expect it.
 7. **Several rules together are slower than the README's tables suggest.** 96 bolts with 2 in 2,
    3 in 7 and 4 in 16 took 19 s, and 71 s with `accept 0.1%`.
+
+## 2027-01-08, of 165b9c5
+The code is the same as in the review above, so I looked where that one didn't. I found no wrong
+answer and no panic, and two more bugs of speed. Times are from `stet build`, on four cores.
+
+### What I tried
+- 600 random rings of 12 to 48 bolts, most of them uninspected, against a model of my own that
+  sweeps around the ring. They had up to three rules of width 2 to 5, and some had one as wide as
+  the ring too. Every exact figure, ranking, plan, work order and exit code matched.
+- The speed that an earlier ticket asks of a work order: 96 bolts at 2% with 3 in 7, with 100 random
+  sets of findings. None took over 0.4 s. With `accept 0`, 15 plain rings got the fewest jobs.
+- About 40 more rings for time: wide rules, rules as wide as the ring, a 17-digit chance for each
+  bolt, bolts whose chance is 1, and windows of 5,000 on 10,000 bolts.
+- How it's run: a named pipe, a slow writer, nonblocking and closed streams, odd file names, one
+  core, signals, and limits on memory, stack and file size. Each gave a report, or failed with a
+  fitting exit code.
+
+### Bug 1: a limit on the total of weak bolts turns four seconds into three minutes
+
+    bolts 120
+    forbid 4 in 10
+    forbid 20 in 120
+    chance 2%
+
+**Right answer:** 0.135654%, in a few seconds. Both rules are in the README's table, and alone they
+took 3.8 s and 0.1 s. The second only limits the number of weak bolts, so the answer is already in
+the `--exact --all-rows` report for the first rule, which took 3.7 s. Adding up its With a cluster
+below 20 weak, and its Chance from 20 up, gave me the very same fraction.
+
+**What it did:** it printed nothing for 169 s, used 413 MB, and then gave that answer. With
+`forbid 12 in 120` it took 92 s, and 96 bolts with 4 in 10 and 10 in 96 took 42 s. Point 7 above is
+about narrow rules, where I know of no such short way.
+
+### Bug 2: a work order takes two minutes if some bolts with high numbers are certain to be weak
+
+    bolts 300
+    forbid 3 in 7
+    chance 2%
+    chance 1 at 290-293
+    accept 3%
+
+**Right answer:** `too high` and a work order, in seconds. An engineer may well give a chance of 1
+to try the worst case. The same ring rotated, with `chance 1 at 1-4`, takes 0.9 s, and
+`chance 99.9% at 290-293` takes 1.2 s. README.md gives 3 s for 173 jobs on a ring of this size.
+
+**What it did:** it printed nothing for 114 s, and then gave an order of 14 jobs. On 120 bolts with
+4 in 10 and `accept 0.2%`, `chance 1 at 110-114` takes 52 s, and `chance 1 at 1-5` takes 5.5 s.
+Unlike the bug in the review above, this needs no findings.
+
+### For the owner to decide
+README.md or NOTES.md allows each of these, but each could hurt a user.
+
+1. **A comma in a bolt's number can pass a ring whose risk is 100%.** Take 1200 bolts at 0.1%, with
+   3 in 3 and `accept 1%`. `weak 1199 1200 1` gives 100% and `too high`, but `weak 1,199 1,200 1`
+   gives 0.200318% and `acceptable`. Both reports begin "A ring of 1,200 bolts, with 3 found weak",
+   so the counts don't show the slip, and the report itself writes the comma. Should the report list
+   the weak bolts, or at least write 1200?
+2. **Where numbering starts can double the crew's work.** The ring in bug 2 gets 14 jobs, and 6 once
+   it's rotated. Inspecting 283, 290-293 and 300 would do, and leaves 2.97423%. On 96 bolts with
+   `accept 1%`, `chance 1 at 1-4` gets just those four jobs. `chance 1 at 90-93` gets 1-3 and 88-92,
+   which leaves bolt 93 in place, though it's certain to be weak. The three steps give ties to the
+   lower number, and at 100% every inspection ties. Should such a tie go to the likelier bolt?
+3. **A ring at 100% can get no advice.** With 96 bolts at 2%, 3 in 7 and `chance 1 at 1-4`, the report
+   says "No single check would lower the risk", and `--plan 3` prints no plan, though two checks
+   would lower it. Only a work order names the bolts. Should the message point to `accept`?
