@@ -869,6 +869,58 @@ test "a range typed backward is refused, and isn't given an all-clear" with scen
   })
 }
 
+test "a # before a bolt's number is refused, and doesn't hide the findings after it"
+    with scenarios {
+  (input, line) = each(
+    ("bolts 24\nforbid 3 in 7\nchance 2%\naccept 2%\nweak 3, #4, #5\n", 5),
+    ("bolts 12\nforbid 2 in 3\nchance 10% at 1-2#7-8\nchance 2%\n", 3),
+  )
+
+  with_tool(() => {
+    expect run_command("-", input: input) == CommandResult {
+      exit_code: 1,
+      stderr: "weakbolts: line {line}: "
+        + `a "#" just before a digit may hide a bolt, so drop the "#" to list the bolt, `
+        + "or put a space after it to start a comment\n",
+    }
+  })
+}
+
+test "any other # starts a comment" with scenarios {
+  input = """
+    #1 blade
+    bolts 8 #2 root
+    forbid 2 in 3
+    chance 2% #3 batch
+    weak 3 # 4 was replaced, as was #5
+    sound 4-5 #replaced
+    """
+
+  stdout = """
+    A ring of 8 bolts, with 1 found weak and 2 found sound
+    Forbidden: 2 or more weak among any 3 in a row
+
+    Chance of a forbidden cluster: 4.07371%
+    Exactly: 3182587/78125000
+
+    By number of weak bolts:
+    Weak  Patterns  Forbidden     Chance  With a cluster  Risk if so
+       1         1          0   90.3921%              0%          0%
+       2         5          2   9.22368%        3.68947%    40.0000%
+     3-6        26         26  0.384239%       0.384239%        100%
+
+    Next bolt to check (the best 2 of 5):
+    Rank  Bolt  Risk if sound or replaced  Risk if left weak
+       1     1                   2.11603%               100%
+       2     2                   2.11603%               100%
+
+    """
+
+  with_tool(() => {
+    expect run_command("- --top 2", input: input) == CommandResult { stdout }
+  })
+}
+
 fn refused_as_too_large(reason: Str) -> CommandResult {
   CommandResult {
     exit_code: 4,
