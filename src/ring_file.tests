@@ -89,6 +89,33 @@ test "no line is lost, whatever ends the one before it" (sketch: Sketch, pick: u
   }
 }
 
+test "no bolt is lost to a # before its number, in any list" (sketch: Sketch, picks: [u8; 4]) {
+  ring = sketch.ring()
+  file = model.file_for(ring, 0)
+  listing = each("weak", "sound", "unreachable", "due", "chance 1/2 at")
+  numbers = picks.map(pick => Int(pick) % ring.bolts.size + 1)
+  line = "{listing} {numbers[0]} {numbers[1]}, {numbers[2]}-{numbers[2]},{numbers[3]}"
+  for at, byte in line.bytes {
+    if at < listing.size or not byte.is_digit() { continue }
+    (start, rest) = (line[..at], line[at..])
+    for marked in ["{start}#{rest}", "{start.trim_end()}#{rest} # and a comment"] {
+      expect mistake_in(file + marked) is some(mistake)
+        and mistake.line == file.lines().size + 1
+        and mistake.message.contains(`drop the "#"`)
+    }
+  }
+}
+
+test "every other comment is ignored, whatever is in it" (remark: Text) {
+  text = on_one_line(remark)
+  listing = each("weak 1", "sound 1-2", "unreachable 3", "due 4,", "chance 5% at 5")
+  other = each("", "forbid 2 in 2", "chance 2%", "accept 1%")
+  plain = parse("{valid}{listing}\n{other}")
+  for start in [" ", "\t", "#", "a", "-"] {
+    expect parse("{valid}{listing}#{start}4{text}\n{other}#4{text}") == plain
+  }
+}
+
 fn on_one_line(take text: Text) -> Text {
   for line_break in line_breaks { text = text.replace(line_break, " ") }
   text
