@@ -30,6 +30,7 @@
 15. No step that's marked `best` comes before one that's marked `due`.
 16. Listing bolts as due changes nothing but the plan: the chances, the ranking, the verdict, the
     work order and the exit code stay as they were.
+17. A `#` just before a bolt's number never drops that bolt from a list without a word.
 
 ## Other rules
 - The best bolt is the one that leaves the least risk once it's sound or replaced.
@@ -47,6 +48,8 @@
   often it's listed.
 - Lines end with LF or CR LF. A line with another kind of break inside it, such as a lone CR, is
   refused, even if that's in a comment.
+- Only a line's first `#` can be a mistake, and only before a digit from 0 to 9. That's reported
+  ahead of any mistake in the line's bolts or chance.
 - A bolt whose chance is 0 or 1 is still uninspected, and Patterns counts it both ways.
 - The number of weak bolts includes those that were found. Numbers that the findings rule out have
   no row, and one that has no chance shows `-` for Risk if so.

@@ -140,8 +140,10 @@ which `--top` and `--plan` don't change:
 | `accept P` | The highest acceptable risk, which adds a verdict |
 
 Write P as `0.02`, `2e-2`, `2%` or `1/50`, and BOLTS as `1, 5-8 23-2`. A range counts upward, and
-goes on past the last bolt. A comma always separates two bolts, so write bolt 1024 without one. A
-`#` starts a comment.
+goes on past the last bolt. A comma always separates two bolts, so write bolt 1024 without one.
+
+A `#` starts a comment. On a line that lists bolts, it's a mistake if a digit follows that `#` at
+once, as in `weak 3, #4`. **With a space it's still a comment,** so `weak 3 # 4` lists one bolt.
 
 A range that ends below its start may cover at most half of the ring. So on 24 bolts `15-12` is
 refused, and you write `12-15` or `15-24 1-12`. **A long range typed backward still isn't caught:**

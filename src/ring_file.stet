@@ -44,9 +44,20 @@ fn read_line(edit draft: Draft?, line: Str, is_limited: Bool) {
     }
   }
 
-  words = line.cut('#').0.words().list()
+  (content, comment) = line.cut('#')
+  words = content.words().list()
   if words.is_empty() { return }
-  if edit draft is some(begun) { return begun.add(words[0], words[1..]) }
+  if edit draft is some(begun) {
+    if may_hide_a_bolt(words, comment else "") {
+      fail BadLine {
+        message: `a "#" just before a digit may hide a bolt, so drop the "#" to list the bolt, `
+          + "or put a space after it to start a comment",
+      }
+    }
+
+    return begun.add(words[0], words[1..])
+  }
+
   ["bolts", size_text] = words else fail BadLine { message: size_comes_first }
   size = parse_count(size_text)
   if is_limited { size_limit.check_size(size) }
@@ -57,6 +68,12 @@ fn read_line(edit draft: Draft?, line: Str, is_limited: Bool) {
 // more of a comment, and either guess could hide a risk.
 fn is_odd_line_break(char: Char) -> Bool {
   char is '\r' | '\u{b}' | '\u{c}' | '\u{85}' | '\u{2028}' | '\u{2029}'
+}
+
+// People write "#4" for bolt 4, so in a list of bolts that may not be meant as a comment.
+fn may_hide_a_bolt(words: [Str], comment: Str) -> Bool {
+  words is ["weak" | "sound" | "unreachable" | "due", ..] | ["chance", _, "at", ..]
+    and comment.get(0) is some('0'..='9')
 }
 
 fn Draft.add(edit self, keyword: Str, words: [Str]) {

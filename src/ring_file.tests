@@ -82,7 +82,10 @@ test "no line is lost, whatever ends the one before it" (sketch: Sketch, pick: u
   comment = remark.map(text => " #{on_one_line(text)}") else ""
   ending = each(line_breaks + ["\r\n"])
   changed = lines[..next].join("\n") + comment + ending + lines[next..].join("\n")
-  if ending.ends_with("\n") {
+  lists_bolts =
+    not lines[next - 1].starts_with("bolts") and not lines[next - 1].starts_with("forbid")
+  hides_a_bolt = lists_bolts and comment.get(2) is some('0'..='9')
+  if ending.ends_with("\n") and not hides_a_bolt {
     expect parse(changed) == parse(file)
   } else {
     expect mistake_in(changed)?.line == next
