@@ -419,6 +419,53 @@ test "so does a ring that no single check would help" with scenarios {
   })
 }
 
+test "bolts that are certain to be weak are inspected, and not their neighbors" with scenarios {
+  input = """
+    bolts 24
+    forbid 3 in 7
+    chance 2%
+    chance 1 at 18-21
+    accept 0.25%
+    """
+
+  stdout = """
+    A ring of 24 bolts, with 0 found weak and 0 found sound
+    Forbidden: 3 or more weak among any 7 in a row
+
+    Chance of a forbidden cluster: 100%
+    Exactly: 1
+
+    By number of weak bolts:
+    Weak  Patterns  Forbidden     Chance  With a cluster  Risk if so
+       0         1          0         0%              0%           -
+       1        24          0         0%              0%           -
+       2       276          0         0%              0%           -
+       3      2024        360         0%              0%           -
+       4     10626       5280   66.7608%        66.7608%        100%
+       5     42504      35520   27.2493%        27.2493%        100%
+       6    134596     132444   5.28303%        5.28303%        100%
+    7-24  16587165   16587165  0.706869%       0.706869%        100%
+
+    No single check would lower the risk.
+
+    Acceptable risk: 0.250000%
+    Verdict: too high
+
+    Work order:
+    Bolt      Job  Risk if skipped
+      18  inspect        0.902196%
+      19  inspect        0.834937%
+      20  inspect        0.834937%
+      21  inspect        0.902196%
+    Risk after the work: 0.165475%
+
+    """
+
+  with_tool(() => {
+    expect run_command("- --top 1", input: input) == CommandResult { exit_code: 5, stdout }
+  })
+}
+
 test "a ring that no work would save gets its least risk" with scenarios {
   input = """
     bolts 8

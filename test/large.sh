@@ -54,3 +54,10 @@ set -- $(awk '$1 == 150 && $5 == "due"' plan)
 [ "$2" = 50 ]
 printf 'sound 201-50\n' | cat ring - | "$PROGRAM" - | grep -xF "Exactly: $3" > out
 printf 'sound 201-49\nweak 50\n' | cat ring - | "$PROGRAM" - | grep -xF "Exactly: $4" > out
+
+# At 100%, every inspection ties. The order has to go straight to the bolts that are certain.
+printf 'bolts 300\nforbid 3 in 7\nchance 2%%\nchance 1 at 290-293\naccept 3%%\n' > ring
+code=0
+timeout 30 "$PROGRAM" ring > order || code=$?
+[ "$code" = 5 ]
+[ "$(awk '$2 == "inspect" { printf "%s ", $1 }' order)" = '283 290 291 292 293 300 ' ]
