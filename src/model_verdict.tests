@@ -44,9 +44,9 @@ pub fn work_order(ring: Ring, limit: Chance) -> List<Int> {
   var jobs = all_jobs(ring).filter(job => is_replacement(ring, job))
   while not is_enough(ring, jobs, limit) {
     others = all_jobs(ring).filter(job => not jobs.has(job))
-    var choices = others.map(job => (risk_after(ring, jobs + [job]), job))
-    choices.sort_with((a, b) => (compare(a.0, b.0), a.1) < (0, b.1))
-    jobs.push(choices[0].1)
+    var choices = others.map(job => (risk_after(ring, jobs + [job]), chance_of(ring, job), job))
+    choices.sort_with((a, b) => (compare(a.0, b.0), compare(b.1, a.1), a.2) < (0, 0, b.2))
+    jobs.push(choices[0].2)
   }
 
   loop {
@@ -56,6 +56,10 @@ pub fn work_order(ring: Ring, limit: Chance) -> List<Int> {
     choices.sort_with((a, b) => (compare(a.0, b.0), b.1) < (0, a.1))
     jobs.retain(job => job != choices[0].1)
   }
+}
+
+fn chance_of(ring: Ring, job: Int) -> Chance {
+  model.chance_that(ring, pattern => pattern[job - 1])
 }
 
 // An acceptable risk that's some share of what some jobs would leave. Half of the time it's all of

@@ -77,10 +77,25 @@ fn with_enough_inspections(ring: Ring, limit: Chance) -> Ring {
   worked
 }
 
+// The first inspection leaves less risk, or else its bolt is likelier to be weak, or else it has
+// the lower number.
+spec fn is_preferred(worked: Ring, at: Int, other: Int) -> Bool {
+  odds = bolt_odds(worked.bolts)
+  (some(own), some(others)) = (odds.get(at), odds.get(other)) else return false
+  left = risk_odds(worked.rules, after_finding(odds, at, false))
+  left_by_other = risk_odds(worked.rules, after_finding(odds, other, false))
+  if is_lower(left, left_by_other) { return true }
+  if is_lower(left_by_other, left) { return false }
+  is_lower(others, own) or (not is_lower(own, others) and at < other)
+}
+
 // Unlike the ranking, this takes one that lowers nothing, since several together may.
 fn best_inspection(worked: Ring) -> Prospect? {
   claim if result is some(best) { can_inspect(worked, best.at) and best.is_right(worked) }
   claim every at in 0..worked.bolts.size { result is not none or not can_inspect(worked, at) }
+  claim every at in 0..worked.bolts.size {
+    if result is some(best) and can_inspect(worked, at) { not is_preferred(worked, at, best.at) }
+  }
 
   var best: Prospect? = none
   for at, found in risk.prospects(worked) {

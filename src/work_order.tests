@@ -27,3 +27,16 @@ test "an inspection that lowers nothing is taken, and dropped again if it never 
   expect jobs_for("bolts 5\nforbid 1 in 1\nchance 0\nchance 1 at 3 5\naccept 0")
     == ["inspect 3", "inspect 5"]
 }
+
+type Few = Int where 0 <= it <= 3
+
+// Inspecting the whole run would do, so the crew should never be sent anywhere else.
+test "wherever a run of certain bolts lies, every job is in it" (weak: Few, spare: Few, start: u8) {
+  rule = "forbid {weak + 1} in {weak + 3}"
+  run = List.filled_by(weak + 1 + spare, step => (Int(start) + step) % 16 + 1)
+  ring = "bolts 16\n{rule}\nchance 2%\n"
+  listed = run.map(number => "{number}").join(" ")
+  limit = risk.overall(ring_file.parse("{ring}sound {listed}"))
+  order = of(ring_file.parse("{ring}chance 1 at {listed}"), limit)
+  expect order.jobs.all(job => run.has(job.at + 1))
+}
