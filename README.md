@@ -121,7 +121,7 @@ which `--top` and `--plan` don't change:
 
 1. Take every replacement.
 2. While the risk is too high, add the inspection that leaves the least risk, even if it lowers
-   nothing. Ties go to the lower number.
+   nothing. A tie goes to the bolt that's likelier to be weak, and then to the lower number.
 3. While some job can be dropped with the risk still acceptable, drop the one that leaves the least
    risk. On a tie, drop the higher number.
 

@@ -99,13 +99,36 @@ fn best_inspection(worked: Ring) -> Prospect? {
 
   var best: Prospect? = none
   for at, found in risk.prospects(worked) {
+    invariant if best is some(chosen) {
+      chosen.at < at and can_inspect(worked, chosen.at) and chosen.is_right(worked)
+    }
+
+    invariant every seen in 0..at {
+      if can_inspect(worked, seen) {
+        best is some(chosen) and not is_preferred(worked, seen, chosen.at)
+      }
+    }
+
     prospect = found else continue
     if worked.unreachable.has(at) { continue }
-    if best is some(earlier) and not prospect.if_sound.is_below(earlier.if_sound) { continue }
+    if best is some(earlier) and not is_better(worked, prospect, earlier) { continue }
     best = prospect
   }
 
   best
+}
+
+// While the risk stays at 100%, every inspection ties, and only its bolt's chance points to the
+// cause.
+fn is_better(worked: Ring, prospect: Prospect, other: Prospect) -> Bool {
+  require other.at < prospect.at < worked.bolts.size
+  claim if prospect.is_right(worked) and other.is_right(worked) {
+    result == is_preferred(worked, prospect.at, other.at)
+  }
+
+  if prospect.if_sound.is_below(other.if_sound) { return true }
+  worked.bolts[other.at].weakness().is_below(worked.bolts[prospect.at].weakness())
+    and not other.if_sound.is_below(prospect.if_sound)
 }
 
 fn without_spare_jobs(ring: Ring, take worked: Ring, limit: Chance) -> WorkOrder {

@@ -30,13 +30,17 @@ test "an inspection that lowers nothing is taken, and dropped again if it never 
 
 type Few = Int where 0 <= it <= 3
 
-// Inspecting the whole run would do, so the crew should never be sent anywhere else.
-test "wherever a run of certain bolts lies, every job is in it" (weak: Few, spare: Few, start: u8) {
+// Inspecting just the run would do. A bolt beside it may be a better job than one in it, though.
+test "wherever a run of certain bolts lies, it needs no more jobs than it has bolts" (
+  weak: Few,
+  spare: Few,
+  start: u8,
+) {
   rule = "forbid {weak + 1} in {weak + 3}"
   run = List.filled_by(weak + 1 + spare, step => (Int(start) + step) % 16 + 1)
   ring = "bolts 16\n{rule}\nchance 2%\n"
   listed = run.map(number => "{number}").join(" ")
   limit = risk.overall(ring_file.parse("{ring}sound {listed}"))
   order = of(ring_file.parse("{ring}chance 1 at {listed}"), limit)
-  expect order.jobs.all(job => run.has(job.at + 1))
+  expect order.jobs.size <= run.size
 }
