@@ -609,6 +609,7 @@ test "due bolts that don't all fit are taken in the file's order" with scenarios
        1    10                   10.3440%           12.2223%  due
        2    12                   9.87445%           19.2661%  due
        3     1                   8.88360%           28.7007%  due
+    Due but beyond this plan: 2
 
     """
 
@@ -769,6 +770,100 @@ test "a plan with no steps isn't printed" with scenarios {
   with_tool(() => {
     expect run_command("- --plan 2", input: input + each("", "due 1"))
       == run_command("-", input: input)
+  })
+}
+
+test "the due bolts that aren't steps are named under the plan" with scenarios {
+  input = """
+    bolts 12
+    forbid 3 in 5
+    chance 5%
+    weak 4
+    sound 5
+    unreachable 5-6 11
+    due 11 9 5 4 6
+    due 7 9 12-1 4 12
+    accept 1%
+    """
+
+  stdout = """
+    A ring of 12 bolts, with 1 found weak and 1 found sound
+    Forbidden: 3 or more weak among any 5 in a row
+    Unreachable: 3 of 12
+
+    Chance of a forbidden cluster: 2.87001%
+    Exactly: 293889160147/10240000000000
+
+    By number of weak bolts:
+    Weak  Patterns  Forbidden     Chance  With a cluster  Risk if so
+       1         1          0   59.8737%              0%          0%
+       2        10          0   31.5125%              0%          0%
+       3        45         12   7.46348%        1.99026%    26.6667%
+       4       120         89   1.04751%       0.776900%    74.1667%
+    5-11       848        848  0.102850%       0.102850%        100%
+
+    Next bolt to check (the best 2 of 8):
+    Rank  Bolt  Risk if sound or replaced  Risk if left weak
+       1     3                   1.82848%           22.6591%
+       2     2                   2.02144%           18.9929%
+
+    Plan (each step takes the earlier bolts to be sound):
+    Step  Bolt  Risk if sound or replaced  Risk if left weak  Why
+       1     9                   2.76572%           4.85154%  due
+       2     7                   2.11671%           15.0969%  due
+    Due but already inspected: 5 4
+    Due but unreachable: 11 6
+    Due but beyond this plan: 12 1
+
+    Acceptable risk: 1.00000%
+    Verdict: too high
+
+    Work order:
+    Bolt      Job  Risk if skipped
+       4  replace         2.87001%
+    Risk after the work: 0.449721%
+
+    """
+
+  with_tool(() => {
+    expect run_command("- --top 2 --plan 2", input: input) == CommandResult { exit_code: 5, stdout }
+  })
+}
+
+test "they're named in its place if it has no steps" with scenarios {
+  input = """
+    bolts 6
+    forbid 2 in 2
+    chance 10%
+    sound 2 4 6
+    unreachable 1
+    due 2 1
+    """
+
+  stdout = """
+    A ring of 6 bolts, with 0 found weak and 3 found sound
+    Forbidden: 2 or more weak among any 2 in a row
+    Unreachable: 1 of 6
+
+    Chance of a forbidden cluster: 0%
+    Exactly: 0
+
+    By number of weak bolts:
+    Weak  Patterns  Forbidden     Chance  With a cluster  Risk if so
+       0         1          0   72.9000%              0%          0%
+       1         3          0   24.3000%              0%          0%
+       2         3          0   2.70000%              0%          0%
+       3         1          0  0.100000%              0%          0%
+
+    No single check would lower the risk.
+
+    Due but already inspected: 2
+    Due but unreachable: 1
+
+    """
+
+  with_tool(() => {
+    expect run_command("- --plan 2", input: input) == CommandResult { stdout }
   })
 }
 
