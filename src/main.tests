@@ -867,6 +867,26 @@ test "they're named in its place if it has no steps" with scenarios {
   })
 }
 
+test "every due bolt is a step or is named under the plan, just once" (
+  sketch: Sketch,
+  unreachable: FewPositions,
+  due: FewPositions,
+  plan: FewBolts,
+) with scenarios {
+  ring = model.with_due(model.with_unreachable(sketch.ring(), unreachable), due)
+  with_tool(() => {
+    var mentioned = List<Text>()
+    for line in run_command("- --plan {plan}", input: model.file_for(ring, 0)).stdout.lines() {
+      if line.words().list() is [_, number, _, _, "due"] { mentioned.push(number) }
+      if line.starts_with("Due but ") and line.cut(':').1 is some(numbers) {
+        for number in numbers.words() { mentioned.push(number) }
+      }
+    }
+
+    expect mentioned.sorted() == Set.of(ring.due).keys().map(at => "{at + 1}").sorted()
+  })
+}
+
 test "due bolts have no part in the work order" with scenarios {
   input = """
     bolts 10

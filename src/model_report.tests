@@ -58,15 +58,34 @@ fn advice(ring: Ring, top: Int) -> List<Text> {
 }
 
 fn planned(ring: Ring, max_checks: Int?) -> List<Text> {
-  steps = model.plan(ring, max_checks else 0)
-  if steps.is_empty() { return [] }
+  steps = model.plan(ring, max_checks else return [])
+  named = due_but_left_out(ring, steps.map(step => step.check.number))
+  if steps.is_empty() {
+    return if named.is_empty() { [] } else { [""] + named }
+  }
+
   var rows = checks("Step", steps.map(step => step.check))
   if not ring.due.is_empty() {
     rows[0].add(" Why")
     for index, step in steps { rows[index + 1].add(" {step.why}") }
   }
 
-  ["", "Plan (each step takes the earlier bolts to be sound):"] + rows
+  ["", "Plan (each step takes the earlier bolts to be sound):"] + rows + named
+}
+
+fn due_but_left_out(ring: Ring, steps: [Int]) -> List<Text> {
+  var rows: List<Text> = [
+    "Due but already inspected:",
+    "Due but unreachable:",
+    "Due but beyond this plan:",
+  ]
+  for place, at in ring.due {
+    if steps.has(at + 1) or ring.due[..place].has(at) { continue }
+    applies = [ring.bolts[at] is :found_weak | :found_sound, ring.unreachable.has(at), true]
+    rows[applies.find(true) else panic("the last one does")].add(" {at + 1}")
+  }
+
+  rows.filter(row => not row.ends_with(":"))
 }
 
 fn checks(heading: Str, suggestions: [Suggestion]) -> List<Text> {
