@@ -1,9 +1,7 @@
 # Notes
 
 ## Open questions
-- Should the report say when a due bolt is left out of the plan? One that has been inspected or is
-  unreachable can't be planned, by rules 5 and 12. For now it's left out without a word, since rule
-  16 allows neither a refusal nor a change to the rest of the report.
+None.
 
 ## Rules that must always hold
 1. The chance is exact: it's the sum of the chances of all the patterns that fit the findings and
@@ -31,6 +29,7 @@
 16. Listing bolts as due changes nothing but the plan: the chances, the ranking, the verdict, the
     work order and the exit code stay as they were.
 17. A `#` just before a bolt's number never drops that bolt from a list without a word.
+18. With `--plan`, every due bolt is either a step or named under the plan, just once.
 
 ## Other rules
 - The best bolt is the one that leaves the least risk once it's sound or replaced.
@@ -57,8 +56,9 @@
   end early. Ties go to the lower number. If only unreachable bolts would lower it, the report says
   that no single check would.
 - If the bolts found weak already break a rule, the report says so in place of a ranking.
-- A plan that has steps follows either of those messages, and one that has none isn't printed. It
-  may have `best` steps even then, since a check can start to help once the due bolts are sound.
+- A plan follows either of those messages, though one with no steps has only its `Due but` lines,
+  if any. It may have `best` steps even then, since a check can start to help once the due bolts are
+  sound.
 - A due bolt that's left out of the plan uses up none of its N steps. The plan has its Why column
   even if every due bolt is left out.
 - Percentages, and counts of a trillion or more, are rounded to six significant digits, with halves

@@ -85,8 +85,15 @@ With `--plan 4`, the plan then starts with them, and chooses its other checks ar
 Due bolts come in the file's order, even where a check lowers nothing. They count toward `--plan N`,
 so if they don't all fit, the plan is the first N. They change nothing but the plan.
 
-**A due bolt is left out, with no message, if it has a finding or is unreachable.** A bolt that's
-listed twice is planned once, at its first place.
+A due bolt gets no step if it has a finding, is unreachable or doesn't fit. The plan then ends with
+lines like these, which stand alone if it has no steps:
+
+    Due but already inspected: 4 5
+    Due but unreachable: 6
+    Due but beyond this plan: 12 1
+
+A bolt goes on the first line that applies, in the file's order. One that's listed twice is planned
+or named once, at its first place. Without `--plan`, nothing is said of due bolts.
 
 ## The verdict and the work order
 Add these lines to the first file above:
@@ -225,6 +232,8 @@ claims, and src/meaning.stet and src/jobs.stet define their terms.
   inspected or is unreachable, and none comes twice.
 - A plan has as many steps as were asked for, or fewer once no due bolt is left and no single check
   would lower the risk.
+- Each due bolt that isn't a step is picked for just one of the `Due but` lines, the first that
+  applies, and no other bolt is. Their order, and printing them, are only tested.
 - Listing bolts as due doesn't change the overall chance, the verdict or the least risk that work
   can leave. That it changes nothing else but the plan is only tested.
 - If the bolts found weak already break a rule, no single check would lower the risk.

@@ -660,12 +660,14 @@ test "a due bolt is planned even if its check lowers nothing" with scenarios {
 }
 
 test "a plan says why even if none of the due bolts can be checked" with scenarios {
-  input = "{five_bolts}\ndue {each("1", "2", "1-2")}"
+  due = each("1", "2", "1 2")
+  input = "{five_bolts}\ndue {due}"
   plan = """
 
     Plan (each step takes the earlier bolts to be sound):
     Step  Bolt  Risk if sound or replaced  Risk if left weak   Why
        1     3                   10.0000%           28.0000%  best
+    Due but already inspected: {due}
 
     """
 
@@ -765,11 +767,18 @@ test "a check may start to help once the due bolts are sound" with scenarios {
 }
 
 test "a plan with no steps isn't printed" with scenarios {
-  findings = each("weak 5 1", "weak 1 3\nsound 2 4", "unreachable 1-5")
+  (findings, reason) = each(
+    ("weak 5 1", "already inspected"),
+    ("weak 1 3\nsound 2 4", "already inspected"),
+    ("unreachable 1-5", "unreachable"),
+  )
+
   input = "bolts 5\nchance 0\nforbid 2 in 2\n{findings}\n"
   with_tool(() => {
-    expect run_command("- --plan 2", input: input + each("", "due 1"))
-      == run_command("-", input: input)
+    plain = run_command("-", input: input)
+    expect run_command("- --plan 2", input: input) == plain
+    expect run_command("- --plan 2", input: input + "due 1")
+      == CommandResult { ..plain, stdout: "{plain.stdout}\nDue but {reason}: 1\n" }
   })
 }
 
@@ -990,7 +999,8 @@ test "due bolts change nothing but the plan, on any ring" (
     expect run_command("- --exact", input: input) == plain
 
     planned = run_command("- --exact --plan {plan}", input: input)
-    others = planned.stdout.split_text("\n\n").filter(section => not section.starts_with("Plan"))
+    others = planned.stdout.split_text("\n\n")
+      .filter(section => not section.starts_with("Plan") and not section.starts_with("Due but"))
     expect CommandResult { ..planned, stdout: others.join("\n\n") } == plain
   })
 }

@@ -4,6 +4,7 @@ import unicode
 import ./bands { Band }
 import ./chance { Chance }
 import ./figures
+import ./left_out { LeftOut }
 import ./ranking { Plan }
 import ./ring { Ring }
 import ./risk { Prospect }
@@ -96,10 +97,26 @@ fn advice_section(ring: Ring, style: Style) -> Text {
 
   // With nothing ranked, only a due bolt could start a plan.
   if ranked.is_empty() and ring.due.is_empty() { return advice }
-  plan = ranking.plan(ring, max_planned)
-  if plan.steps().is_empty() { return advice }
+  advice + "\n" + plan_section(ring, ranking.plan(ring, max_planned), style)
+}
+
+fn plan_section(ring: Ring, plan: Plan, style: Style) -> Text {
+  steps = plan.steps().map(step => Int(step.at))
+  named = left_out_lines(left_out.of(ring, steps))
+  if steps.is_empty() { return named }
   lines = plan_lines(plan, not ring.due.is_empty(), style)
-  advice + "\n" + titled_table("Plan (each step takes the earlier bolts to be sound)", lines)
+  titled_table("Plan (each step takes the earlier bolts to be sound)", lines) + named
+}
+
+fn left_out_lines(left: LeftOut) -> Text {
+  due_line("already inspected", left.inspected)
+    + due_line("unreachable", left.unreachable)
+    + due_line("beyond this plan", left.beyond_plan)
+}
+
+fn due_line(reason: Str, positions: [Int]) -> Text {
+  if positions.is_empty() { return "" }
+  "Due but {reason}: {positions.map(at => "{at + 1}").join(" ")}\n"
 }
 
 fn ranking_table(ranked: [Prospect], style: Style) -> Text {
