@@ -130,6 +130,76 @@ test "a wide rule is no trouble once few bolts are left to inspect" with scenari
   })
 }
 
+test "nor is it if the last bolts already break it" with scenarios {
+  input = """
+    bolts 48
+    forbid 6 in 16
+    chance 2%
+    weak 41-46
+    """
+
+  stdout = """
+    A ring of 48 bolts, with 6 found weak and 0 found sound
+    Forbidden: 6 or more weak among any 16 in a row
+
+    Chance of a forbidden cluster: 100%
+    Exactly: 1
+
+    By number of weak bolts:
+    Weak    Patterns   Forbidden  Chance  With a cluster  Risk if so
+    6-48  4.39805e12  4.39805e12    100%            100%        100%
+
+    The bolts found weak already break a rule, so no check would lower the risk.
+    Once a weak bolt has been replaced, list it as sound.
+
+    """
+
+  with_tool(() => {
+    expect run_command("-", input: input) == CommandResult { stdout }
+  })
+}
+
+test "nor if the bolts that are left come first" with scenarios {
+  input = """
+    bolts 66
+    forbid 10 in 33
+    chance 2%
+    sound 23-66
+    """
+
+  stdout = """
+    A ring of 66 bolts, with 0 found weak and 44 found sound
+    Forbidden: 10 or more weak among any 33 in a row
+
+    Chance of a forbidden cluster: 5.31401e-10%
+    Exactly: 12669576792818720725133293/2384185791015625000000000000000000000
+
+    By number of weak bolts:
+     Weak  Patterns  Forbidden        Chance  With a cluster  Risk if so
+        0         1          0      64.1171%              0%          0%
+        1        22          0      28.7873%              0%          0%
+        2       231          0      6.16870%              0%          0%
+        3      1540          0     0.839279%              0%          0%
+        4      7315          0    0.0813586%              0%          0%
+        5     26334          0   0.00597737%              0%          0%
+        6     74613          0  0.000345630%              0%          0%
+        7    170544          0   1.61227e-5%              0%          0%
+        8    319770          0   6.16940e-7%              0%          0%
+        9    497420          0   1.95854e-8%              0%          0%
+    10-22   3096514    3096514  5.31401e-10%    5.31401e-10%        100%
+
+    Next bolt to check (the best 2 of 22):
+    Rank  Bolt  Risk if sound or replaced  Risk if left weak
+       1     1               2.95213e-10%        1.21046e-8%
+       2     2               2.95213e-10%        1.21046e-8%
+
+    """
+
+  with_tool(() => {
+    expect run_command("- --top 2", input: input) == CommandResult { stdout }
+  })
+}
+
 test "ten bolts are ranked unless --top says otherwise" with scenarios {
   with_tool(() => {
     output = run_command("-", input: "bolts 12\nchance 1%\nforbid 2 in 2").stdout

@@ -61,3 +61,18 @@ code=0
 timeout 30 "$PROGRAM" ring > order || code=$?
 [ "$code" = 5 ]
 [ "$(awk '$2 == "inspect" { printf "%s ", $1 }' order)" = '283 290 291 292 293 300 ' ]
+
+# Wherever its findings lie, a ring of size $1 with rule $2 and a run of $4 bolts found $3 has to
+# get the risk $5 within seconds.
+expect_quick_anywhere() {
+  for first in 1 $(($1 / 4)) $(($1 - $4 + 1)) $(($1 - $4 / 2)); do
+    printf 'bolts %s\nforbid %s\nchance 2%%\n' "$1" "$2" > ring
+    seq 0 $(($4 - 1)) | awk "{ print \"$3\", ($first - 1 + \$1) % $1 + 1 }" >> ring
+    timeout 15 "$PROGRAM" ring > out
+    grep -qxF "Chance of a forbidden cluster: $5" out
+  done
+}
+
+expect_quick_anywhere 72 '10 in 36' sound 48 1.55376e-9%
+expect_quick_anywhere 48 '8 in 20' sound 24 6.51166e-7%
+expect_quick_anywhere 48 '6 in 16' weak 6 100%
