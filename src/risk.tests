@@ -31,6 +31,17 @@ test "rotating a ring that's too large for the model leaves its risk alone" {
   expect overall(Ring { ..ring, bolts: ring.bolts[by..] + ring.bolts[..by] }) == overall(ring)
 }
 
+type FewWeak = Int where 0 <= it <= 5
+
+// These rings are quick from the run of findings, and take minutes from the far side of the ring.
+test "a ring is quick wherever its findings lie" (weak: FewWeak, start: u8) {
+  ring = ring_file.parse("bolts 60\nforbid 5 in 15\nchance 2%\nsound 1-15")
+  bolts = List.filled(weak, Bolt.found_weak) + ring.bolts[weak..]
+  by = (Int(start) + 30) % 60
+  expect overall(Ring { ..ring, bolts: bolts[by..] + bolts[..by] })
+    == overall(Ring { ..ring, bolts })
+}
+
 test "each row of the breakdown is the model's" (sketch: Sketch) {
   ring = sketch.ring()
   rows = breakdown(ring)
