@@ -14,6 +14,7 @@ import ./chance { Chance }
 import ./diagram { Diagram, heeds_findings }
 import ./meaning { Odds, after_finding, chance_odds, safe_weight }
 import ./ring { Ring }
+import ./starting_point
 import ./threats { Threat, after_bolt, fits, summarizes }
 import ./weights { Outcomes, blend, value_at }
 
@@ -51,13 +52,21 @@ fn Branch.should_split(self, ring: Ring) -> Bool {
   ring.rules.any(rule => @at <= rule.width - rule.weak and @at + rule.width < ring.bolts.size)
 }
 
+// Returns the bolts and the rules, with the bolt at `start` as the first.
+fn turned(ring: Ring, start: Size) -> Ring {
+  Ring { bolts: rotated(ring.bolts, start), rules: ring.rules }
+}
+
+fn rotated<T: Copy>(items: [T], start: Size) -> List<T> { items[start..] + items[..start] }
+
 pub fn total(ring: Ring, chances: [Chance]) -> Nat {
   require chances.size == ring.bolts.size
   claim if heeds_findings(ring, chance_odds(chances)) {
     result.value() == safe_weight(ring.rules, chance_odds(chances), [], none)
   }
 
-  total_from(ring, chances, whole_ring())
+  start = starting_point.of(ring)
+  total_from(turned(ring, start), rotated(chances, start), whole_ring())
 }
 
 fn total_from(ring: Ring, chances: [Chance], branch: Branch) -> Nat {
@@ -90,7 +99,8 @@ pub fn by_count(ring: Ring, chances: [Chance]) -> List<Nat> {
     }
   }
 
-  by_count_from(ring, chances, whole_ring())
+  start = starting_point.of(ring)
+  by_count_from(turned(ring, start), rotated(chances, start), whole_ring())
 }
 
 fn by_count_from(ring: Ring, chances: [Chance], branch: Branch) -> List<Nat> {
@@ -124,7 +134,9 @@ pub fn by_finding(ring: Ring, chances: [Chance]) -> List<Outcomes> {
     are_safe_outcomes(result, ring, chance_odds(chances), [])
   }
 
-  by_finding_from(ring, chances, whole_ring())
+  start = starting_point.of(ring)
+  outcomes = by_finding_from(turned(ring, start), rotated(chances, start), whole_ring())
+  rotated(outcomes, outcomes.size - start)
 }
 
 fn by_finding_from(ring: Ring, chances: [Chance], branch: Branch) -> List<Outcomes> {
