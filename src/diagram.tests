@@ -41,3 +41,16 @@ test "a longer ring's layers are no wider" {
   diagram = Diagram(model.even_ring(each(24, 100), [Rule { weak: 3, width: 7 }]), 0, [])
   expect diagram.layers.map(layer => layer.size).max() == 21 * 21
 }
+
+// Whichever bolts are weak, no eight in a row can have five.
+test "no node is spent on a window that the findings ahead keep from being filled" {
+  ring = model.even_ring(24, [Rule { weak: 5, width: 8 }])
+  bolts = List.filled_by(24, at => if at % 2 == 0 { ring.bolts[at] } else { :found_sound })
+  expect Diagram(Ring { ..ring, bolts }, 0, []).layers.all(layer => layer.size == 1)
+}
+
+test "nor on one that they're sure to fill" {
+  ring = model.even_ring(24, [Rule { weak: 3, width: 8 }])
+  bolts = ring.bolts[..21] + List.filled(3, :found_weak)
+  expect Diagram(Ring { ..ring, bolts }, 0, []).layers[1..].all(layer => layer.is_empty())
+}

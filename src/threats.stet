@@ -3,10 +3,24 @@
 part proofs/threats
 
 import ./meaning { has_cluster, is_broken_at, weak_between }
-import ./ring { Ring, Rule }
+import ./ring { Bolt, Ring, Rule }
 
-// A window that breaks its rule if `needed` more of its bolts are weak.
-pub data Threat { first: Int, width: Int, needed: Int } where needed >= 1
+// A window that breaks its rule if `needed` of its `undecided` bolts are weak. Those are the
+// uninspected ones that are still to come, since all its findings are counted from the start.
+pub data Threat { first: Int, width: Int, needed: Int, undecided: Int }
+
+fn Threat.new(bolts: [Bolt], rule: Rule, first: Int) -> Threat {
+  var needed = Int(rule.weak), undecided = 0
+  for at in first..first + rule.width {
+    match bolts[if at < bolts.size { at } else { at - bolts.size }] {
+      :uninspected(_) => undecided += 1
+      :found_weak => needed -= 1
+      :found_sound => {}
+    }
+  }
+
+  Threat { first, width: rule.width, needed, undecided }
+}
 
 // Takes the threats that the bolts before `at` have left, which at position 0 is an empty list.
 // Returns those that are left after this bolt, or none if it completes a forbidden cluster or
@@ -23,6 +37,7 @@ pub fn after_bolt(ring: Ring, threats: [Threat], at: Int, is_weak: Bool) -> List
   proof meeting_windows(ring, threats, met, at)
   open = threats + met
   var left = List<Threat>()
+  left.reserve(open.size)
   for index, threat in open {
     invariant every pattern: [Bool] {
       if pattern.size == size and pattern[at] == is_weak {
@@ -30,11 +45,13 @@ pub fn after_bolt(ring: Ring, threats: [Threat], at: Int, is_weak: Bool) -> List
       }
     }
 
-    needed = threat.needed - Int(is_weak and threat.covers(at, size))
+    is_decided_here = ring.bolts[at] is :uninspected(_) and threat.covers(at, size)
+    needed = threat.needed - Int(is_decided_here and is_weak)
+    undecided = threat.undecided - Int(is_decided_here)
     if needed <= 0 { return none }
 
     // Forgetting a window that can't be filled is what lets many patterns leave the same threats.
-    if needed <= threat.bolts_from(at + 1, size) { left.push(Threat { ..threat, needed }) }
+    if needed <= undecided { left.push(Threat { ..threat, needed, undecided }) }
   }
 
   left
@@ -67,14 +84,9 @@ fn first_met_at(ring: Ring, at: Int) -> List<Threat> {
   size = ring.bolts.size
   var met = List<Threat>()
   for rule in ring.rules {
-    if at + rule.width <= size {
-      met.push(Threat { first: at, width: rule.width, needed: rule.weak })
-    }
-
+    if at + rule.width <= size { met.push(Threat(ring.bolts, rule, at)) }
     if at > 0 { continue }
-    for first in size - rule.width + 1..size {
-      met.push(Threat { first, width: rule.width, needed: rule.weak })
-    }
+    for first in size - rule.width + 1..size { met.push(Threat(ring.bolts, rule, first)) }
   }
 
   met
@@ -83,12 +95,4 @@ fn first_met_at(ring: Ring, at: Int) -> List<Threat> {
 fn Threat.covers(self, at: Int, ring_size: Int) -> Bool {
   end = @first + @width
   @first <= at < end or at < end - ring_size
-}
-
-// Counts the window's bolts at positions from `at` up.
-fn Threat.bolts_from(self, at: Int, ring_size: Int) -> Int {
-  end = @first + @width
-  before_wrapping = max(min(end, ring_size) - max(@first, at), 0)
-  after_wrapping = max(end - ring_size - at, 0)
-  before_wrapping + after_wrapping
 }
