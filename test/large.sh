@@ -76,3 +76,18 @@ expect_quick_anywhere() {
 expect_quick_anywhere 72 '10 in 36' sound 48 1.55376e-9%
 expect_quick_anywhere 48 '8 in 20' sound 24 6.51166e-7%
 expect_quick_anywhere 48 '6 in 16' weak 6 100%
+
+# Prints how many seconds 120 bolts take with the rules $@, rounded up.
+seconds_with() {
+  printf 'bolts 120\nchance 2%%\n' > ring
+  printf 'forbid %s\n' "$@" >> ring
+  started=$(date +%s)
+  timeout 90 "$PROGRAM" ring > out || exit 1
+  echo $(($(date +%s) - started + 1))
+}
+
+# A limit on the total of weak bolts may make the report up to ten times as slow.
+alone=$(seconds_with '4 in 10')
+both=$(seconds_with '4 in 10' '20 in 120')
+grep -qxF 'Chance of a forbidden cluster: 0.135654%' out
+[ "$both" -le $((10 * alone)) ]
