@@ -54,3 +54,21 @@ test "nor on one that they're sure to fill" {
   bolts = ring.bolts[..21] + List.filled(3, :found_weak)
   expect Diagram(Ring { ..ring, bolts }, 0, []).layers[1..].all(layer => layer.is_empty())
 }
+
+fn widths(ring: Ring) -> List<Int> { Diagram(ring, 0, []).layers.map(layer => layer.size) }
+
+test "a limit on the total makes no layer wider" (sketch: Sketch, pick: u8) {
+  ring = sketch.ring()
+  size = ring.bolts.size
+  total = Rule { weak: Int(pick) % size + 1, width: size }
+  without_limit = widths(ring)
+  for depth, width in widths(Ring { ..ring, rules: ring.rules + [total] }) {
+    expect width <= without_limit[depth]
+  }
+}
+
+// Without the limit, its layers would have millions of nodes.
+test "a low limit on the total saves work on the other rules" {
+  rules = [Rule { weak: 6, width: 16 }, Rule { weak: 3, width: 48 }]
+  expect widths(model.even_ring(48, rules)).all(width => width < 1000)
+}

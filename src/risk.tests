@@ -82,6 +82,30 @@ test "a large ring's breakdown adds up to its risk" {
   expect total == overall(ring).yes
 }
 
+type Total = Int where 1 <= it <= 30
+
+// The breakdown without the limit already has the answer: every pattern at or over the limit is
+// forbidden, and the others are as they were.
+test "any limit on the total forbids just the patterns that reach it" (limit: Total) {
+  spaced = "bolts 30\nchance 2%\nchance 1/7 at 28-2\nweak 9\nforbid 3 in 6\n"
+  limited = ring_file.parse(spaced + "forbid {limit} in 30")
+  rows = breakdown(limited)
+  var sum = Nat.zero()
+  for weak, row in breakdown(ring_file.parse(spaced)) {
+    expect rows[weak]
+      == if weak < limit {
+        row
+      } else {
+        Row { ..row, forbidden: row.patterns, risk_share: row.chance }
+      }
+
+    sum = sum.add(rows[weak].risk_share.yes)
+  }
+
+  expect overall(limited).yes == sum
+  expect prospects(limited)[20] == prospect_at(limited, 20)
+}
+
 test "each prospect is the model's risk after that finding" (sketch: Sketch, pick: u8) {
   ring = sketch.ring()
   at = Int(pick) % ring.bolts.size
