@@ -1,6 +1,9 @@
 // A decision diagram of the *safe* patterns, which are those that break no rule. It has a layer for
 // each bolt, and one path from top to bottom for each safe pattern that fits the findings. Patterns
 // that leave the same threats share a node, so it has far fewer nodes than there are patterns.
+//
+// They share it whatever their totals of weak bolts, which keeps it small. So it may also have
+// paths that are over the ring's limit on the total, and `within` takes those out.
 part proofs/diagram
 
 import ./meaning { Odds, one_fewer, safe_weight, safe_weight_splits }
@@ -19,7 +22,8 @@ pub fn Node.next(self, is_weak: Bool) -> Size? {
 pub data Diagram { layers: List<List<Node>> }
 
 // Builds the diagram for the bolts from `start` up, given the threats that the earlier ones left.
-pub fn Diagram.new(ring: Ring, start: Int, threats: [Threat]) -> Diagram {
+// The limit on the total allows `spare` of these bolts to be weak.
+pub fn Diagram.new(ring: Ring, start: Int, threats: [Threat], spare: Size) -> Diagram {
   require 0 <= start <= ring.bolts.size
   claim result.layers.size == ring.bolts.size - start
   claim every decided: [Bool] {
@@ -28,13 +32,16 @@ pub fn Diagram.new(ring: Ring, start: Int, threats: [Threat]) -> Diagram {
     }
   }
 
-  var layers = List<List<Node>>(), states: List<List<Threat>> = [threats]
+  var layers = List<List<Node>>()
+  var states: List<List<Threat>> = [threats]
+  var spares: List<Int> = [spare]
   spec var history: List<List<List<Threat>>> = [states]
   for at in start..ring.bolts.size {
     invariant layers.size == at - start and are_right_layers(ring, start, layers, history)
     invariant history[layers.size] == states and history[0].size == 1 and history[0][0] == threats
 
-    (layer, next_states) = build_layer(ring, at, states)
+    (layer, next_states) = build_layer(ring, at, states, spares)
+    spares = spares_below(layer, spares, next_states.size)
     layers.push(layer)
     states = next_states
     spec history = history + [states]
@@ -53,33 +60,90 @@ pub fn Diagram.new(ring: Ring, start: Int, threats: [Threat]) -> Diagram {
 }
 
 // Takes the threats at each node of a layer. Returns the layer, and the same for the next one.
-fn build_layer(ring: Ring, at: Int, states: [List<Threat>]) -> (List<Node>, List<List<Threat>>) {
+fn build_layer(
+  ring: Ring,
+  at: Int,
+  states: [List<Threat>],
+  spares: [Int],
+) -> (List<Node>, List<List<Threat>>) {
   require 0 <= at < ring.bolts.size
   claim result.0.size == states.size and is_right_layer(ring, at, result.0, states, result.1)
 
-  var layer = List<Node>(), next = Numbering {}
+  var layer = List<Node>(), next = Numbering<List<Threat>> {}
   for index, state in states {
     invariant layer.size == index and is_right_layer(ring, at, layer, states, next.states)
 
     if_sound = next.index_of(after_bolt(ring, state, at, false))
-    if_weak = next.index_of(after_bolt(ring, state, at, true))
+    if_weak = if spares[index] > 0 {
+      next.index_of(after_bolt(ring, state, at, true))
+    } else {
+      none
+    }
+
     layer.push(Node { if_sound, if_weak })
   }
 
   (layer, next.states)
 }
 
-// Gives each different list of threats an index.
-type Numbering { states: List<List<Threat>> = [], indexes: Map<List<Threat>, Size> = Map() }
+// Takes the most weak bolts that any path to each node of a layer has to spare, and returns the
+// next layer's.
+fn spares_below(layer: [Node], spares: [Int], next_size: Size) -> List<Int> {
+  var below = List.filled(next_size, 0)
+  for index, node in layer {
+    if node.if_sound is some(next) { below[next] = max(below[next], spares[index]) }
+    if node.if_weak is some(next) { below[next] = max(below[next], spares[index] - 1) }
+  }
+
+  below
+}
+
+// A node, as it's reached by the paths that have one number of weak bolts to spare.
+data Visit { node: Size, spare: Size }
+
+// Returns a diagram of just the paths that have at most `spare` weak bolts, with a node for each
+// visit. That's far quicker than working out the threats again for each of them.
+pub fn Diagram.within(take self, spare: Size) -> Diagram {
+  if spare >= @layers.size { return self }
+
+  var layers = List<List<Node>>(), visits: List<Visit> = [Visit { node: 0, spare }]
+  for depth, layer in @layers {
+    (copied, next_visits) = visit_layer(layer, visits, @layers.size - depth - 1)
+    layers.push(copied)
+    visits = next_visits
+  }
+
+  Diagram { layers }
+}
+
+fn visit_layer(layer: [Node], visits: [Visit], bolts_left: Size) -> (List<Node>, List<Visit>) {
+  var copied = List<Node>(), next = Numbering<Visit> {}
+  for visit in visits {
+    if_sound = next.index_of(visit.next(layer, false, bolts_left))
+    if_weak = next.index_of(visit.next(layer, true, bolts_left))
+    copied.push(Node { if_sound, if_weak })
+  }
+
+  (copied, next.states)
+}
+
+// Having more to spare than there are bolts left makes no difference.
+fn Visit.next(self, layer: [Node], is_weak: Bool, bolts_left: Size) -> Visit? {
+  spare = try Size.of(@spare - Int(is_weak))
+  Visit { node: try layer[@node].next(is_weak), spare: min(spare, bolts_left) }
+}
+
+// Gives each different state an index.
+type Numbering<T: Key + Copy> { states: List<T> = [], indexes: Map<T, Size> = Map() }
   claim every state, index in @indexes { index < @states.size and @states[index] == state }
 
-fn Numbering.index_of(edit self, take state: List<Threat>?) -> Size? {
+fn Numbering.index_of(edit self, take state: T?) -> Size? {
   claim (old @states).is_prefix_of(@states) and stands_for(@states, result, old state)
 
-  threats = try state
-  if @indexes.get(threats) is some(known) { return known }
+  found = try state
+  if @indexes.get(found) is some(known) { return known }
   index = @states.size
-  @indexes[threats] = index
-  @states.push(threats)
+  @indexes[found] = index
+  @states.push(found)
   index
 }

@@ -8,8 +8,12 @@ fn Diagram.has_path(self, pattern: [Bool]) -> Bool {
   true
 }
 
+fn safe_paths(ring: Ring) -> Diagram {
+  Diagram(ring, 0, [], ring.most_weak()).within(ring.most_weak())
+}
+
 fn expect_a_path_for_each_safe_pattern(size: Int, rules: [Rule]) {
-  diagram = Diagram(model.even_ring(size, rules), 0, [])
+  diagram = safe_paths(model.even_ring(size, rules))
   for pattern in model.all_patterns(size) {
     expect diagram.has_path(pattern) == not model.has_cluster(rules, pattern)
   }
@@ -30,7 +34,7 @@ test "every pair of rules on seven bolts" {
 
 test "no path is spent on a pattern that the findings rule out" (sketch: Sketch) {
   ring = sketch.ring()
-  diagram = Diagram(ring, 0, [])
+  diagram = safe_paths(ring)
   safe = Set.of(model.fitting_patterns(ring).filter(fit => not model.has_cluster(ring.rules, fit)))
   for pattern in model.all_patterns(ring.bolts.size) {
     expect diagram.has_path(pattern) == safe.has(pattern)
@@ -38,7 +42,7 @@ test "no path is spent on a pattern that the findings rule out" (sketch: Sketch)
 }
 
 test "a longer ring's layers are no wider" {
-  diagram = Diagram(model.even_ring(each(24, 100), [Rule { weak: 3, width: 7 }]), 0, [])
+  diagram = safe_paths(model.even_ring(each(24, 100), [Rule { weak: 3, width: 7 }]))
   expect diagram.layers.map(layer => layer.size).max() == 21 * 21
 }
 
@@ -46,16 +50,18 @@ test "a longer ring's layers are no wider" {
 test "no node is spent on a window that the findings ahead keep from being filled" {
   ring = model.even_ring(24, [Rule { weak: 5, width: 8 }])
   bolts = List.filled_by(24, at => if at % 2 == 0 { ring.bolts[at] } else { :found_sound })
-  expect Diagram(Ring { ..ring, bolts }, 0, []).layers.all(layer => layer.size == 1)
+  expect safe_paths(Ring { ..ring, bolts }).layers.all(layer => layer.size == 1)
 }
 
 test "nor on one that they're sure to fill" {
   ring = model.even_ring(24, [Rule { weak: 3, width: 8 }])
   bolts = ring.bolts[..21] + List.filled(3, :found_weak)
-  expect Diagram(Ring { ..ring, bolts }, 0, []).layers[1..].all(layer => layer.is_empty())
+  expect safe_paths(Ring { ..ring, bolts }).layers[1..].all(layer => layer.is_empty())
 }
 
-fn widths(ring: Ring) -> List<Int> { Diagram(ring, 0, []).layers.map(layer => layer.size) }
+fn widths(ring: Ring) -> List<Int> {
+  Diagram(ring, 0, [], ring.most_weak()).layers.map(layer => layer.size)
+}
 
 test "a limit on the total makes no layer wider" (sketch: Sketch, pick: u8) {
   ring = sketch.ring()

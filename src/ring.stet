@@ -30,6 +30,17 @@ pub spec fn Ring.is_rotation_of(self, ring: Ring, steps: Int) -> Bool {
     }
 }
 
+// A rule that's as wide as the ring only limits the total of weak bolts. Returns the highest total
+// that every such rule allows.
+pub fn Ring.most_weak(self) -> Size {
+  var most = @bolts.size
+  for rule in @rules {
+    if rule.width == @bolts.size { most = min(most, rule.weak - 1) }
+  }
+
+  most
+}
+
 // A *job* replaces a reachable bolt that was found weak, or inspects a reachable one that hasn't
 // been, and replaces it if it's weak. Either leaves its bolt sound.
 pub fn Ring.after_every_job(self) -> Ring { @made_sound(bolt => bolt is not :found_sound) }

@@ -19,8 +19,8 @@ import ./threats { Threat, after_bolt, fits, summarizes }
 import ./weights { Outcomes, blend, value_at }
 
 // The bolts before `at` have been decided. `threats` is none if they've broken a rule or
-// contradicted a finding.
-data Branch { at: Size, threats: List<Threat>?, decided: ProofOnly<List<Bool>> }
+// contradicted a finding. The limit on the total allows `spare` more to be weak.
+data Branch { at: Size, threats: List<Threat>?, spare: Int, decided: ProofOnly<List<Bool>> }
 
 spec fn Branch.is_part_of(self, ring: Ring) -> Bool {
   @at < ring.bolts.size
@@ -29,11 +29,10 @@ spec fn Branch.is_part_of(self, ring: Ring) -> Bool {
     and summarizes(ring, @threats, @decided)
 }
 
-fn whole_ring() -> Branch {
-  claim result.at == 0 and result.decided == []
-  claim every ring: Ring { result.is_part_of(ring) }
+fn whole(ring: Ring) -> Branch {
+  claim result.at == 0 and result.decided == [] and result.is_part_of(ring)
 
-  Branch { at: 0, threats: [], decided: proof_only([]) }
+  Branch { at: 0, threats: [], spare: ring.most_weak(), decided: proof_only([]) }
 }
 
 fn Branch.next(self, ring: Ring, is_weak: Bool) -> Branch {
@@ -42,8 +41,14 @@ fn Branch.next(self, ring: Ring, is_weak: Bool) -> Branch {
     result.is_part_of(ring)
   }
 
-  threats = if @threats is some(before) { after_bolt(ring, before, @at, is_weak) } else { none }
-  Branch { at: @at + 1, threats, decided: proof_only(@decided + [is_weak]) }
+  spare = @spare - Int(is_weak)
+  threats = if @threats is some(before) and spare >= 0 {
+    after_bolt(ring, before, @at, is_weak)
+  } else {
+    none
+  }
+
+  Branch { at: @at + 1, threats, spare, decided: proof_only(@decided + [is_weak]) }
 }
 
 // Only the time and memory depend on this. It's true while a window that wraps around can tell
@@ -52,9 +57,10 @@ fn Branch.should_split(self, ring: Ring) -> Bool {
   ring.rules.any(rule => @at <= rule.width - rule.weak and @at + rule.width < ring.bolts.size)
 }
 
-// Returns the bolts and the rules, with the bolt at `start` as the first.
-fn turned(ring: Ring, start: Size) -> Ring {
-  Ring { bolts: rotated(ring.bolts, start), rules: ring.rules }
+// Returns the ring with the best bolt to start at as its first, and where that bolt was.
+fn turn(ring: Ring) -> (Ring, Size) {
+  start = starting_point.of(ring)
+  (Ring { bolts: rotated(ring.bolts, start), rules: ring.rules }, start)
 }
 
 fn rotated<T: Copy>(items: [T], start: Size) -> List<T> { items[start..] + items[..start] }
@@ -65,8 +71,8 @@ pub fn total(ring: Ring, chances: [Chance]) -> Nat {
     result.value() == safe_weight(ring.rules, chance_odds(chances), [], none)
   }
 
-  start = starting_point.of(ring)
-  total_from(turned(ring, start), rotated(chances, start), whole_ring())
+  (turned, start) = turn(ring)
+  total_from(turned, rotated(chances, start), whole(turned))
 }
 
 fn total_from(ring: Ring, chances: [Chance], branch: Branch) -> Nat {
@@ -80,7 +86,10 @@ fn total_from(ring: Ring, chances: [Chance], branch: Branch) -> Nat {
   at = branch.at
   threats = branch.threats else return Nat.zero()
   if not branch.should_split(ring) {
-    return weights.total(Diagram(ring, at, threats), chances[at..])
+    return weights.total(
+      Diagram(ring, at, threats, branch.spare).within(branch.spare),
+      chances[at..],
+    )
   }
 
   (if_sound, if_weak) = parallel.both_complete(
@@ -99,8 +108,8 @@ pub fn by_count(ring: Ring, chances: [Chance]) -> List<Nat> {
     }
   }
 
-  start = starting_point.of(ring)
-  by_count_from(turned(ring, start), rotated(chances, start), whole_ring())
+  (turned, start) = turn(ring)
+  by_count_from(turned, rotated(chances, start), whole(turned))
 }
 
 fn by_count_from(ring: Ring, chances: [Chance], branch: Branch) -> List<Nat> {
@@ -116,7 +125,7 @@ fn by_count_from(ring: Ring, chances: [Chance], branch: Branch) -> List<Nat> {
   at = branch.at
   threats = branch.threats else return []
   if not branch.should_split(ring) {
-    return weights.by_count(Diagram(ring, at, threats), chances[at..])
+    return weights.by_count(Diagram(ring, at, threats, branch.spare), chances[at..], branch.spare)
   }
 
   (if_sound, if_weak) = parallel.both_complete(
@@ -134,8 +143,8 @@ pub fn by_finding(ring: Ring, chances: [Chance]) -> List<Outcomes> {
     are_safe_outcomes(result, ring, chance_odds(chances), [])
   }
 
-  start = starting_point.of(ring)
-  outcomes = by_finding_from(turned(ring, start), rotated(chances, start), whole_ring())
+  (turned, start) = turn(ring)
+  outcomes = by_finding_from(turned, rotated(chances, start), whole(turned))
   rotated(outcomes, outcomes.size - start)
 }
 
@@ -154,7 +163,10 @@ fn by_finding_from(ring: Ring, chances: [Chance], branch: Branch) -> List<Outcom
   })
 
   if not branch.should_split(ring) {
-    return weights.by_finding(Diagram(ring, at, threats), chances[at..])
+    return weights.by_finding(
+      Diagram(ring, at, threats, branch.spare).within(branch.spare),
+      chances[at..],
+    )
   }
 
   (if_sound, if_weak) = parallel.both_complete(

@@ -1,5 +1,6 @@
 // Checks a pattern one bolt at a time, remembering only what can still break a rule. A *window* is
-// a run of as many neighbors as a rule spans. Each rule has one that starts at every bolt.
+// a run of as many neighbors as a rule spans. Each rule has one that starts at every bolt, apart
+// from a rule that's as wide as the ring. Callers keep count of the total for that.
 part proofs/threats
 
 import ./meaning { has_cluster, is_broken_at, weak_between }
@@ -69,7 +70,7 @@ pub fn is_already_broken(ring: Ring) -> Bool {
     threats = after_bolt(ring, threats, at, bolt is :found_weak) else return true
   }
 
-  false
+  ring.bolts.count(bolt => bolt is :found_weak) > ring.most_weak()
 }
 
 // Returns the windows whose lowest position is `at`. That's 0 for each one that wraps around, so it
@@ -84,6 +85,7 @@ fn first_met_at(ring: Ring, at: Int) -> List<Threat> {
   size = ring.bolts.size
   var met = List<Threat>()
   for rule in ring.rules {
+    if rule.width == size { continue }
     if at + rule.width <= size { met.push(Threat(ring.bolts, rule, at)) }
     if at > 0 { continue }
     for first in size - rule.width + 1..size { met.push(Threat(ring.bolts, rule, first)) }

@@ -52,9 +52,9 @@ pub fn blend(weakness: Chance, if_sound: Nat, if_weak: Nat) -> Nat {
   weakness.no.mul(if_sound).add(weakness.yes.mul(if_weak))
 }
 
-// Returns the weight of the paths that have 0 weak bolts, 1 weak bolt and so on. A list of this
-// kind ends at the highest count that any path has.
-pub fn by_count(diagram: Diagram, chances: [Chance]) -> List<Nat> {
+// Returns the weight of the paths that have 0 weak bolts, 1 weak bolt and so on, up to `most`. A
+// list of this kind ends early if no path has a higher count.
+pub fn by_count(diagram: Diagram, chances: [Chance], most: Size) -> List<Nat> {
   require chances.size == diagram.layers.size
   claim every weak: Size {
     value_at(result, weak) == diagram.level(chance_odds(chances), 0).paths(0, weak)
@@ -68,7 +68,7 @@ pub fn by_count(diagram: Diagram, chances: [Chance]) -> List<Nat> {
       node => blend_by_count(
         chances[depth],
         weights_at(below, node.if_sound),
-        weights_at(below, node.if_weak),
+        weights_at(below, node.if_weak).first_items(most),
       )
     )
   }

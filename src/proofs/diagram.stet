@@ -41,7 +41,7 @@ pub spec fn Diagram.continues(self, ring: Ring, decided: [Bool]) -> Bool {
 }
 
 // `node` is the index of `state` among `states`, or they're both none.
-spec fn stands_for(states: [List<Threat>], node: Size?, state: List<Threat>?) -> Bool {
+spec fn stands_for<T: Exact>(states: [T], node: Size?, state: T?) -> Bool {
   if node is some(index) { index < states.size and state == states[index] } else { state is none }
 }
 
