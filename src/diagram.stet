@@ -4,11 +4,11 @@
 //
 // They share it whatever their totals of weak bolts, which keeps it small. So it may also have
 // paths that are over the ring's limit on the total, and `within` takes those out.
-part proofs/diagram
+part proofs/diagram, proofs/visits
 
 import ./meaning { Odds, one_fewer, safe_weight, safe_weight_splits }
 import ./ring { Ring }
-import ./threats { Threat, after_bolt, fits, follows, summarizes }
+import ./threats { Threat, after_bolt, fits, follows, over_the_total, summarizes }
 
 // The node that comes next, as an index in the layer below. It's none if a rule is broken or a
 // finding is contradicted.
@@ -27,30 +27,35 @@ pub fn Diagram.new(ring: Ring, start: Int, threats: [Threat], spare: Size) -> Di
   require 0 <= start <= ring.bolts.size
   claim result.layers.size == ring.bolts.size - start
   claim every decided: [Bool] {
-    if decided.size == start and summarizes(ring, threats, decided) {
-      result.continues(ring, decided)
+    if decided.size == start
+        and summarizes(ring, threats, decided)
+        and spare == spare_after(ring, decided) {
+      result.continues_within(ring, decided)
     }
   }
 
   var layers = List<List<Node>>()
   var states: List<List<Threat>> = [threats]
   var spares: List<Int> = [spare]
-  spec var history: List<List<List<Threat>>> = [states]
+  spec var history: List<Front> = [Front { states, spares }]
   for at in start..ring.bolts.size {
     invariant layers.size == at - start and are_right_layers(ring, start, layers, history)
-    invariant history[layers.size] == states and history[0].size == 1 and history[0][0] == threats
+    invariant history[layers.size].states == states and history[layers.size].spares == spares
+    invariant history[0].states == [threats] and history[0].spares == [spare]
 
     (layer, next_states) = build_layer(ring, at, states, spares)
     spares = spares_below(layer, spares, next_states.size)
     layers.push(layer)
     states = next_states
-    spec history = history + [states]
+    spec history = history + [Front { states, spares }]
   }
 
   diagram = Diagram { layers }
   prove every decided: [Bool] {
-    if decided.size == start and summarizes(ring, threats, decided) {
-      diagram.continues(ring, decided)
+    if decided.size == start
+        and summarizes(ring, threats, decided)
+        and spare == spare_after(ring, decided) {
+      diagram.continues_within(ring, decided)
     }
   } by {
     right_layers_continue(ring, diagram, history, decided)
@@ -66,12 +71,13 @@ fn build_layer(
   states: [List<Threat>],
   spares: [Int],
 ) -> (List<Node>, List<List<Threat>>) {
-  require 0 <= at < ring.bolts.size
-  claim result.0.size == states.size and is_right_layer(ring, at, result.0, states, result.1)
+  require 0 <= at < ring.bolts.size, spares.size == states.size
+  claim result.0.size == states.size
+    and is_right_layer(ring, at, result.0, states, spares, result.1)
 
   var layer = List<Node>(), next = Numbering<List<Threat>> {}
   for index, state in states {
-    invariant layer.size == index and is_right_layer(ring, at, layer, states, next.states)
+    invariant layer.size == index and is_right_layer(ring, at, layer, states, spares, next.states)
 
     if_sound = next.index_of(after_bolt(ring, state, at, false))
     if_weak = if spares[index] > 0 {
@@ -89,8 +95,13 @@ fn build_layer(
 // Takes the most weak bolts that any path to each node of a layer has to spare, and returns the
 // next layer's.
 fn spares_below(layer: [Node], spares: [Int], next_size: Size) -> List<Int> {
+  require spares.size == layer.size
+  claim result.size == next_size and passes_spares(layer, spares, result)
+
   var below = List.filled(next_size, 0)
   for index, node in layer {
+    invariant below.size == next_size and passes_spares(layer[..index], spares, below)
+
     if node.if_sound is some(next) { below[next] = max(below[next], spares[index]) }
     if node.if_weak is some(next) { below[next] = max(below[next], spares[index] - 1) }
   }
@@ -104,21 +115,51 @@ data Visit { node: Size, spare: Size }
 // Returns a diagram of just the paths that have at most `spare` weak bolts, with a node for each
 // visit. That's far quicker than working out the threats again for each of them.
 pub fn Diagram.within(take self, spare: Size) -> Diagram {
-  if spare >= @layers.size { return self }
+  claim result.layers.size == (old @layers).size
+  claim every odds: [Odds] {
+    result.level(odds, 0).paths(0, none) == (old self).level(odds, 0).paths_within(0, spare)
+  }
+
+  if spare >= @layers.size {
+    prove every odds: [Odds] {
+      @level(odds, 0).paths(0, none) == @level(odds, 0).paths_within(0, spare)
+    } by {
+      enough_to_spare(@level(odds, 0), 0, spare)
+    }
+
+    return self
+  }
 
   var layers = List<List<Node>>(), visits: List<Visit> = [Visit { node: 0, spare }]
+  spec var history: List<List<Visit>> = [visits]
   for depth, layer in @layers {
+    invariant layers.size == depth and are_right_copies(@layers, layers, history)
+    invariant history[depth] == visits and history[0] == [Visit { node: 0, spare }]
+
     (copied, next_visits) = visit_layer(layer, visits, @layers.size - depth - 1)
     layers.push(copied)
     visits = next_visits
+    spec history = history + [visits]
   }
 
-  Diagram { layers }
+  diagram = Diagram { layers }
+  prove every odds: [Odds] {
+    diagram.level(odds, 0).paths(0, none) == @level(odds, 0).paths_within(0, spare)
+  } by {
+    copies_keep_paths(self, diagram, history, odds, 0, 0)
+  }
+
+  diagram
 }
 
 fn visit_layer(layer: [Node], visits: [Visit], bolts_left: Size) -> (List<Node>, List<Visit>) {
+  claim result.0.size == visits.size
+    and is_right_copy(layer, bolts_left, result.0, visits, result.1)
+
   var copied = List<Node>(), next = Numbering<Visit> {}
-  for visit in visits {
+  for index, visit in visits {
+    invariant copied.size == index and is_right_copy(layer, bolts_left, copied, visits, next.states)
+
     if_sound = next.index_of(visit.next(layer, false, bolts_left))
     if_weak = next.index_of(visit.next(layer, true, bolts_left))
     copied.push(Node { if_sound, if_weak })

@@ -11,11 +11,11 @@ part proofs/safe
 import big { Nat }
 import parallel
 import ./chance { Chance }
-import ./diagram { Diagram, heeds_findings }
+import ./diagram { Diagram, heeds_findings, spare_after }
 import ./meaning { Odds, after_finding, chance_odds, safe_weight }
 import ./ring { Ring }
 import ./starting_point
-import ./threats { Threat, after_bolt, fits, summarizes }
+import ./threats { Threat, after_bolt, fits, no_threats_at_first, over_the_total, summarizes }
 import ./weights { Outcomes, blend, value_at }
 
 // The bolts before `at` have been decided. `threats` is none if they've broken a rule or
@@ -25,6 +25,7 @@ data Branch { at: Size, threats: List<Threat>?, spare: Int, decided: ProofOnly<L
 spec fn Branch.is_part_of(self, ring: Ring) -> Bool {
   @at < ring.bolts.size
     and @decided.size == @at
+    and @spare == spare_after(ring, @decided)
     and fits(ring, @decided)
     and summarizes(ring, @threats, @decided)
 }
@@ -32,6 +33,7 @@ spec fn Branch.is_part_of(self, ring: Ring) -> Bool {
 fn whole(ring: Ring) -> Branch {
   claim result.at == 0 and result.decided == [] and result.is_part_of(ring)
 
+  proof no_threats_at_first(ring)
   Branch { at: 0, threats: [], spare: ring.most_weak(), decided: proof_only([]) }
 }
 
@@ -39,6 +41,8 @@ fn Branch.next(self, ring: Ring, is_weak: Bool) -> Branch {
   claim result.decided == @decided + [is_weak]
   claim if @is_part_of(ring) and @at + 1 < ring.bolts.size and ring.bolts[@at].may_be(is_weak) {
     result.is_part_of(ring)
+  } by {
+    if result.spare < 0 { over_the_total(ring, result.decided) }
   }
 
   spare = @spare - Int(is_weak)
@@ -51,6 +55,14 @@ fn Branch.next(self, ring: Ring, is_weak: Bool) -> Branch {
   Branch { at: @at + 1, threats, spare, decided: proof_only(@decided + [is_weak]) }
 }
 
+// Returns a diagram with just one path for each safe way to go on.
+fn Branch.safe_paths(self, ring: Ring, threats: [Threat]) -> Diagram {
+  claim result.layers.size == ring.bolts.size - @at
+  claim if @is_part_of(ring) and @threats == threats { result.continues(ring, @decided) }
+
+  Diagram(ring, @at, threats, @spare).within(@spare)
+}
+
 // Only the time and memory depend on this. It's true while a window that wraps around can tell
 // every pattern so far from every other, so that their diagrams would share almost nothing.
 fn Branch.should_split(self, ring: Ring) -> Bool {
@@ -59,6 +71,8 @@ fn Branch.should_split(self, ring: Ring) -> Bool {
 
 // Returns the ring with the best bolt to start at as its first, and where that bolt was.
 fn turn(ring: Ring) -> (Ring, Size) {
+  claim is_turned(result.0, ring, result.1)
+
   start = starting_point.of(ring)
   (Ring { bolts: rotated(ring.bolts, start), rules: ring.rules }, start)
 }
@@ -72,6 +86,7 @@ pub fn total(ring: Ring, chances: [Chance]) -> Nat {
   }
 
   (turned, start) = turn(ring)
+  proof turning_keeps_weights(ring, turned, start, chances)
   total_from(turned, rotated(chances, start), whole(turned))
 }
 
@@ -86,10 +101,7 @@ fn total_from(ring: Ring, chances: [Chance], branch: Branch) -> Nat {
   at = branch.at
   threats = branch.threats else return Nat.zero()
   if not branch.should_split(ring) {
-    return weights.total(
-      Diagram(ring, at, threats, branch.spare).within(branch.spare),
-      chances[at..],
-    )
+    return weights.total(branch.safe_paths(ring, threats), chances[at..])
   }
 
   (if_sound, if_weak) = parallel.both_complete(
@@ -109,6 +121,7 @@ pub fn by_count(ring: Ring, chances: [Chance]) -> List<Nat> {
   }
 
   (turned, start) = turn(ring)
+  proof turning_keeps_weights(ring, turned, start, chances)
   by_count_from(turned, rotated(chances, start), whole(turned))
 }
 
@@ -145,6 +158,7 @@ pub fn by_finding(ring: Ring, chances: [Chance]) -> List<Outcomes> {
 
   (turned, start) = turn(ring)
   outcomes = by_finding_from(turned, rotated(chances, start), whole(turned))
+  proof turning_keeps_outcomes(ring, turned, start, chances, outcomes)
   rotated(outcomes, outcomes.size - start)
 }
 
@@ -163,10 +177,7 @@ fn by_finding_from(ring: Ring, chances: [Chance], branch: Branch) -> List<Outcom
   })
 
   if not branch.should_split(ring) {
-    return weights.by_finding(
-      Diagram(ring, at, threats, branch.spare).within(branch.spare),
-      chances[at..],
-    )
+    return weights.by_finding(branch.safe_paths(ring, threats), chances[at..])
   }
 
   (if_sound, if_weak) = parallel.both_complete(

@@ -11,8 +11,17 @@ import ./ring { Bolt, Ring, Rule }
 pub data Threat { first: Int, width: Int, needed: Int, undecided: Int }
 
 fn Threat.new(bolts: [Bolt], rule: Rule, first: Int) -> Threat {
+  require 0 <= first < bolts.size, rule.width <= bolts.size
+  claim result.is_window(bolts, rule, first)
+
+  end = first + rule.width
   var needed = Int(rule.weak), undecided = 0
-  for at in first..first + rule.width {
+  for at in first..end {
+    invariant needed - weak_between(found_weak(bolts), at, end)
+      == rule.weak - weak_between(found_weak(bolts), first, end)
+    invariant undecided + weak_between(uninspected(bolts), at, end)
+      == weak_between(uninspected(bolts), first, end)
+
     match bolts[if at < bolts.size { at } else { at - bolts.size }] {
       :uninspected(_) => undecided += 1
       :found_weak => needed -= 1
@@ -40,19 +49,21 @@ pub fn after_bolt(ring: Ring, threats: [Threat], at: Int, is_weak: Bool) -> List
   var left = List<Threat>()
   left.reserve(open.size)
   for index, threat in open {
+    invariant if are_live(ring, threats, at) { are_live(ring, left, at + 1) }
     invariant every pattern: [Bool] {
-      if pattern.size == size and pattern[at] == is_weak {
-        any_filled(open[..index], pattern, at) == any_filled(left, pattern, at + 1)
+      if are_live(ring, threats, at)
+          and pattern.size == size
+          and fits(ring, pattern)
+          and pattern[at] == is_weak {
+        any_filled(ring, open[..index], pattern, at) == any_filled(ring, left, pattern, at + 1)
       }
     }
 
-    is_decided_here = ring.bolts[at] is :uninspected(_) and threat.covers(at, size)
-    needed = threat.needed - Int(is_decided_here and is_weak)
-    undecided = threat.undecided - Int(is_decided_here)
-    if needed <= 0 { return none }
+    next = threat.after(ring, at, is_weak)
+    if next.needed <= 0 { return none }
 
     // Forgetting a window that can't be filled is what lets many patterns leave the same threats.
-    if needed <= undecided { left.push(Threat { ..threat, needed, undecided }) }
+    if next.needed <= next.undecided { left.push(next) }
   }
 
   left
@@ -63,8 +74,10 @@ pub fn is_already_broken(ring: Ring) -> Bool {
   claim result == has_cluster(ring.rules, ring.bolts.map(bolt => bolt is :found_weak))
 
   spec pattern = ring.bolts.map(bolt => bolt is :found_weak)
+  proof windows_or_total(ring, pattern)
   var threats = List<Threat>()
   for at, bolt in ring.bolts {
+    invariant are_live(ring, threats, at)
     invariant will_break(ring, threats, pattern, at) == has_cluster(ring.rules, pattern)
 
     threats = after_bolt(ring, threats, at, bolt is :found_weak) else return true
@@ -77,10 +90,8 @@ pub fn is_already_broken(ring: Ring) -> Bool {
 // stays a threat until the last bolts are known.
 fn first_met_at(ring: Ring, at: Int) -> List<Threat> {
   require 0 <= at < ring.bolts.size
-  claim has_only_windows(result, ring.rules, ring.bolts.size, at)
-  claim every rule in ring.rules {
-    has_windows(result, rule, ring.bolts.size, at, ring.bolts.size)
-  }
+  claim has_only_windows(result, ring, at)
+  claim every rule in ring.rules { has_windows(result, ring.bolts, rule, at) }
 
   size = ring.bolts.size
   var met = List<Threat>()
@@ -92,6 +103,19 @@ fn first_met_at(ring: Ring, at: Int) -> List<Threat> {
   }
 
   met
+}
+
+fn Threat.after(self, ring: Ring, at: Int, is_weak: Bool) -> Threat {
+  require 0 <= at < ring.bolts.size
+  claim if @is_up_to_date(ring, at) { result.is_up_to_date(ring, at + 1) }
+  claim every pattern: [Bool] {
+    if pattern.size == ring.bolts.size and fits(ring, pattern) and pattern[at] == is_weak {
+      result.is_filled(ring, pattern, at + 1) == @is_filled(ring, pattern, at)
+    }
+  }
+
+  if ring.bolts[at] is not :uninspected(_) or not @covers(at, ring.bolts.size) { return self }
+  Threat { ..self, needed: @needed - Int(is_weak), undecided: @undecided - 1 }
 }
 
 fn Threat.covers(self, at: Int, ring_size: Int) -> Bool {

@@ -57,12 +57,13 @@ pub fn blend(weakness: Chance, if_sound: Nat, if_weak: Nat) -> Nat {
 pub fn by_count(diagram: Diagram, chances: [Chance], most: Size) -> List<Nat> {
   require chances.size == diagram.layers.size
   claim every weak: Size {
-    value_at(result, weak) == diagram.level(chance_odds(chances), 0).paths(0, weak)
+    value_at(result, weak)
+      == if weak <= most { diagram.level(chance_odds(chances), 0).paths(0, weak) } else { 0 }
   }
 
   var below: List<List<Nat>> = [[Nat.from_u64(1)]]
   for depth in reverse 0..chances.size {
-    invariant are_weights_by_count(below, diagram.level(chance_odds(chances), depth))
+    invariant are_weights_by_count(below, diagram.level(chance_odds(chances), depth), most)
 
     below = diagram.layers[depth].map(
       node => blend_by_count(
@@ -83,6 +84,7 @@ fn weights_at(weights: [List<Nat>], node: Size?) -> [Nat] {
 // Like `blend`, for weights by count. The new bolt raises the count if it's weak.
 pub fn blend_by_count(weakness: Chance, if_sound: [Nat], if_weak: [Nat]) -> List<Nat> {
   claim every weak: Size { is_blend(result, odds_of(weakness), if_sound, if_weak, weak) }
+  claim result.size <= max(if_sound.size, if_weak.size + 1)
 
   size = if if_weak.is_empty() { if_sound.size } else { max(if_sound.size, if_weak.size + 1) }
   List.filled_by(

@@ -31,13 +31,32 @@ pub spec fn heeds_findings(ring: Ring, odds: [Odds]) -> Bool {
 // For any such odds, the paths weigh what the safe patterns that start with `decided` do.
 pub spec fn Diagram.continues(self, ring: Ring, decided: [Bool]) -> Bool {
   every odds: [Odds] {
+    if heeds_findings(ring, odds) and fits(ring, decided) {
+      @level(odds[decided.size..], 0).paths(0, none) == safe_weight(ring.rules, odds, decided, none)
+    }
+  }
+}
+
+// The same for the paths that are within the limit on the total, all together and by count.
+pub spec fn Diagram.continues_within(self, ring: Ring, decided: [Bool]) -> Bool {
+  every odds: [Odds] {
     every weak: Int? {
       if heeds_findings(ring, odds) and fits(ring, decided) {
-        @level(odds[decided.size..], 0).paths(0, weak)
+        @level(odds[decided.size..], 0).allowed_paths(0, weak, spare_after(ring, decided))
           == safe_weight(ring.rules, odds, decided, weak)
       }
     }
   }
+}
+
+pub spec fn spare_after(ring: Ring, decided: [Bool]) -> Int {
+  ring.most_weak() - decided.count_of(true)
+}
+
+// Like `paths`, without those that have more than `spare` weak bolts.
+pub spec fn Level.allowed_paths(self, node: Size?, weak: Int?, spare: Int) -> Int {
+  count = weak else return @paths_within(node, spare)
+  if count <= spare { @paths(node, count) } else { 0 }
 }
 
 // `node` is the index of `state` among `states`, or they're both none.
@@ -65,42 +84,64 @@ spec fn is_right_layer(
   at: Int,
   layer: [Node],
   states: [List<Threat>],
+  spares: [Int],
   next: [List<Threat>],
 ) -> Bool {
-  layer.size <= states.size and every index, node in layer {
+  layer.size <= states.size and spares.size == states.size and every index, node in layer {
     is_right_edge(ring, at, states[index], false, next, node.if_sound)
-      and is_right_edge(ring, at, states[index], true, next, node.if_weak)
+      and if spares[index] > 0 {
+        is_right_edge(ring, at, states[index], true, next, node.if_weak)
+      } else {
+        node.if_weak is none
+      }
   }
 }
 
-// `history` has the threats at each node, by layer.
-spec fn are_right_layers(
-  ring: Ring,
-  start: Int,
-  layers: [List<Node>],
-  history: [List<List<Threat>>],
-) -> Bool {
+// No edge leads to a node that has less to spare than its own paths do.
+spec fn passes_spares(layer: [Node], spares: [Int], below: [Int]) -> Bool {
+  layer.size <= spares.size and every index, node in layer {
+    (if node.if_sound is some(next) {
+      next < below.size and below[next] >= spares[index]
+    } else {
+      true
+    })
+      and if node.if_weak is some(next) {
+        next < below.size and below[next] >= spares[index] - 1
+      } else {
+        true
+      }
+  }
+}
+
+// What's known of each node of a layer as it's built.
+spec data Front { states: List<List<Threat>>, spares: List<Int> }
+
+spec fn are_right_layers(ring: Ring, start: Int, layers: [List<Node>], history: [Front]) -> Bool {
   history.size == layers.size + 1 and every depth, layer in layers {
-    layer.size == history[depth].size
-      and is_right_layer(ring, start + depth, layer, history[depth], history[depth + 1])
+    layer.size == history[depth].states.size
+      and is_right_layer(
+        ring,
+        start + depth,
+        layer,
+        history[depth].states,
+        history[depth].spares,
+        history[depth + 1].states,
+      )
+      and passes_spares(layer, history[depth].spares, history[depth + 1].spares)
   }
 }
 
-proof fn right_layers_continue(
-  ring: Ring,
-  diagram: Diagram,
-  history: [List<List<Threat>>],
-  decided: [Bool],
-) {
+proof fn right_layers_continue(ring: Ring, diagram: Diagram, history: [Front], decided: [Bool]) {
   require diagram.layers.size == ring.bolts.size - decided.size,
     are_right_layers(ring, decided.size, diagram.layers, history)
-  require history[0].size == 1, summarizes(ring, history[0][0], decided)
-  claim diagram.continues(ring, decided)
+  require history[0].states.size == 1, summarizes(ring, history[0].states[0], decided)
+  require history[0].spares == [spare_after(ring, decided)]
+  claim diagram.continues_within(ring, decided)
 
   prove every odds: [Odds] {
     every weak: Int? {
       if heeds_findings(ring, odds) and fits(ring, decided) {
-        diagram.level(odds[decided.size..], 0).paths(0, weak)
+        diagram.level(odds[decided.size..], 0).allowed_paths(0, weak, spare_after(ring, decided))
           == safe_weight(ring.rules, odds, decided, weak)
       }
     }
@@ -112,7 +153,7 @@ proof fn right_layers_continue(
 proof fn paths_are_safe_patterns(
   ring: Ring,
   diagram: Diagram,
-  history: [List<List<Threat>>],
+  history: [Front],
   odds: [Odds],
   start: Int,
   decided: [Bool],
@@ -123,20 +164,28 @@ proof fn paths_are_safe_patterns(
   require diagram.layers.size == odds.size - start,
     are_right_layers(ring, start, diagram.layers, history)
   require if node is some(index) {
-    index < history[decided.size - start].size
-      and summarizes(ring, history[decided.size - start][index], decided)
+    history[decided.size - start].states.get(index) is some(threats)
+      and summarizes(ring, threats, decided)
+      and history[decided.size - start].spares.get(index) is some(spare)
+      and spare >= spare_after(ring, decided)
   } else {
     summarizes(ring, none, decided)
   }
 
   decreases odds.size - decided.size
-  claim diagram.level(odds[start..], decided.size - start).paths(node, weak)
+  claim diagram.level(odds[start..], decided.size - start)
+      .allowed_paths(node, weak, spare_after(ring, decided))
     == safe_weight(ring.rules, odds, decided, weak)
 
   depth = decided.size - start
-  if node is some(index) {
+  if spare_after(ring, decided) < 0 {
+    over_the_total(ring, decided)
+    nothing_safe_follows(ring, odds, decided, weak)
+  } else if node is some(index) {
     if decided.size < odds.size {
       here = diagram.layers[depth][index]
+      safe_weight_splits(ring.rules, odds, decided, weak)
+      if spare_after(ring, decided) == 0 { over_the_total(ring, decided + [true]) }
       if ring.bolts[decided.size].may_be(false) {
         paths_are_safe_patterns(
           ring,

@@ -143,3 +143,64 @@ proof fn outcomes_give_total(ring: Ring, odds: [Odds], decided: [Bool], outcomes
   meaning.a_finding_decides(ring.rules, odds, decided, false)
   meaning.a_finding_decides(ring.rules, odds, decided, true)
 }
+
+spec fn is_turned(turned: Ring, ring: Ring, start: Int) -> Bool {
+  0 <= start <= ring.bolts.size
+    and turned.rules == ring.rules
+    and turned.bolts == ring.bolts[start..] + ring.bolts[..start]
+}
+
+proof fn turning_keeps_weights(ring: Ring, turned: Ring, start: Int, chances: [Chance]) {
+  require is_turned(turned, ring, start), chances.size == ring.bolts.size
+
+  spec odds = chance_odds(chances)
+  spec moved = chance_odds(chances[start..] + chances[..start])
+  claim moved == meaning.rotated(odds, start)
+  claim if heeds_findings(ring, odds) { heeds_findings(turned, moved) }
+  claim every weak: Int? {
+    safe_weight(ring.rules, moved, [], weak) == safe_weight(ring.rules, odds, [], weak)
+  } by {
+    meaning.rotation_keeps_weight(
+      ring.rules,
+      odds,
+      meaning.Kind { is_forbidden: false, weak },
+      start,
+    )
+  }
+}
+
+proof fn turning_keeps_outcomes(
+  ring: Ring,
+  turned: Ring,
+  start: Int,
+  chances: [Chance],
+  outcomes: [Outcomes],
+) {
+  require is_turned(turned, ring, start), outcomes.size == chances.size == ring.bolts.size
+
+  spec odds = chance_odds(chances)
+  spec moved = chance_odds(chances[start..] + chances[..start])
+  spec back = outcomes.size - start
+  claim if heeds_findings(ring, odds) { heeds_findings(turned, moved) }
+  claim if are_safe_outcomes(outcomes, turned, moved, []) {
+    are_safe_outcomes(outcomes[back..] + outcomes[..back], ring, odds, [])
+  }
+
+  turning_keeps_weights(ring, turned, start, chances)
+  prove every at in 0..outcomes.size {
+    every is_weak: Bool {
+      safe_outcome(ring, odds, [], at, is_weak)
+        == safe_outcome(turned, moved, [], if at < start { at + back } else { at - start }, is_weak)
+    }
+  } by {
+    found = after_finding(odds, at, is_weak)
+    prove after_finding(moved, if at < start { at + back } else { at - start }, is_weak)
+      == meaning.rotated(found, start)
+    meaning.rotation_keeps_weight(
+      ring.rules,
+      found,
+      meaning.Kind { is_forbidden: false, weak: none },
+      start,
+    )
+  }
+}

@@ -9,9 +9,10 @@ pub spec fn value_at(weights: [Nat], weak: Int) -> Int {
   if weights.get(weak) is some(weight) { weight.value() } else { 0 }
 }
 
-spec fn are_weights_by_count(weights: [List<Nat>], level: Level) -> Bool {
+spec fn are_weights_by_count(weights: [List<Nat>], level: Level, most: Int) -> Bool {
   every node, of_node in weights {
-    every weak: Size { value_at(of_node, weak) == level.paths(node, weak) }
+    of_node.size <= most + 1
+      and every weak in 0..=most { value_at(of_node, weak) == level.paths(node, weak) }
   }
 }
 
