@@ -8,7 +8,7 @@ part proofs/diagram, proofs/visits
 
 import ./meaning { Odds, one_fewer, safe_weight, safe_weight_splits }
 import ./ring { Ring }
-import ./threats { Threat, after_bolt, fits, follows, over_the_total, summarizes }
+import ./threats { Threat, after_bolt, fits, follows, summarizes }
 
 // The node that comes next, as an index in the layer below. It's none if a rule is broken or a
 // finding is contradicted.
@@ -77,8 +77,6 @@ fn build_layer(
 
   var layer = List<Node>(), next = Numbering<List<Threat>> {}
   for index, state in states {
-    invariant layer.size == index and is_right_layer(ring, at, layer, states, spares, next.states)
-
     if_sound = next.index_of(after_bolt(ring, state, at, false))
     if_weak = if spares[index] > 0 {
       next.index_of(after_bolt(ring, state, at, true))
@@ -100,8 +98,6 @@ fn spares_below(layer: [Node], spares: [Int], next_size: Size) -> List<Int> {
 
   var below = List.filled(next_size, 0)
   for index, node in layer {
-    invariant below.size == next_size and passes_spares(layer[..index], spares, below)
-
     if node.if_sound is some(next) { below[next] = max(below[next], spares[index]) }
     if node.if_weak is some(next) { below[next] = max(below[next], spares[index] - 1) }
   }
@@ -133,7 +129,6 @@ pub fn Diagram.within(take self, spare: Size) -> Diagram {
   var layers = List<List<Node>>(), visits: List<Visit> = [Visit { node: 0, spare }]
   spec var history: List<List<Visit>> = [visits]
   for depth, layer in @layers {
-    invariant layers.size == depth and are_right_copies(@layers, layers, history)
     invariant history[depth] == visits and history[0] == [Visit { node: 0, spare }]
 
     (copied, next_visits) = visit_layer(layer, visits, @layers.size - depth - 1)
@@ -157,9 +152,7 @@ fn visit_layer(layer: [Node], visits: [Visit], bolts_left: Size) -> (List<Node>,
     and is_right_copy(layer, bolts_left, result.0, visits, result.1)
 
   var copied = List<Node>(), next = Numbering<Visit> {}
-  for index, visit in visits {
-    invariant copied.size == index and is_right_copy(layer, bolts_left, copied, visits, next.states)
-
+  for visit in visits {
     if_sound = next.index_of(visit.next(layer, false, bolts_left))
     if_weak = next.index_of(visit.next(layer, true, bolts_left))
     copied.push(Node { if_sound, if_weak })

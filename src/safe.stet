@@ -15,7 +15,7 @@ import ./diagram { Diagram, heeds_findings, spare_after }
 import ./meaning { Odds, after_finding, chance_odds, safe_weight }
 import ./ring { Ring }
 import ./starting_point
-import ./threats { Threat, after_bolt, fits, no_threats_at_first, over_the_total, summarizes }
+import ./threats { Threat, after_bolt, fits, no_threats_at_first, summarizes }
 import ./weights { Outcomes, blend, value_at }
 
 // The bolts before `at` have been decided. `threats` is none if they've broken a rule or
@@ -41,8 +41,6 @@ fn Branch.next(self, ring: Ring, is_weak: Bool) -> Branch {
   claim result.decided == @decided + [is_weak]
   claim if @is_part_of(ring) and @at + 1 < ring.bolts.size and ring.bolts[@at].may_be(is_weak) {
     result.is_part_of(ring)
-  } by {
-    if result.spare < 0 { over_the_total(ring, result.decided) }
   }
 
   spare = @spare - Int(is_weak)

@@ -17,6 +17,7 @@ fn Threat.new(bolts: [Bolt], rule: Rule, first: Int) -> Threat {
   end = first + rule.width
   var needed = Int(rule.weak), undecided = 0
   for at in first..end {
+    // Each count so far and the rest of the window make up the whole window's.
     invariant needed - weak_between(found_weak(bolts), at, end)
       == rule.weak - weak_between(found_weak(bolts), first, end)
     invariant undecided + weak_between(uninspected(bolts), at, end)

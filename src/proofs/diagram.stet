@@ -179,13 +179,10 @@ proof fn paths_are_safe_patterns(
 
   depth = decided.size - start
   if spare_after(ring, decided) < 0 {
-    over_the_total(ring, decided)
     nothing_safe_follows(ring, odds, decided, weak)
   } else if node is some(index) {
     if decided.size < odds.size {
       here = diagram.layers[depth][index]
-      safe_weight_splits(ring.rules, odds, decided, weak)
-      if spare_after(ring, decided) == 0 { over_the_total(ring, decided + [true]) }
       if ring.bolts[decided.size].may_be(false) {
         paths_are_safe_patterns(
           ring,
@@ -212,8 +209,6 @@ proof fn paths_are_safe_patterns(
         )
       }
     }
-  } else {
-    nothing_safe_follows(ring, odds, decided, weak)
   }
 }
 

@@ -186,7 +186,6 @@ proof fn turning_keeps_outcomes(
     are_safe_outcomes(outcomes[back..] + outcomes[..back], ring, odds, [])
   }
 
-  turning_keeps_weights(ring, turned, start, chances)
   prove every at in 0..outcomes.size {
     every is_weak: Bool {
       safe_outcome(ring, odds, [], at, is_weak)

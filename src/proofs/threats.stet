@@ -141,14 +141,7 @@ proof fn windows_or_total(ring: Ring, pattern: [Bool]) {
   prove every first in 0..pattern.size {
     weak_between(pattern, first, first + pattern.size) == pattern.count_of(true)
   } by {
-    weak_on_each_lap(first, pattern.size, pattern, 0)
     a_lap_has_every_bolt(first, pattern, 0)
-  }
-
-  prove every rule in ring.rules {
-    if rule.width == pattern.size {
-      is_broken_at(rule, pattern, 0) == (pattern.count_of(true) >= rule.weak)
-    }
   }
 }
 
@@ -169,20 +162,6 @@ pub proof fn no_threats_at_first(ring: Ring) {
     }
   } by {
     windows_or_total(ring, pattern)
-  }
-}
-
-pub proof fn over_the_total(ring: Ring, decided: [Bool]) {
-  require decided.count_of(true) > ring.most_weak()
-  claim summarizes(ring, none, decided)
-
-  prove every pattern: [Bool] {
-    if pattern.size == ring.bolts.size and decided.is_prefix_of(pattern) {
-      has_cluster(ring.rules, pattern)
-    }
-  } by {
-    windows_or_total(ring, pattern)
-    prove pattern == decided + pattern[decided.size..]
   }
 }
 

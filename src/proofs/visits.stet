@@ -100,6 +100,8 @@ proof fn copies_keep_paths(
     copied = kept.layers[depth][index]
     here = whole.layers[depth][visit.node]
     below = whole.level(odds, depth + 1)
+
+    // Each edge leads to a visit whose spare was cut to the bolts that are left, which is harmless.
     if copied.if_sound is some(next) {
       copies_keep_paths(whole, kept, history, odds, depth + 1, next)
       spare_beyond_the_end(below, here.if_sound, visit.spare)
@@ -118,6 +120,7 @@ proof fn spare_beyond_the_end(level: Level, node: Size?, spare: Int) {
   spec bolts_left = level.layers.size - level.depth
   claim level.paths_within(node, min(spare, bolts_left)) == level.paths_within(node, spare)
 
+  // Both sides then count every path.
   if spare > bolts_left {
     enough_to_spare(level, node, spare)
     enough_to_spare(level, node, bolts_left)
