@@ -138,7 +138,7 @@ which `--top` and `--plan` don't change:
 | Line | Meaning |
 |-|-|
 | `bolts N` | The ring's size |
-| `forbid K in W` | K or more weak among any W in a row is a cluster. Give one rule or several |
+| `forbid K in W` | K or more weak among any W in a row is a cluster. Give one rule or several. If W is the ring's size, it limits the total |
 | `chance P` | The chance of weakness of each bolt that has none of its own |
 | `chance P at BOLTS` | The chance for some bolts |
 | `weak BOLTS`, `sound BOLTS` | Findings. List a bolt that has been replaced as sound |
@@ -174,7 +174,8 @@ So unless you give `--no-limit`, a ring is refused as too large in either of the
    the limit if it would be once every reachable bolt found weak is replaced.
 
 A ring within these limits may still be slow, or need much memory. Findings help, since the patterns
-that they rule out cost nothing. These were run on four cores, with a chance of 2%:
+that they rule out cost nothing, and it's they that decide where the work starts. So a ring's
+chances take about as long however it's numbered. These were run on four cores, with a chance of 2%:
 
 | Bolts | Inspected | Rule | Time | Memory |
 |-:|-:|-|-:|-:|
@@ -182,12 +183,15 @@ that they rule out cost nothing. These were run on four cores, with a chance of 
 | 120 | 0 | 4 in 10 | 2 s | 25 MB |
 | 120 | 0 | 5 in 12 | 40 s | 110 MB |
 | 120 | 0 | 20 in 120 | 0.1 s | 13 MB |
+| 120 | 0 | 4 in 10, and 20 in 120 | 6 s | 180 MB |
 | 1000 | 0 | 3 in 7 | 6 s | 80 MB |
+| 1000 | 0 | 3 in 7, and 250 in 1000 | 64 s | 6 GB |
 | 4000 | 0 | 2 in 2 | 15 s | 100 MB |
-| 24 | 0 | 12 in 23 | 13 s | 2.3 GB |
+| 24 | 0 | 12 in 23 | 26 s | 3.1 GB |
 | 48 | 0 | 6 in 16 | stopped at 60 s | 430 MB by then |
 | 48 | 0 | 8 in 20, with `--no-limit` | stopped at 60 s | 8 GB by then |
 | 48 | 44 | 8 in 20 | under 0.1 s | under 15 MB |
+| 72 | 48 in a row | 10 in 36 | 1.3 s | 110 MB |
 
 A plan works out the risks again at each step. With every bolt due and planned, 1,000 bolts with 3 in
 7 took 30 s, and 2,000 with 2 in 2 took 12 s. 4,000 with 2 in 2 was stopped at 70 s.
@@ -199,6 +203,7 @@ that it drops one. So it can take far longer than the rest of the report:
 |-:|-:|-|-:|-:|-:|-:|
 | 96 | 0 | 3 in 7 | 0.1% | 45 | 0.3 s | 13 MB |
 | 300 | 0 | 3 in 7 | 0.1% | 173 | 3 s | 17 MB |
+| 300 | 0 | 3 in 7, and 30 in 300 | 1% | 84 | 28 s | 190 MB |
 | 800 | 0 | 3 in 7 | 0.1% | 529 | 50 s | 60 MB |
 | 120 | 0 | 4 in 10 | 0.01% | 50 | 11 s | 28 MB |
 | 1000 | 1000 | 2 in 2 | 0% | 500 | 30 s | 13 MB |
@@ -248,7 +253,8 @@ claims, and src/meaning.stet and src/jobs.stet define their terms.
 - Each job replaces a reachable bolt found weak, or inspects a reachable uninspected one. They're in
   order of number, and no bolt has two.
 
-That the order is the very one which the three steps leave is only tested.
+The inspection that step 2 picks next follows its rule, ties included. That the order is the very
+one which the three steps leave is only tested.
 
 **The figures**
 - Only the impossible is written as 0%, and only the certain as 100%. Any other percentage is
@@ -282,8 +288,8 @@ fraction's text is proved to have its chance's exact value.
   the risks printed outside the work order's table are the ones that were worked out.
 - When the size limits are checked, and that `--no-limit` lifts them and changes nothing else.
 - That a fraction is in lowest terms.
-- That findings cut the work. They don't always cut it much: REVIEWS.md has a ring that takes a
-  second or three minutes, depending on where its numbering starts.
+- That findings cut the work, wherever they lie, and that a limit on the total doesn't add minutes
+  to a ring of 120 bolts.
 
 Tests run the whole command with `--exact` on generated rings, and compare every line with a model
 that looks at every pattern that fits the findings. Those rings have up to nine bolts, or up to 72

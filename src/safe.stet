@@ -2,7 +2,8 @@
 //
 // The windows that wrap around make a diagram remember the first few bolts all the way to its
 // bottom, so it's really many narrow diagrams side by side. Trying those bolts each way builds them
-// separately, which takes far less memory, and uses every core.
+// separately, which takes far less memory, and uses every core. The ring is first turned, so that
+// as few of those bolts as possible are uninspected.
 //
 // Each public function gives what its namesake in weights.stet would for the whole ring's diagram.
 // The chances have to agree with the findings, since no pattern that contradicts one is weighed.
