@@ -1,55 +1,19 @@
 // These tests run the real main on a simulated machine.
-import server/scenarios { CommandResult, run_command, start_command }
+import server/scenarios { CommandResult, start_command }
+import ./command/harness {
+  FewBolts, five_bolts, five_bolts_report, single_spaced, weakbolts, with_ring_file,
+}
 import ./model { FewPositions, LongSketch, Sketch }
 import ./model_report
 import ./model_verdict { LimitSketch }
 import ./ring { Ring }
 
-// This is small enough to work out by hand. It's safe if bolt 5 is sound, and 3 and 4 aren't both
-// weak, which has a chance of 9/10 * (1 - 1/2 * 1/5).
-const five_bolts = """
-  bolts 5
-  forbid 2 in 2
-  weak 1
-  sound 2
-  chance 1/2 at 3
-  chance 0.2 at 4
-  chance 10% at 5
-  """
+with scenarios
 
-fn with_tool(scene: fn()) {
-  scenarios.run(main, autostart: false, files: [("ring", five_bolts)], scene)
+test "the whole report, from a file or from standard input" {
+  expect weakbolts("ring") == CommandResult { stdout: five_bolts_report }
+  expect weakbolts("-", five_bolts) == CommandResult { stdout: five_bolts_report }
 }
-
-const five_bolts_report = """
-  A ring of 5 bolts, with 1 found weak and 1 found sound
-  Forbidden: 2 or more weak among any 2 in a row
-
-  Chance of a forbidden cluster: 19.0000%
-  Exactly: 19/100
-
-  By number of weak bolts:
-  Weak  Patterns  Forbidden    Chance  With a cluster  Risk if so
-     1         1          0  36.0000%              0%          0%
-     2         3          1  49.0000%        4.00000%    8.16327%
-   3-4         4          4  15.0000%        15.0000%        100%
-
-  Next bolt to check (the best 3 of 3):
-  Rank  Bolt  Risk if sound or replaced  Risk if left weak
-     1     3                   10.0000%           28.0000%
-     2     4                   10.0000%           55.0000%
-     3     5                   10.0000%               100%
-
-  """
-
-test "the whole report, from a file or from standard input" with scenarios {
-  with_tool(() => {
-    expect run_command("ring") == CommandResult { stdout: five_bolts_report }
-    expect run_command("-", input: five_bolts) == CommandResult { stdout: five_bolts_report }
-  })
-}
-
-type FewBolts = Int where 1 <= it <= model.max_bolts + 1
 
 test "the whole report is the model's" (
   sketch: Sketch,
@@ -57,17 +21,20 @@ test "the whole report is the model's" (
   has_all_rows: Bool,
   top: FewBolts,
   plan: FewBolts?,
-) with scenarios {
+) {
   expect_models_report(sketch.ring(), start, has_all_rows, top, plan)
 }
 
-test "so is a long ring's, under any rule, once few bolts are left to inspect" (sketch: LongSketch)
-    with scenarios {
+test "so is a long ring's, under any rule, once few bolts are left to inspect" (
+  sketch: LongSketch,
+) {
   expect_models_report(sketch.ring(), 0, false, 10, 1)
 }
 
-test "so is the report on a ring with unreachable bolts" (sketch: Sketch, unreachable: FewPositions)
-    with scenarios {
+test "so is the report on a ring with unreachable bolts" (
+  sketch: Sketch,
+  unreachable: FewPositions,
+) {
   expect_models_report(model.with_unreachable(sketch.ring(), unreachable), 0, false, 10, 10)
 }
 
@@ -77,7 +44,7 @@ test "so are the verdict and the work order, whatever --top and --plan say" (
   limit: LimitSketch,
   top: FewBolts,
   plan: FewBolts?,
-) with scenarios {
+) {
   ring = model.with_unreachable(sketch.ring(), unreachable)
   expect_models_report(model_verdict.with_limit(ring, limit), 0, false, top, plan)
 }
@@ -87,7 +54,7 @@ test "so is the report on a ring with due bolts" (
   unreachable: FewPositions,
   due: FewPositions,
   plan: FewBolts,
-) with scenarios {
+) {
   ring = model.with_unreachable(sketch.ring(), unreachable)
   expect_models_report(model.with_due(ring, due), 0, false, 10, plan)
 }
@@ -97,40 +64,30 @@ fn expect_models_report(ring: Ring, start: Size, has_all_rows: Bool, top: Int, p
   if has_all_rows { command.add(" --all-rows") }
   if plan is some(max_checks) { command.add(" --plan {max_checks}") }
 
-  with_tool(() => {
-    input = model.file_for(ring, start)
-    run = run_command(command, input: input)
-    expect run.exit_code == model_verdict.exit_code(ring) and run.stderr == ""
-    expect single_spaced(run.stdout) == model_report.lines(ring, has_all_rows, top, plan)
-    expect run_command("{command} --no-limit", input: input) == run
-  })
+  input = model.file_for(ring, start)
+  run = weakbolts(command, input)
+  expect run.exit_code == model_verdict.exit_code(ring) and run.stderr == ""
+  expect single_spaced(run.stdout) == model_report.lines(ring, has_all_rows, top, plan)
+  expect weakbolts("{command} --no-limit", input) == run
 }
 
-fn single_spaced(text: Str) -> List<Text> {
-  text.lines().map(line => line.words().list().join(" "))
-}
-
-test "a risk that's nearly certain or nearly impossible is printed as neither" with scenarios {
+test "a risk that's nearly certain or nearly impossible is printed as neither" {
   input = "bolts 2\nforbid 1 in 1\nchance 0.{"9".repeat(400)} at 1\nchance 1e-400 at 2"
-  with_tool(() => {
-    lines = single_spaced(run_command("- --plan 2", input: input).stdout)
-    expect lines.has("Chance of a forbidden cluster: >99.9999%")
-    expect lines.has("0 1 0 1.00000e-398% 0% 0%")
-    expect lines.has("1-2 3 3 >99.9999% >99.9999% 100%")
-    expect lines.has("2 2 >99.9999% 100%")
-    expect lines.last_items(2) == ["1 1 1.00000e-398% 100%", "2 2 0% 100%"]
-  })
+  lines = single_spaced(weakbolts("- --plan 2", input).stdout)
+  expect lines.has("Chance of a forbidden cluster: >99.9999%")
+  expect lines.has("0 1 0 1.00000e-398% 0% 0%")
+  expect lines.has("1-2 3 3 >99.9999% >99.9999% 100%")
+  expect lines.has("2 2 >99.9999% 100%")
+  expect lines.last_items(2) == ["1 1 1.00000e-398% 100%", "2 2 0% 100%"]
 }
 
 // Any two of the four bolts that are left would make eight with the six that were found.
-test "a wide rule is no trouble once few bolts are left to inspect" with scenarios {
+test "a wide rule is no trouble once few bolts are left to inspect" {
   input = "bolts 48\nforbid 8 in 20\nchance 1/2\nweak 1-6\nsound 7-44"
-  with_tool(() => {
-    expect run_command("-", input: input).stdout.contains("Exactly: 11/16\n")
-  })
+  expect weakbolts("-", input).stdout.contains("Exactly: 11/16\n")
 }
 
-test "nor is it if the last bolts already break it" with scenarios {
+test "nor is it if the last bolts already break it" {
   input = """
     bolts 48
     forbid 6 in 16
@@ -154,12 +111,10 @@ test "nor is it if the last bolts already break it" with scenarios {
 
     """
 
-  with_tool(() => {
-    expect run_command("-", input: input) == CommandResult { stdout }
-  })
+  expect weakbolts("-", input) == CommandResult { stdout }
 }
 
-test "nor if the bolts that are left come first" with scenarios {
+test "nor if the bolts that are left come first" {
   input = """
     bolts 66
     forbid 10 in 33
@@ -195,19 +150,15 @@ test "nor if the bolts that are left come first" with scenarios {
 
     """
 
-  with_tool(() => {
-    expect run_command("- --top 2", input: input) == CommandResult { stdout }
-  })
+  expect weakbolts("- --top 2", input) == CommandResult { stdout }
 }
 
-test "ten bolts are ranked unless --top says otherwise" with scenarios {
-  with_tool(() => {
-    output = run_command("-", input: "bolts 12\nchance 1%\nforbid 2 in 2").stdout
-    expect output.contains("(the best 10 of 12)")
-  })
+test "ten bolts are ranked unless --top says otherwise" {
+  output = weakbolts("-", "bolts 12\nchance 1%\nforbid 2 in 2").stdout
+  expect output.contains("(the best 10 of 12)")
 }
 
-test "the breakdown in full" with scenarios {
+test "the breakdown in full" {
   breakdown = """
     Weak  Patterns  Forbidden  Chance  With a cluster  Risk if so
        1         1          0    9/25               0           0
@@ -216,19 +167,15 @@ test "the breakdown in full" with scenarios {
        4         1          1   1/100           1/100           1
     """
 
-  with_tool(() => {
-    expect run_command("ring --exact --all-rows").stdout.contains(breakdown)
-  })
+  expect weakbolts("ring --exact --all-rows").stdout.contains(breakdown)
 }
 
-test "a number of weak bolts that has no chance has no risk either" with scenarios {
-  with_tool(() => {
-    output = run_command("-", input: "bolts 1\nchance 0\nforbid 1 in 1").stdout
-    expect output.contains("   1         1          1      0%              0%           -\n")
-  })
+test "a number of weak bolts that has no chance has no risk either" {
+  output = weakbolts("-", "bolts 1\nchance 0\nforbid 1 in 1").stdout
+  expect output.contains("   1         1          1      0%              0%           -\n")
 }
 
-test "--top shortens the ranking" with scenarios {
+test "--top shortens the ranking" {
   ranking = """
     Next bolt to check (the best 1 of 3):
     Rank  Bolt  Risk if sound or replaced  Risk if left weak
@@ -236,15 +183,13 @@ test "--top shortens the ranking" with scenarios {
 
     """
 
-  with_tool(() => {
-    expect run_command("ring --top 1 --exact").stdout.ends_with(ranking)
-    expect run_command("ring --top {Int.max_value()}").stdout == five_bolts_report
-    expect run_command("ring --top 0").exit_code == 2
-    expect run_command("ring --top -1").stderr.contains("at least 1")
-  })
+  expect weakbolts("ring --top 1 --exact").stdout.ends_with(ranking)
+  expect weakbolts("ring --top {Int.max_value()}").stdout == five_bolts_report
+  expect weakbolts("ring --top 0").exit_code == 2
+  expect weakbolts("ring --top -1").stderr.contains("at least 1")
 }
 
-test "--plan stops when no risk is left" with scenarios {
+test "--plan stops when no risk is left" {
   plan = """
 
     Plan (each step takes the earlier bolts to be sound):
@@ -254,25 +199,20 @@ test "--plan stops when no risk is left" with scenarios {
 
     """
 
-  with_tool(() => {
-    expect run_command("ring --plan 3") == CommandResult { stdout: five_bolts_report + plan }
-  })
+  expect weakbolts("ring --plan 3") == CommandResult { stdout: five_bolts_report + plan }
 }
 
-test "the report says why it suggests no bolt" with scenarios {
+test "the report says why it suggests no bolt" {
   (findings, reason) = each(
     ("weak 5 1", "The bolts found weak already break a rule"),
     ("weak 1 3\nsound 2 4 5", "No single check would lower the risk."),
     ("unreachable 1-5", "No single check would lower the risk."),
   )
 
-  with_tool(() => {
-    expect run_command("-", input: "bolts 5\nchance 1%\nforbid 2 in 2\n{findings}").stdout
-      .contains(reason)
-  })
+  expect weakbolts("-", "bolts 5\nchance 1%\nforbid 2 in 2\n{findings}").stdout.contains(reason)
 }
 
-test "unreachable bolts count in every chance, but aren't ranked or planned" with scenarios {
+test "unreachable bolts count in every chance, but aren't ranked or planned" {
   input = """
     bolts 7
     forbid 2 in 3
@@ -312,12 +252,10 @@ test "unreachable bolts count in every chance, but aren't ranked or planned" wit
 
     """
 
-  with_tool(() => {
-    expect run_command("- --top 10 --plan 2", input: input) == CommandResult { stdout }
-  })
+  expect weakbolts("- --top 10 --plan 2", input) == CommandResult { stdout }
 }
 
-test "a risk that's just the acceptable one passes" with scenarios {
+test "a risk that's just the acceptable one passes" {
   input = """
     bolts 4
     forbid 2 in 2
@@ -349,12 +287,10 @@ test "a risk that's just the acceptable one passes" with scenarios {
 
     """
 
-  with_tool(() => {
-    expect run_command("- --top 1 --exact", input: input) == CommandResult { stdout }
-  })
+  expect weakbolts("- --top 1 --exact", input) == CommandResult { stdout }
 }
 
-test "a risk that's too high gets a work order" with scenarios {
+test "a risk that's too high gets a work order" {
   input = """
     bolts 16
     forbid 3 in 7
@@ -402,12 +338,10 @@ test "a risk that's too high gets a work order" with scenarios {
 
     """
 
-  with_tool(() => {
-    expect run_command("- --top 3", input: input) == CommandResult { exit_code: 5, stdout }
-  })
+  expect weakbolts("- --top 3", input) == CommandResult { exit_code: 5, stdout }
 }
 
-test "so does a ring whose weak bolts already break a rule" with scenarios {
+test "so does a ring whose weak bolts already break a rule" {
   input = """
     bolts 10
     forbid 2 in 2
@@ -441,12 +375,10 @@ test "so does a ring whose weak bolts already break a rule" with scenarios {
 
     """
 
-  with_tool(() => {
-    expect run_command("- --top 3", input: input) == CommandResult { exit_code: 5, stdout }
-  })
+  expect weakbolts("- --top 3", input) == CommandResult { exit_code: 5, stdout }
 }
 
-test "so does a ring that no single check would help" with scenarios {
+test "so does a ring that no single check would help" {
   input = """
     bolts 6
     forbid 2 in 2
@@ -484,12 +416,10 @@ test "so does a ring that no single check would help" with scenarios {
 
     """
 
-  with_tool(() => {
-    expect run_command("- --top 3 --exact", input: input) == CommandResult { exit_code: 5, stdout }
-  })
+  expect weakbolts("- --top 3 --exact", input) == CommandResult { exit_code: 5, stdout }
 }
 
-test "bolts that are certain to be weak are inspected, and not their neighbors" with scenarios {
+test "bolts that are certain to be weak are inspected, and not their neighbors" {
   input = """
     bolts 24
     forbid 3 in 7
@@ -531,12 +461,10 @@ test "bolts that are certain to be weak are inspected, and not their neighbors" 
 
     """
 
-  with_tool(() => {
-    expect run_command("- --top 1", input: input) == CommandResult { exit_code: 5, stdout }
-  })
+  expect weakbolts("- --top 1", input) == CommandResult { exit_code: 5, stdout }
 }
 
-test "a ring that no work would save gets its least risk" with scenarios {
+test "a ring that no work would save gets its least risk" {
   input = """
     bolts 8
     forbid 2 in 3
@@ -580,22 +508,18 @@ test "a ring that no work would save gets its least risk" with scenarios {
 
     """
 
-  with_tool(() => {
-    expect run_command("- --top 3 --plan 8", input: input) == CommandResult { exit_code: 6, stdout }
-  })
+  expect weakbolts("- --top 3 --plan 8", input) == CommandResult { exit_code: 6, stdout }
 }
 
-test "two different acceptable risks are a mistake" with scenarios {
-  with_tool(() => {
-    expect run_command("-", input: "bolts 12\nforbid 3 in 5\nchance 5%\naccept 1%\naccept 0.1%\n")
-      == CommandResult {
-        exit_code: 1,
-        stderr: "weakbolts: line 5: two different acceptable risks are given\n",
-      }
-  })
+test "two different acceptable risks are a mistake" {
+  expect weakbolts("-", "bolts 12\nforbid 3 in 5\nchance 5%\naccept 1%\naccept 0.1%\n")
+    == CommandResult {
+      exit_code: 1,
+      stderr: "weakbolts: line 5: two different acceptable risks are given\n",
+    }
 }
 
-test "a plan starts with the due bolts, and chooses the rest around them" with scenarios {
+test "a plan starts with the due bolts, and chooses the rest around them" {
   input = """
     bolts 16
     forbid 2 in 2
@@ -637,12 +561,10 @@ test "a plan starts with the due bolts, and chooses the rest around them" with s
 
     """
 
-  with_tool(() => {
-    expect run_command("- --top 2 --plan 4", input: input) == CommandResult { stdout }
-  })
+  expect weakbolts("- --top 2 --plan 4", input) == CommandResult { stdout }
 }
 
-test "due bolts that don't all fit are taken in the file's order" with scenarios {
+test "due bolts that don't all fit are taken in the file's order" {
   input = """
     bolts 12
     forbid 3 in 5
@@ -683,12 +605,10 @@ test "due bolts that don't all fit are taken in the file's order" with scenarios
 
     """
 
-  with_tool(() => {
-    expect run_command("- --top 2 --plan 3", input: input) == CommandResult { stdout }
-  })
+  expect weakbolts("- --top 2 --plan 3", input) == CommandResult { stdout }
 }
 
-test "a due bolt is planned even if its check lowers nothing" with scenarios {
+test "a due bolt is planned even if its check lowers nothing" {
   input = """
     bolts 6
     forbid 2 in 2
@@ -724,12 +644,10 @@ test "a due bolt is planned even if its check lowers nothing" with scenarios {
 
     """
 
-  with_tool(() => {
-    expect run_command("- --top 2 --plan 6 --exact", input: input) == CommandResult { stdout }
-  })
+  expect weakbolts("- --top 2 --plan 6 --exact", input) == CommandResult { stdout }
 }
 
-test "a plan says why even if none of the due bolts can be checked" with scenarios {
+test "a plan says why even if none of the due bolts can be checked" {
   due = each("1", "2", "1 2")
   input = "{five_bolts}\ndue {due}"
   plan = """
@@ -741,13 +659,10 @@ test "a plan says why even if none of the due bolts can be checked" with scenari
 
     """
 
-  with_tool(() => {
-    expect run_command("- --plan 1", input: input)
-      == CommandResult { stdout: five_bolts_report + plan }
-  })
+  expect weakbolts("- --plan 1", input) == CommandResult { stdout: five_bolts_report + plan }
 }
 
-test "due bolts are planned even if the weak bolts already break a rule" with scenarios {
+test "due bolts are planned even if the weak bolts already break a rule" {
   input = """
     bolts 6
     forbid 2 in 2
@@ -777,12 +692,10 @@ test "due bolts are planned even if the weak bolts already break a rule" with sc
 
     """
 
-  with_tool(() => {
-    expect run_command("- --plan 3", input: input) == CommandResult { stdout }
-  })
+  expect weakbolts("- --plan 3", input) == CommandResult { stdout }
 }
 
-test "so they are where no single check would lower the risk" with scenarios {
+test "so they are where no single check would lower the risk" {
   input = """
     bolts 6
     forbid 2 in 2
@@ -813,13 +726,11 @@ test "so they are where no single check would lower the risk" with scenarios {
 
     """
 
-  with_tool(() => {
-    expect run_command("- --plan 2", input: input) == CommandResult { stdout }
-  })
+  expect weakbolts("- --plan 2", input) == CommandResult { stdout }
 }
 
 // Bolts 1-3 are sure to be weak, and so are 6-7. No one check breaks up both clusters.
-test "a check may start to help once the due bolts are sound" with scenarios {
+test "a check may start to help once the due bolts are sound" {
   input = "bolts 9\nforbid 2 in 2\nchance 0\nchance 1 at 1-3 6-7\ndue 7"
   ending = """
     No single check would lower the risk.
@@ -831,12 +742,10 @@ test "a check may start to help once the due bolts are sound" with scenarios {
 
     """
 
-  with_tool(() => {
-    expect run_command("- --plan 3", input: input).stdout.ends_with(ending)
-  })
+  expect weakbolts("- --plan 3", input).stdout.ends_with(ending)
 }
 
-test "a plan with no steps isn't printed" with scenarios {
+test "a plan with no steps isn't printed" {
   (findings, reason) = each(
     ("weak 5 1", "already inspected"),
     ("weak 1 3\nsound 2 4", "already inspected"),
@@ -844,15 +753,13 @@ test "a plan with no steps isn't printed" with scenarios {
   )
 
   input = "bolts 5\nchance 0\nforbid 2 in 2\n{findings}\n"
-  with_tool(() => {
-    plain = run_command("-", input: input)
-    expect run_command("- --plan 2", input: input) == plain
-    expect run_command("- --plan 2", input: input + "due 1")
-      == CommandResult { ..plain, stdout: "{plain.stdout}\nDue but {reason}: 1\n" }
-  })
+  plain = weakbolts("-", input)
+  expect weakbolts("- --plan 2", input) == plain
+  expect weakbolts("- --plan 2", input + "due 1")
+    == CommandResult { ..plain, stdout: "{plain.stdout}\nDue but {reason}: 1\n" }
 }
 
-test "the due bolts that aren't steps are named under the plan" with scenarios {
+test "the due bolts that aren't steps are named under the plan" {
   input = """
     bolts 12
     forbid 3 in 5
@@ -904,12 +811,10 @@ test "the due bolts that aren't steps are named under the plan" with scenarios {
 
     """
 
-  with_tool(() => {
-    expect run_command("- --top 2 --plan 2", input: input) == CommandResult { exit_code: 5, stdout }
-  })
+  expect weakbolts("- --top 2 --plan 2", input) == CommandResult { exit_code: 5, stdout }
 }
 
-test "they're named in its place if it has no steps" with scenarios {
+test "they're named in its place if it has no steps" {
   input = """
     bolts 6
     forbid 2 in 2
@@ -941,9 +846,7 @@ test "they're named in its place if it has no steps" with scenarios {
 
     """
 
-  with_tool(() => {
-    expect run_command("- --plan 2", input: input) == CommandResult { stdout }
-  })
+  expect weakbolts("- --plan 2", input) == CommandResult { stdout }
 }
 
 test "every due bolt is a step or is named under the plan, just once" (
@@ -951,22 +854,20 @@ test "every due bolt is a step or is named under the plan, just once" (
   unreachable: FewPositions,
   due: FewPositions,
   plan: FewBolts,
-) with scenarios {
+) {
   ring = model.with_due(model.with_unreachable(sketch.ring(), unreachable), due)
-  with_tool(() => {
-    var mentioned = List<Text>()
-    for line in run_command("- --plan {plan}", input: model.file_for(ring, 0)).stdout.lines() {
-      if line.words().list() is [_, number, _, _, "due"] { mentioned.push(number) }
-      if line.starts_with("Due but ") and line.cut(':').1 is some(numbers) {
-        for number in numbers.words() { mentioned.push(number) }
-      }
+  var mentioned = List<Text>()
+  for line in weakbolts("- --plan {plan}", model.file_for(ring, 0)).stdout.lines() {
+    if line.words().list() is [_, number, _, _, "due"] { mentioned.push(number) }
+    if line.starts_with("Due but ") and line.cut(':').1 is some(numbers) {
+      for number in numbers.words() { mentioned.push(number) }
     }
+  }
 
-    expect mentioned.sorted() == Set.of(ring.due).keys().map(at => "{at + 1}").sorted()
-  })
+  expect mentioned.sorted() == Set.of(ring.due).keys().map(at => "{at + 1}").sorted()
 }
 
-test "due bolts have no part in the work order" with scenarios {
+test "due bolts have no part in the work order" {
   input = """
     bolts 10
     forbid 2 in 3
@@ -1014,12 +915,10 @@ test "due bolts have no part in the work order" with scenarios {
 
     """
 
-  with_tool(() => {
-    expect run_command("- --top 2 --plan 2", input: input) == CommandResult { exit_code: 5, stdout }
-  })
+  expect weakbolts("- --top 2 --plan 2", input) == CommandResult { exit_code: 5, stdout }
 }
 
-test "without --plan, due bolts change nothing" with scenarios {
+test "without --plan, due bolts change nothing" {
   input = """
     bolts 8
     forbid 3 in 4
@@ -1050,9 +949,7 @@ test "without --plan, due bolts change nothing" with scenarios {
 
     """
 
-  with_tool(() => {
-    expect run_command("- --top 2", input: input) == CommandResult { stdout }
-  })
+  expect weakbolts("- --top 2", input) == CommandResult { stdout }
 }
 
 test "due bolts change nothing but the plan, on any ring" (
@@ -1061,74 +958,63 @@ test "due bolts change nothing but the plan, on any ring" (
   due: FewPositions,
   limit: LimitSketch,
   plan: FewBolts,
-) with scenarios {
+) {
   ring = model_verdict.with_limit(model.with_unreachable(sketch.ring(), unreachable), limit)
   input = model.file_for(model.with_due(ring, due), 0)
-  with_tool(() => {
-    plain = run_command("- --exact", input: model.file_for(ring, 0))
-    expect run_command("- --exact", input: input) == plain
+  plain = weakbolts("- --exact", model.file_for(ring, 0))
+  expect weakbolts("- --exact", input) == plain
 
-    planned = run_command("- --exact --plan {plan}", input: input)
-    others = planned.stdout.split_text("\n\n")
-      .filter(section => not section.starts_with("Plan") and not section.starts_with("Due but"))
-    expect CommandResult { ..planned, stdout: others.join("\n\n") } == plain
-  })
+  planned = weakbolts("- --exact --plan {plan}", input)
+  others = planned.stdout.split_text("\n\n")
+    .filter(section => not section.starts_with("Plan") and not section.starts_with("Due but"))
+  expect CommandResult { ..planned, stdout: others.join("\n\n") } == plain
 }
 
-test "each kind of mistake has its message and exit code" with scenarios {
-  with_tool(() => {
-    expect run_command("-", input: "bolts 5\nforbid 3 in 2") == CommandResult {
+test "each kind of mistake has its message and exit code" {
+  expect weakbolts("-", "bolts 5\nforbid 3 in 2")
+    == CommandResult { exit_code: 1, stderr: "weakbolts: line 2: 3 weak bolts can't be among 2\n" }
+
+  expect weakbolts("-", "bolts 5\nforbid 2 in 2") == CommandResult {
+    exit_code: 1,
+    stderr: "weakbolts: bolt 1 has neither a chance nor a finding\n",
+  }
+
+  expect weakbolts("- --plan 2", "bolts 12\nforbid 3 in 5\nchance 5%\ndue 3 13\n")
+    == CommandResult {
       exit_code: 1,
-      stderr: "weakbolts: line 2: 3 weak bolts can't be among 2\n",
+      stderr: "weakbolts: line 4: \"13\" isn't a bolt from 1 to 12, or a range of them\n",
     }
 
-    expect run_command("-", input: "bolts 5\nforbid 2 in 2") == CommandResult {
-      exit_code: 1,
-      stderr: "weakbolts: bolt 1 has neither a chance nor a finding\n",
-    }
-
-    expect run_command("- --plan 2", input: "bolts 12\nforbid 3 in 5\nchance 5%\ndue 3 13\n")
-      == CommandResult {
-        exit_code: 1,
-        stderr: "weakbolts: line 4: \"13\" isn't a bolt from 1 to 12, or a range of them\n",
-      }
-
-    expect run_command("x")
-      == CommandResult { exit_code: 2, stderr: "weakbolts: \"x\": no such file or folder\n" }
-    expect run_command("").exit_code == 2
-  })
+  expect weakbolts("x")
+    == CommandResult { exit_code: 2, stderr: "weakbolts: \"x\": no such file or folder\n" }
+  expect weakbolts("").exit_code == 2
 }
 
-test "a range typed backward is refused, and isn't given an all-clear" with scenarios {
+test "a range typed backward is refused, and isn't given an all-clear" {
   blade = "bolts 24\nforbid 3 in 7\nchance 2%\n"
-  with_tool(() => {
-    expect run_command("-", input: blade + "sound 12-15\n").stdout.contains("cluster: 0.165475%")
-    expect run_command("-", input: blade + "sound 15-12\n") == CommandResult {
-      exit_code: 1,
-      stderr: `weakbolts: line 4: "15-12" ends below its start and covers more than half of the `
-        + "ring, so write \"12-15\", or \"15-24 1-12\" to go on past the last bolt\n",
-    }
-  })
+  expect weakbolts("-", blade + "sound 12-15\n").stdout.contains("cluster: 0.165475%")
+  expect weakbolts("-", blade + "sound 15-12\n") == CommandResult {
+    exit_code: 1,
+    stderr: `weakbolts: line 4: "15-12" ends below its start and covers more than half of the `
+      + "ring, so write \"12-15\", or \"15-24 1-12\" to go on past the last bolt\n",
+  }
 }
 
-test "a # before a bolt's number is refused, and doesn't hide the findings after it"
-    with scenarios {
+test "a # before a bolt's number is refused, and doesn't hide the findings after it" {
   (input, line) = each(
     ("bolts 24\nforbid 3 in 7\nchance 2%\naccept 2%\nweak 3, #4, #5\n", 5),
     ("bolts 12\nforbid 2 in 3\nchance 10% at 1-2#7-8\nchance 2%\n", 3),
   )
 
-  with_tool(() => {
-    expect run_command("-", input: input) == CommandResult {
-      exit_code: 1,
-      stderr: "weakbolts: line {line}: "
-        + `a "#" just before a digit may hide a bolt, so drop the "#" to list the bolt, `
-        + "or put a space after it to start a comment\n",
-    }
-  })
+  expect weakbolts("-", input) == CommandResult {
+    exit_code: 1,
+    stderr: "weakbolts: line {line}: "
+      + `a "#" just before a digit may hide a bolt, so drop the "#" to list the bolt, `
+      + "or put a space after it to start a comment\n",
+  }
 }
 
-test "any other # starts a comment" with scenarios {
+test "any other # starts a comment" {
   input = """
     #1 blade
     bolts 8 #2 root
@@ -1158,9 +1044,7 @@ test "any other # starts a comment" with scenarios {
 
     """
 
-  with_tool(() => {
-    expect run_command("- --top 2", input: input) == CommandResult { stdout }
-  })
+  expect weakbolts("- --top 2", input) == CommandResult { stdout }
 }
 
 fn refused_as_too_large(reason: Str) -> CommandResult {
@@ -1170,27 +1054,21 @@ fn refused_as_too_large(reason: Str) -> CommandResult {
   }
 }
 
-test "a ring of more than 10,000 bolts is refused, whatever follows its size" with scenarios {
+test "a ring of more than 10,000 bolts is refused, whatever follows its size" {
   size = each(10_001, 99_999_999_999, 1 << 48)
   rest = each("", "forbid 2 in 2\nsound 1-{size}\n", "waek 1\n", "# a\rb\n")
-  with_tool(() => {
-    expect run_command("-", input: "bolts {size}\n{rest}")
-      == refused_as_too_large("a ring of {size} bolts is too large, as the limit is 10000")
-  })
+  expect weakbolts("-", "bolts {size}\n{rest}")
+    == refused_as_too_large("a ring of {size} bolts is too large, as the limit is 10000")
 }
 
-test "--no-limit reads on past such a size" with scenarios {
-  with_tool(() => {
-    expect run_command("- --no-limit", input: "bolts 10001\nforbid 3 in 2") == CommandResult {
-      exit_code: 1,
-      stderr: "weakbolts: line 2: 3 weak bolts can't be among 2\n",
-    }
-  })
+test "--no-limit reads on past such a size" {
+  expect weakbolts("- --no-limit", "bolts 10001\nforbid 3 in 2")
+    == CommandResult { exit_code: 1, stderr: "weakbolts: line 2: 3 weak bolts can't be among 2\n" }
 }
 
 const costly_ring = "bolts 25\nforbid 2 in 3\nforbid 6 in 17\nchance 10%\n"
 
-test "the first rule that's over the limit is named, whatever the chances" with scenarios {
+test "the first rule that's over the limit is named, whatever the chances" {
   (input, rule) = each(
     (costly_ring, "6 in 17"),
     ("bolts 48\nforbid 8 in 20\nchance 2%\n", "8 in 20"),
@@ -1199,13 +1077,10 @@ test "the first rule that's over the limit is named, whatever the chances" with 
     ("bolts 48\nforbid 7 in 19\nforbid 8 in 20\nforbid 6 in 17\nchance 1\n", "7 in 19"),
   )
 
-  with_tool(() => {
-    expect run_command("-", input: input)
-      == refused_as_too_large("the ring is too large for the rule {rule}")
-  })
+  expect weakbolts("-", input) == refused_as_too_large("the ring is too large for the rule {rule}")
 }
 
-test "--no-limit answers a ring whose rule is over the limit" with scenarios {
+test "--no-limit answers a ring whose rule is over the limit" {
   stdout = """
     A ring of 25 bolts, with 0 found weak and 0 found sound
     Forbidden: 2 or more weak among any 3 in a row
@@ -1234,12 +1109,10 @@ test "--no-limit answers a ring whose rule is over the limit" with scenarios {
 
     """
 
-  with_tool(() => {
-    expect run_command("- --top 3 --no-limit", input: costly_ring) == CommandResult { stdout }
-  })
+  expect weakbolts("- --top 3 --no-limit", costly_ring) == CommandResult { stdout }
 }
 
-test "any rule is answered once only 24 bolts are uninspected" with scenarios {
+test "any rule is answered once only 24 bolts are uninspected" {
   stdout = """
     A ring of 25 bolts, with 0 found weak and 1 found sound
     Forbidden: 2 or more weak among any 3 in a row
@@ -1268,12 +1141,10 @@ test "any rule is answered once only 24 bolts are uninspected" with scenarios {
 
     """
 
-  with_tool(() => {
-    expect run_command("- --top 3", input: costly_ring + "sound 7\n") == CommandResult { stdout }
-  })
+  expect weakbolts("- --top 3", costly_ring + "sound 7\n") == CommandResult { stdout }
 }
 
-test "findings bring a rule within the limit, and one on the whole ring has none" with scenarios {
+test "findings bring a rule within the limit, and one on the whole ring has none" {
   input = "bolts 27\nforbid 2 in 3\nforbid 6 in 17\nforbid 8 in 27\nchance 10%\nsound 1\nweak 14\n"
   stdout = """
     A ring of 27 bolts, with 1 found weak and 1 found sound
@@ -1303,37 +1174,28 @@ test "findings bring a rule within the limit, and one on the whole ring has none
 
     """
 
-  with_tool(() => {
-    expect run_command("- --top 3", input: input) == CommandResult { stdout }
-  })
+  expect weakbolts("- --top 3", input) == CommandResult { stdout }
 }
 
 // Each window of 18 has one weak bolt, and 2,380 ways to hold five. Once it's replaced, that's
 // 6,188.
 const costly_once_replaced = "bolts 36\nforbid 2 in 3\nforbid 6 in 18\nchance 10%\nweak 1 19\n"
 
-test "with accept, a rule is refused if replacing the weak bolts would put it over the limit"
-    with scenarios {
+test "with accept, a rule is refused if replacing the weak bolts would put it over the limit" {
   more = each("accept 1%", "accept 1", "accept 1%\nunreachable 1", "accept 1%\nforbid 8 in 20")
-  with_tool(() => {
-    expect run_command("-", input: costly_once_replaced + more)
-      == refused_as_too_large("the ring is too large for the rule 6 in 18")
-  })
+  expect weakbolts("-", costly_once_replaced + more)
+    == refused_as_too_large("the ring is too large for the rule 6 in 18")
 }
 
-test "it's answered with no accept, with those bolts out of reach, or with --no-limit"
-    with scenarios {
+test "it's answered with no accept, with those bolts out of reach, or with --no-limit" {
   set_time_limit(120s)
   (command, more, exit_code) =
     each(("-", "", 0), ("-", "accept 1\nunreachable 1 19", 0), ("- --no-limit", "accept 40%", 5))
 
-  with_tool(() => {
-    expect run_command(command, input: costly_once_replaced + more).exit_code == exit_code
-  })
+  expect weakbolts(command, costly_once_replaced + more).exit_code == exit_code
 }
 
-test "a mistake is reported ahead of a costly rule, and is the same with --no-limit"
-    with scenarios {
+test "a mistake is reported ahead of a costly rule, and is the same with --no-limit" {
   (input, advice) = each(
     ("bolts 9\nforbid 2 in 3\nchance 10%\nchance 1% at 4, 7-2\n", `"2-7", or "7-9 1-2"`),
     ("bolts 48\nforbid 8 in 20\nchance 2%\nweak 49\n", "line 4"),
@@ -1343,34 +1205,30 @@ test "a mistake is reported ahead of a costly rule, and is the same with --no-li
     ("bolts 10001\rchance 2%\n", "another kind of line break"),
   )
 
-  with_tool(() => {
-    run = run_command("-", input: input)
-    expect run.exit_code == 1 and run.stdout == "" and run.stderr.contains(advice)
-    expect run_command("- --no-limit", input: input) == run
-  })
+  run = weakbolts("-", input)
+  expect run.exit_code == 1 and run.stdout == "" and run.stderr.contains(advice)
+  expect weakbolts("- --no-limit", input) == run
 }
 
-test "the help shows the file's format, and --no-limit" with scenarios {
-  with_tool(() => {
-    expect run_command("--help").stdout.contains("forbid 3 in 7")
-    expect run_command("--help").stdout.contains("unreachable 24-1")
-    expect run_command("--help").stdout.contains("due 8 20")
-    expect run_command("--help").stdout.contains("accept 0.1%")
-    expect run_command("--help").stdout.contains("--no-limit")
-  })
+test "the help shows the file's format, and --no-limit" {
+  expect weakbolts("--help").stdout.contains("forbid 3 in 7")
+  expect weakbolts("--help").stdout.contains("unreachable 24-1")
+  expect weakbolts("--help").stdout.contains("due 8 20")
+  expect weakbolts("--help").stdout.contains("accept 0.1%")
+  expect weakbolts("--help").stdout.contains("--no-limit")
 }
 
-test "a reader that goes away ends the tool with 141" with scenarios {
-  with_tool(() => {
+test "a reader that goes away ends the tool with 141" {
+  with_ring_file(five_bolts, () => {
     process = start_command("ring")
     process.close_output()
     expect process.wait_for_exit(1m) == 141
   })
 }
 
-test "so it does when the verdict has a code of its own" with scenarios {
+test "so it does when the verdict has a code of its own" {
   input = "{five_bolts}\naccept 0\n{each("", "unreachable 1-5")}"
-  scenarios.run(main, autostart: false, files: [("ring", input)], () => {
+  with_ring_file(input, () => {
     process = start_command("ring")
     process.close_output()
     expect process.wait_for_exit(1m) == 141
