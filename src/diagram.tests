@@ -19,13 +19,13 @@ fn expect_a_path_for_each_safe_pattern(size: Int, rules: [Rule]) {
   }
 }
 
-test "every rule on every small ring" {
+test "the paths are the safe patterns, for every rule on every small ring" {
   for size in 1..=model.max_bolts {
     for rule in model.all_rules(size) { expect_a_path_for_each_safe_pattern(size, [rule]) }
   }
 }
 
-test "every pair of rules on seven bolts" {
+test "the paths are the safe patterns, for every pair of rules on seven bolts" {
   rules = model.all_rules(7)
   for index, first in rules {
     for second in rules[..=index] { expect_a_path_for_each_safe_pattern(7, [first, second]) }
@@ -53,7 +53,7 @@ test "no node is spent on a window that the findings ahead keep from being fille
   expect safe_paths(Ring { ..ring, bolts }).layers.all(layer => layer.size == 1)
 }
 
-test "nor on one that they're sure to fill" {
+test "no node is spent on a window that the findings ahead are sure to fill" {
   ring = model.even_ring(24, [Rule { weak: 3, width: 8 }])
   bolts = ring.bolts[..21] + List.filled(3, :found_weak)
   expect safe_paths(Ring { ..ring, bolts }).layers[1..].all(layer => layer.is_empty())

@@ -10,7 +10,7 @@ import ./ring { Ring }
 
 with scenarios
 
-test "the whole report, from a file or from standard input" {
+test "the report is the same from a file and from standard input" {
   expect weakbolts("ring") == CommandResult { stdout: five_bolts_report }
   expect weakbolts("-", five_bolts) == CommandResult { stdout: five_bolts_report }
 }
@@ -25,20 +25,20 @@ test "the whole report is the model's" (
   expect_models_report(sketch.ring(), start, has_all_rows, top, plan)
 }
 
-test "so is a long ring's, under any rule, once few bolts are left to inspect" (
+test "a long ring's report is the model's, under any rule, once few bolts are left to inspect" (
   sketch: LongSketch,
 ) {
   expect_models_report(sketch.ring(), 0, false, 10, 1)
 }
 
-test "so is the report on a ring with unreachable bolts" (
+test "the report on a ring with unreachable bolts is the model's" (
   sketch: Sketch,
   unreachable: FewPositions,
 ) {
   expect_models_report(model.with_unreachable(sketch.ring(), unreachable), 0, false, 10, 10)
 }
 
-test "so are the verdict and the work order, whatever --top and --plan say" (
+test "the verdict and the work order are the model's, whatever --top and --plan say" (
   sketch: Sketch,
   unreachable: FewPositions,
   limit: LimitSketch,
@@ -49,7 +49,7 @@ test "so are the verdict and the work order, whatever --top and --plan say" (
   expect_models_report(model_verdict.with_limit(ring, limit), 0, false, top, plan)
 }
 
-test "so is the report on a ring with due bolts" (
+test "the report on a ring with due bolts is the model's" (
   sketch: Sketch,
   unreachable: FewPositions,
   due: FewPositions,
@@ -87,7 +87,7 @@ test "a wide rule is no trouble once few bolts are left to inspect" {
   expect weakbolts("-", input).stdout.contains("Exactly: 11/16\n")
 }
 
-test "nor is it if the last bolts already break it" {
+test "a wide rule is no trouble if the last bolts already break it" {
   input = """
     bolts 48
     forbid 6 in 16
@@ -114,7 +114,7 @@ test "nor is it if the last bolts already break it" {
   expect weakbolts("-", input) == CommandResult { stdout }
 }
 
-test "nor if the bolts that are left come first" {
+test "a wide rule is no trouble if the bolts that are left to inspect come first" {
   input = """
     bolts 66
     forbid 10 in 33
@@ -158,7 +158,7 @@ test "ten bolts are ranked unless --top says otherwise" {
   expect output.contains("(the best 10 of 12)")
 }
 
-test "the breakdown in full" {
+test "--exact and --all-rows give the breakdown in full" {
   breakdown = """
     Weak  Patterns  Forbidden  Chance  With a cluster  Risk if so
        1         1          0    9/25               0           0
@@ -341,7 +341,7 @@ test "a risk that's too high gets a work order" {
   expect weakbolts("- --top 3", input) == CommandResult { exit_code: 5, stdout }
 }
 
-test "so does a ring whose weak bolts already break a rule" {
+test "a ring whose weak bolts already break a rule gets a work order" {
   input = """
     bolts 10
     forbid 2 in 2
@@ -378,7 +378,7 @@ test "so does a ring whose weak bolts already break a rule" {
   expect weakbolts("- --top 3", input) == CommandResult { exit_code: 5, stdout }
 }
 
-test "so does a ring that no single check would help" {
+test "a ring that no single check would help gets a work order" {
   input = """
     bolts 6
     forbid 2 in 2
@@ -695,7 +695,7 @@ test "due bolts are planned even if the weak bolts already break a rule" {
   expect weakbolts("- --plan 3", input) == CommandResult { stdout }
 }
 
-test "so they are where no single check would lower the risk" {
+test "due bolts are planned even where no single check would lower the risk" {
   input = """
     bolts 6
     forbid 2 in 2
@@ -814,7 +814,7 @@ test "the due bolts that aren't steps are named under the plan" {
   expect weakbolts("- --top 2 --plan 2", input) == CommandResult { exit_code: 5, stdout }
 }
 
-test "they're named in its place if it has no steps" {
+test "the due bolts are named in place of a plan that has no steps" {
   input = """
     bolts 6
     forbid 2 in 2
@@ -1014,7 +1014,7 @@ test "a # before a bolt's number is refused, and doesn't hide the findings after
   }
 }
 
-test "any other # starts a comment" {
+test "a # starts a comment unless it's just before a digit in a list of bolts" {
   input = """
     #1 blade
     bolts 8 #2 root
@@ -1061,7 +1061,7 @@ test "a ring of more than 10,000 bolts is refused, whatever follows its size" {
     == refused_as_too_large("a ring of {size} bolts is too large, as the limit is 10000")
 }
 
-test "--no-limit reads on past such a size" {
+test "--no-limit reads on past a size of more than 10,000" {
   expect weakbolts("- --no-limit", "bolts 10001\nforbid 3 in 2")
     == CommandResult { exit_code: 1, stderr: "weakbolts: line 2: 3 weak bolts can't be among 2\n" }
 }
@@ -1187,7 +1187,7 @@ test "with accept, a rule is refused if replacing the weak bolts would put it ov
     == refused_as_too_large("the ring is too large for the rule 6 in 18")
 }
 
-test "it's answered with no accept, with those bolts out of reach, or with --no-limit" {
+test "replacements don't get a rule refused without accept, if out of reach, or with --no-limit" {
   set_time_limit(120s)
   (command, more, exit_code) =
     each(("-", "", 0), ("-", "accept 1\nunreachable 1 19", 0), ("- --no-limit", "accept 40%", 5))
@@ -1226,7 +1226,7 @@ test "a reader that goes away ends the tool with 141" {
   })
 }
 
-test "so it does when the verdict has a code of its own" {
+test "a reader that goes away ends the tool with 141 even if the verdict has a code" {
   input = "{five_bolts}\naccept 0\n{each("", "unreachable 1-5")}"
   with_ring_file(input, () => {
     process = start_command("ring")

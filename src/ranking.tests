@@ -47,7 +47,11 @@ test "the plan is the model's" (sketch: Sketch) {
   expect_models_plan(ring, max_checks)
 }
 
-test "so is a plan with due bolts" (sketch: Sketch, unreachable: FewPositions, due: FewPositions) {
+test "a plan with due bolts is the model's" (
+  sketch: Sketch,
+  unreachable: FewPositions,
+  due: FewPositions,
+) {
   ring = model.with_due(model.with_unreachable(sketch.ring(), unreachable), due)
   expect_models_plan(ring, each(1, 3, model.max_bolts + 1))
 }

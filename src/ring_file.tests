@@ -109,7 +109,7 @@ test "no bolt is lost to a # before its number, in any list" (sketch: Sketch, pi
   }
 }
 
-test "every other comment is ignored, whatever is in it" (remark: Text) {
+test "a comment that can't hide a bolt is ignored, whatever is in it" (remark: Text) {
   text = on_one_line(remark)
   listing = each("weak 1", "sound 1-2", "unreachable 3", "due 4,", "chance 5% at 5")
   other = each("", "forbid 2 in 2", "chance 2%", "accept 1%")
@@ -220,7 +220,7 @@ test "an unreachable bolt still needs a chance or a finding" {
     == Mistake { line: none, message: "bolt 3 has neither a chance nor a finding" }
 }
 
-test "a range of unreachable bolts that's typed backward is refused too" {
+test "a range of unreachable bolts that's typed backward is refused" {
   expect mistake_in(valid + "unreachable 3-2")?.line == 4
 }
 

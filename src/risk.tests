@@ -9,7 +9,7 @@ test "the risk is the model's" (sketch: Sketch) {
 }
 
 // The tenth Lucas number, 123, counts the rings of ten with no two weak bolts side by side.
-test "a known answer" {
+test "the risk of two side by side on a ring of ten follows the Lucas numbers" {
   expect risk_of("bolts 10\nchance 1/2\nforbid 2 in 2") == chance.parse("{1024 - 123}/1024")
 }
 
@@ -61,7 +61,7 @@ test "each row of the breakdown is the model's" (sketch: Sketch) {
 }
 
 // Kaplansky's formula: n / (n - k) * C(n - k, k) patterns of k weak bolts have none side by side.
-test "known counts on a ring of 100" {
+test "the counts on a ring of 100 follow Kaplansky's formula" {
   rows = breakdown(ring_file.parse("bolts 100\nchance 1%\nforbid 2 in 2"))
   safe = rows.map(row => without(row.patterns, row.forbidden).decimal())
   expect safe[3] == "152000" and safe[30] == "79068200083062153040"

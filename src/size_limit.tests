@@ -71,7 +71,7 @@ test "as findings are added, the rule that's refused is the model's" (
   }
 }
 
-test "so it is with an acceptable risk, and some bolts out of reach" (
+test "with an acceptable risk and bolts out of reach, the rule that's refused is the model's" (
   sketch: NearLimit,
   findings: [Finding; 16],
   unreachable: FewPositions,

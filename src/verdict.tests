@@ -11,7 +11,7 @@ test "a risk that equals the limit is acceptable, and one a hair above it isn't"
   expect verdict_on(ring + "accept 0.5624{"9".repeat(40)}") is :too_high(_)
 }
 
-test "so it is with the least risk that work can leave" {
+test "a ring is beyond help only once the least risk that work can leave is above the limit" {
   ring = "bolts 4\nforbid 2 in 2\nchance 1/2\nunreachable 4-1\n"
   expect verdict_on(ring + "accept 0.25") is :too_high(_)
   expect verdict_on(ring + "accept 0.24{"9".repeat(40)}") is :beyond_help(least)
