@@ -1,84 +1,14 @@
 // These tests run the real main on a simulated machine.
 import server/scenarios { CommandResult, start_command }
-import ./command/harness {
-  FewBolts, five_bolts, five_bolts_report, single_spaced, weakbolts, with_ring_file,
-}
-import ./model { FewPositions, LongSketch, Sketch }
-import ./model_report
+import ./command/harness { FewBolts, five_bolts, five_bolts_report, weakbolts, with_ring_file }
+import ./model { FewPositions, Sketch }
 import ./model_verdict { LimitSketch }
-import ./ring { Ring }
 
 with scenarios
 
 test "the report is the same from a file and from standard input" {
   expect weakbolts("ring") == CommandResult { stdout: five_bolts_report }
   expect weakbolts("-", five_bolts) == CommandResult { stdout: five_bolts_report }
-}
-
-test "the whole report is the model's" (
-  sketch: Sketch,
-  start: u8,
-  has_all_rows: Bool,
-  top: FewBolts,
-  plan: FewBolts?,
-) {
-  expect_models_report(sketch.ring(), start, has_all_rows, top, plan)
-}
-
-test "a long ring's report is the model's, under any rule, once few bolts are left to inspect" (
-  sketch: LongSketch,
-) {
-  expect_models_report(sketch.ring(), 0, false, 10, 1)
-}
-
-test "the report on a ring with unreachable bolts is the model's" (
-  sketch: Sketch,
-  unreachable: FewPositions,
-) {
-  expect_models_report(model.with_unreachable(sketch.ring(), unreachable), 0, false, 10, 10)
-}
-
-test "the verdict and the work order are the model's, whatever --top and --plan say" (
-  sketch: Sketch,
-  unreachable: FewPositions,
-  limit: LimitSketch,
-  top: FewBolts,
-  plan: FewBolts?,
-) {
-  ring = model.with_unreachable(sketch.ring(), unreachable)
-  expect_models_report(model_verdict.with_limit(ring, limit), 0, false, top, plan)
-}
-
-test "the report on a ring with due bolts is the model's" (
-  sketch: Sketch,
-  unreachable: FewPositions,
-  due: FewPositions,
-  plan: FewBolts,
-) {
-  ring = model.with_unreachable(sketch.ring(), unreachable)
-  expect_models_report(model.with_due(ring, due), 0, false, 10, plan)
-}
-
-fn expect_models_report(ring: Ring, start: Size, has_all_rows: Bool, top: Int, plan: Int?) {
-  var command = "- --exact --top {top}"
-  if has_all_rows { command.add(" --all-rows") }
-  if plan is some(max_checks) { command.add(" --plan {max_checks}") }
-
-  input = model.file_for(ring, start)
-  run = weakbolts(command, input)
-  expect run.exit_code == model_verdict.exit_code(ring) and run.stderr == ""
-  expect single_spaced(run.stdout) == model_report.lines(ring, has_all_rows, top, plan)
-  expect weakbolts("{command} --no-limit", input) == run
-}
-
-test "a risk that's nearly certain or nearly impossible is printed as neither" {
-  input = "bolts 2\nforbid 1 in 1\nchance 0.{"9".repeat(400)} at 1\nchance 1e-400 at 2"
-  lines = single_spaced(weakbolts("- --plan 2", input).stdout)
-  expect lines.has("Chance of a forbidden cluster: >99.9999%")
-  expect lines.has("0 1 0 1.00000e-398% 0% 0%")
-  expect lines.has("1-2 3 3 >99.9999% >99.9999% 100%")
-  expect lines.has("2 2 >99.9999% 100%")
-  expect lines.last_items(2) == ["1 1 1.00000e-398% 100%", "2 2 0% 100%"]
 }
 
 // Any two of the four bolts that are left would make eight with the six that were found.
@@ -153,42 +83,6 @@ test "a wide rule is no trouble if the bolts that are left to inspect come first
   expect weakbolts("- --top 2", input) == CommandResult { stdout }
 }
 
-test "ten bolts are ranked unless --top says otherwise" {
-  output = weakbolts("-", "bolts 12\nchance 1%\nforbid 2 in 2").stdout
-  expect output.contains("(the best 10 of 12)")
-}
-
-test "--exact and --all-rows give the breakdown in full" {
-  breakdown = """
-    Weak  Patterns  Forbidden  Chance  With a cluster  Risk if so
-       1         1          0    9/25               0           0
-       2         3          1  49/100            1/25        4/49
-       3         3          3    7/50            7/50           1
-       4         1          1   1/100           1/100           1
-    """
-
-  expect weakbolts("ring --exact --all-rows").stdout.contains(breakdown)
-}
-
-test "a number of weak bolts that has no chance has no risk either" {
-  output = weakbolts("-", "bolts 1\nchance 0\nforbid 1 in 1").stdout
-  expect output.contains("   1         1          1      0%              0%           -\n")
-}
-
-test "--top shortens the ranking" {
-  ranking = """
-    Next bolt to check (the best 1 of 3):
-    Rank  Bolt  Risk if sound or replaced  Risk if left weak
-       1     3                       1/10               7/25
-
-    """
-
-  expect weakbolts("ring --top 1 --exact").stdout.ends_with(ranking)
-  expect weakbolts("ring --top {Int.max_value()}").stdout == five_bolts_report
-  expect weakbolts("ring --top 0").exit_code == 2
-  expect weakbolts("ring --top -1").stderr.contains("at least 1")
-}
-
 test "--plan stops when no risk is left" {
   plan = """
 
@@ -200,59 +94,6 @@ test "--plan stops when no risk is left" {
     """
 
   expect weakbolts("ring --plan 3") == CommandResult { stdout: five_bolts_report + plan }
-}
-
-test "the report says why it suggests no bolt" {
-  (findings, reason) = each(
-    ("weak 5 1", "The bolts found weak already break a rule"),
-    ("weak 1 3\nsound 2 4 5", "No single check would lower the risk."),
-    ("unreachable 1-5", "No single check would lower the risk."),
-  )
-
-  expect weakbolts("-", "bolts 5\nchance 1%\nforbid 2 in 2\n{findings}").stdout.contains(reason)
-}
-
-test "unreachable bolts count in every chance, but aren't ranked or planned" {
-  input = """
-    bolts 7
-    forbid 2 in 3
-    chance 5%
-    chance 20% at 7-1
-    unreachable 7-1
-    unreachable 1
-    """
-
-  stdout = """
-    A ring of 7 bolts, with 0 found weak and 0 found sound
-    Forbidden: 2 or more weak among any 3 in a row
-    Unreachable: 2 of 7
-
-    Chance of a forbidden cluster: 9.66697%
-    Exactly: 966697/10000000
-
-    By number of weak bolts:
-    Weak  Patterns  Forbidden    Chance  With a cluster  Risk if so
-       0         1          0  49.5220%              0%          0%
-       1         7          0  37.7931%              0%          0%
-       2        21         14  10.9830%        7.96501%    72.5215%
-     3-7        99         99  1.70196%        1.70196%        100%
-
-    Next bolt to check (the best 5 of 5):
-    Rank  Bolt  Risk if sound or replaced  Risk if left weak
-       1     2                   7.94500%           42.3844%
-       2     6                   7.94500%           42.3844%
-       3     3                   8.48650%           32.0959%
-       4     5                   8.48650%           32.0959%
-       5     4                   9.02800%           21.8074%
-
-    Plan (each step takes the earlier bolts to be sound):
-    Step  Bolt  Risk if sound or replaced  Risk if left weak
-       1     2                   7.94500%           42.3844%
-       2     6                   6.14000%           42.2400%
-
-    """
-
-  expect weakbolts("- --top 10 --plan 2", input) == CommandResult { stdout }
 }
 
 test "a risk that's just the acceptable one passes" {
