@@ -103,3 +103,48 @@ test "a mistake is reported ahead of a costly rule, and is the same with --no-li
   expect run.exit_code == 1 and run.stdout == "" and run.stderr.contains(advice)
   expect weakbolts("- --no-limit", input) == run
 }
+
+test "a file from Windows that repeats some lines has no mistake" {
+  input = "\u{feff}bolts 6\r\nforbid 2 in 3\r\nchance 2e-2\r\nchance 1/50\r\n"
+    + "weak 1\r\nforbid 2 in 3\r\nweak 1\r\n"
+
+  stdout = """
+    A ring of 6 bolts, with 1 found weak and 0 found sound
+    Forbidden: 2 or more weak among any 3 in a row
+
+    Chance of a forbidden cluster: 7.76318%
+    Exactly: 485199/6250000
+
+    By number of weak bolts:
+    Weak  Patterns  Forbidden     Chance  With a cluster  Risk if so
+       1         1          0   90.3921%              0%          0%
+       2         5          4   9.22368%        7.37895%    80.0000%
+     3-6        26         26  0.384239%       0.384239%        100%
+
+    Next bolt to check (the best 4 of 4):
+    Rank  Bolt  Risk if sound or replaced  Risk if left weak
+       1     2                   5.88080%               100%
+       2     3                   5.88080%               100%
+       3     5                   5.88080%               100%
+       4     6                   5.88080%               100%
+
+    """
+
+  expect weakbolts("-", input) == CommandResult { stdout }
+}
+
+test "a lone CR in a comment is refused, and doesn't hide the finding after it" {
+  expect weakbolts("-", "bolts 6\nforbid 2 in 3\nchance 2%\nsound 1 # Monday\rweak 3 4\n")
+    == CommandResult {
+      exit_code: 1,
+      stderr: "weakbolts: line 4: "
+        + "lines have to end with LF or CR LF, but this has another kind of line break\n",
+    }
+}
+
+test "a file that's missing is named" {
+  expect weakbolts("missing.txt") == CommandResult {
+    exit_code: 2,
+    stderr: "weakbolts: \"missing.txt\": no such file or folder\n",
+  }
+}

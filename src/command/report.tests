@@ -102,3 +102,73 @@ test "unreachable bolts count in every chance, but aren't ranked or planned" {
 
   expect weakbolts("- --top 10 --plan 2", input) == CommandResult { stdout }
 }
+
+test "a bolt with a chance of 0 counts in the patterns, but isn't ranked" {
+  input = """
+    bolts 5
+    forbid 2 in 2
+    chance 1/3
+    chance 0 at 2
+    sound 4
+    """
+
+  stdout = """
+    A ring of 5 bolts, with 0 found weak and 1 found sound
+    Forbidden: 2 or more weak among any 2 in a row
+
+    Chance of a forbidden cluster: 11.1111%
+    Exactly: 1/9
+
+    By number of weak bolts:
+    Weak  Patterns  Forbidden  Chance  With a cluster  Risk if so
+       0         1          0    8/27               0           0
+       1         4          0     4/9               0           0
+       2         6          3     2/9            2/27         1/3
+       3         4          4    1/27            1/27           1
+       4         1          1       0               0           -
+
+    Next bolt to check (the best 2 of 2):
+    Rank  Bolt  Risk if sound or replaced  Risk if left weak
+       1     1                          0                1/3
+       2     5                          0                1/3
+
+    """
+
+  expect weakbolts("- --all-rows --exact", input) == CommandResult { stdout }
+}
+
+test "a risk within a hair of 0% or 100% is shown as such in every table" {
+  input = """
+    bolts 3
+    forbid 1 in 1
+    chance 0.9999999 at 1
+    chance 1e-9 at 2
+    sound 3
+    """
+
+  stdout = """
+    A ring of 3 bolts, with 0 found weak and 1 found sound
+    Forbidden: 1 or more weak among any 1 in a row
+
+    Chance of a forbidden cluster: >99.9999%
+    Exactly: 9999999000000001/10000000000000000
+
+    By number of weak bolts:
+    Weak  Patterns  Forbidden       Chance  With a cluster  Risk if so
+       0         1          0  1.00000e-5%              0%          0%
+     1-2         3          3    >99.9999%       >99.9999%        100%
+
+    Next bolt to check (the best 2 of 2):
+    Rank  Bolt  Risk if sound or replaced  Risk if left weak
+       1     1                1.00000e-7%               100%
+       2     2                  >99.9999%               100%
+
+    Plan (each step takes the earlier bolts to be sound):
+    Step  Bolt  Risk if sound or replaced  Risk if left weak
+       1     1                1.00000e-7%               100%
+       2     2                         0%               100%
+
+    """
+
+  expect weakbolts("- --plan 2", input) == CommandResult { stdout }
+}

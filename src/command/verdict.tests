@@ -259,3 +259,98 @@ test "a ring that no work would save gets its least risk" {
 
   expect weakbolts("- --top 3 --plan 8", input) == CommandResult { exit_code: 6, stdout }
 }
+
+test "a limit on the total counts in the plan and in the work order" {
+  input = """
+    bolts 14
+    forbid 3 in 5
+    forbid 4 in 14
+    chance 5%
+    chance 20% at 13-1
+    weak 7
+    sound 8-10
+    due 3
+    accept 0.5%
+    """
+
+  stdout = """
+    A ring of 14 bolts, with 1 found weak and 3 found sound
+    Forbidden: 3 or more weak among any 5 in a row
+    Forbidden: 4 or more weak among any 14 in a row
+
+    Chance of a forbidden cluster: 6.18680%
+    Exactly: 494943931/8000000000
+
+    By number of weak bolts:
+    Weak  Patterns  Forbidden    Chance  With a cluster  Risk if so
+       1         1          0  35.7549%              0%          0%
+       2        10          0  39.9890%              0%          0%
+       3        45          6  18.6636%       0.594264%    3.18408%
+    4-11       968        968  5.59254%        5.59254%        100%
+
+    Next bolt to check (the best 3 of 10):
+    Rank  Bolt  Risk if sound or replaced  Risk if left weak
+       1     1                   3.61011%           16.4936%
+       2    13                   3.61011%           16.4936%
+       3    14                   3.61011%           16.4936%
+
+    Plan (each step takes the earlier bolts to be sound):
+    Step  Bolt  Risk if sound or replaced  Risk if left weak   Why
+       1     3                   5.02857%           28.1931%   due
+       2     1                   2.64207%           14.5746%  best
+       3    13                   1.32257%           7.92007%  best
+
+    Acceptable risk: 0.500000%
+    Verdict: too high
+
+    Work order:
+    Bolt      Job  Risk if skipped
+       1  inspect         1.30383%
+       7  replace         2.11671%
+      14  inspect         1.21098%
+    Risk after the work: 0.288145%
+
+    """
+
+  expect weakbolts("- --top 3 --plan 3", input) == CommandResult { exit_code: 5, stdout }
+}
+
+test "weak bolts that are already over the limit on the total are replaced" {
+  input = """
+    bolts 12
+    forbid 2 in 2
+    forbid 3 in 12
+    chance 1%
+    weak 1 5 9
+    accept 2%
+    """
+
+  stdout = """
+    A ring of 12 bolts, with 3 found weak and 0 found sound
+    Forbidden: 2 or more weak among any 2 in a row
+    Forbidden: 3 or more weak among any 12 in a row
+
+    Chance of a forbidden cluster: 100%
+    Exactly: 1
+
+    By number of weak bolts:
+    Weak  Patterns  Forbidden  Chance  With a cluster  Risk if so
+    3-12       512        512    100%            100%        100%
+
+    The bolts found weak already break a rule, so no check would lower the risk.
+    Once a weak bolt has been replaced, list it as sound.
+
+    Acceptable risk: 2.00000%
+    Verdict: too high
+
+    Work order:
+    Bolt      Job  Risk if skipped
+       1  replace         2.18906%
+       5  replace         2.18906%
+       9  replace         2.18906%
+    Risk after the work: 0.0639534%
+
+    """
+
+  expect weakbolts("- --plan 2", input) == CommandResult { exit_code: 5, stdout }
+}
