@@ -1,6 +1,7 @@
 #!/bin/sh
 # Runs the built program, $PROGRAM, on rings that are far too large to list their patterns.
 set -eu
+. "$(dirname "$0")/helpers.sh"
 
 # Prints the exact risk of a ring with size $1 and rule $2, whose input is rotated by $3 bolts.
 rotated_risk() {
@@ -35,11 +36,10 @@ grep -qx 'Chance of a forbidden cluster: 1.00000e-198%' out
 printf 'bolts 96\nforbid 3 in 7\nchance 2%%\n' > ring
 for limit in 0.5% 0.01% 0; do
   started=$(date +%s)
-  code=0
-  echo "accept $limit" | cat ring - | "$PROGRAM" - --exact > order || code=$?
-  [ "$code" = 5 ]
+  echo "accept $limit" | cat ring - | expect_exit 5 "$PROGRAM" - --exact
   [ $(($(date +%s) - started)) -le 5 ]
 
+  mv out order
   awk '$2 == "inspect" { print "sound", $1 }' order | cat ring - > worked
   echo "accept $limit" | cat worked - | "$PROGRAM" - > out
   grep -qxF "Exactly: $(sed -n 's/^Risk after the work: //p' order)" out
@@ -57,10 +57,8 @@ printf 'sound 201-49\nweak 50\n' | cat ring - | "$PROGRAM" - | grep -xF "Exactly
 
 # At 100%, every inspection ties. The order has to go straight to the bolts that are certain.
 printf 'bolts 300\nforbid 3 in 7\nchance 2%%\nchance 1 at 290-293\naccept 3%%\n' > ring
-code=0
-timeout 30 "$PROGRAM" ring > order || code=$?
-[ "$code" = 5 ]
-[ "$(awk '$2 == "inspect" { printf "%s ", $1 }' order)" = '283 290 291 292 293 300 ' ]
+expect_exit 5 timeout 30 "$PROGRAM" ring
+[ "$(awk '$2 == "inspect" { printf "%s ", $1 }' out)" = '283 290 291 292 293 300 ' ]
 
 # Wherever its findings lie, a ring of size $1 with rule $2 and a run of $4 bolts found $3 has to
 # get the risk $5 within seconds.
