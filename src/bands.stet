@@ -30,8 +30,9 @@ spec fn are_totals(row: Row, ring: Ring, fewest: Int, most: Int) -> Bool {
 
 spec fn Band.is_all_forbidden(self) -> Bool { @totals.forbidden == @totals.patterns }
 
-spec fn fewest_weak(bolts: [Bolt]) -> Int { bolts.count(bolt => bolt is :found_weak) }
-spec fn most_weak(bolts: [Bolt]) -> Int { bolts.count(bolt => bolt is not :found_sound) }
+// The fewest and the most weak bolts that the findings allow, whatever the rules say.
+spec fn fewest_possible(bolts: [Bolt]) -> Int { bolts.count(bolt => bolt is :found_weak) }
+spec fn most_possible(bolts: [Bolt]) -> Int { bolts.count(bolt => bolt is not :found_sound) }
 
 // The bands have each number from `fewest` to `most` once, in order, and no other.
 spec fn covers(bands: [Band], fewest: Int, most: Int) -> Bool {
@@ -42,7 +43,7 @@ spec fn covers(bands: [Band], fewest: Int, most: Int) -> Bool {
 // Returns a band for each number of weak bolts that the findings allow. Unless `has_all_rows`,
 // the numbers at which every pattern is forbidden share the last one.
 pub fn of(ring: Ring, has_all_rows: Bool) -> List<Band> {
-  claim covers(result, fewest_weak(ring.bolts), most_weak(ring.bolts))
+  claim covers(result, fewest_possible(ring.bolts), most_possible(ring.bolts))
   claim every band in result { band.is_right(ring) }
 
   // Numbers share a band just where every pattern is forbidden, and never if `has_all_rows`.
@@ -56,8 +57,8 @@ pub fn of(ring: Ring, has_all_rows: Bool) -> List<Band> {
   // The shares add up to the overall risk, whose denominator they all have.
   claim result.sum(band => band.totals.risk_share.yes.value())
       == weight(ring.rules, bolt_odds(ring.bolts), Kind { is_forbidden: true, weak: none }, []) by {
-    shares_add_up(ring, result, fewest_weak(ring.bolts), most_weak(ring.bolts))
-    no_risk_is_left_out(ring, fewest_weak(ring.bolts))
+    shares_add_up(ring, result, fewest_possible(ring.bolts), most_possible(ring.bolts))
+    no_risk_is_left_out(ring, fewest_possible(ring.bolts))
     no_risk_is_left_out(ring, ring.bolts.size + 1)
     meaning.counts_cover_all(ring.rules, bolt_odds(ring.bolts), [])
   }

@@ -32,7 +32,7 @@ pub spec fn Ring.is_rotation_of(self, ring: Ring, steps: Int) -> Bool {
 
 // A rule that's as wide as the ring only limits the total of weak bolts. Returns the highest total
 // that every such rule allows.
-pub fn Ring.most_weak(self) -> Size {
+pub fn Ring.allowed_total(self) -> Size {
   claim result <= @bolts.size
   claim every weak in 0..=@bolts.size {
     (weak > result) == any rule in @rules { rule.width == @bolts.size and weak >= rule.weak }

@@ -31,11 +31,12 @@ spec fn Branch.is_part_of(self, ring: Ring) -> Bool {
     and summarizes(ring, @threats, @decided)
 }
 
-fn whole(ring: Ring) -> Branch {
+// No bolt has been decided yet, so this covers every pattern.
+fn first_branch(ring: Ring) -> Branch {
   claim result.at == 0 and result.decided == [] and result.is_part_of(ring)
 
   proof no_threats_at_first(ring)
-  Branch { at: 0, threats: [], spare: ring.most_weak(), decided: proof_only([]) }
+  Branch { at: 0, threats: [], spare: ring.allowed_total(), decided: proof_only([]) }
 }
 
 fn Branch.next(self, ring: Ring, is_weak: Bool) -> Branch {
@@ -86,7 +87,7 @@ pub fn total(ring: Ring, chances: [Chance]) -> Nat {
 
   (turned, start) = turn(ring)
   proof turning_keeps_weights(ring, turned, start, chances)
-  total_from(turned, rotated(chances, start), whole(turned))
+  total_from(turned, rotated(chances, start), first_branch(turned))
 }
 
 fn total_from(ring: Ring, chances: [Chance], branch: Branch) -> Nat {
@@ -121,7 +122,7 @@ pub fn by_count(ring: Ring, chances: [Chance]) -> List<Nat> {
 
   (turned, start) = turn(ring)
   proof turning_keeps_weights(ring, turned, start, chances)
-  by_count_from(turned, rotated(chances, start), whole(turned))
+  by_count_from(turned, rotated(chances, start), first_branch(turned))
 }
 
 fn by_count_from(ring: Ring, chances: [Chance], branch: Branch) -> List<Nat> {
@@ -156,7 +157,7 @@ pub fn by_finding(ring: Ring, chances: [Chance]) -> List<Outcomes> {
   }
 
   (turned, start) = turn(ring)
-  outcomes = by_finding_from(turned, rotated(chances, start), whole(turned))
+  outcomes = by_finding_from(turned, rotated(chances, start), first_branch(turned))
   proof turning_keeps_outcomes(ring, turned, start, chances, outcomes)
   rotated(outcomes, outcomes.size - start)
 }

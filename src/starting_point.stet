@@ -9,23 +9,33 @@ import ./ring { Bolt, Ring }
 pub fn of(ring: Ring) -> Size {
   weak = running_counts(ring.bolts, bolt => bolt is :found_weak)
   uninspected = running_counts(ring.bolts, bolt => bolt is :uninspected(_))
-  least_rotation(List.filled_by(ring.bolts.size, at => Cost {
-    goes_on: ring.rules.all(rule => weak[at + rule.width] - weak[at] < rule.weak),
-    to_remember: ring.rules.sum(rule => uninspected[at + rule.width] - uninspected[at]),
-    may_be_sound: ring.bolts[at].may_be(false),
-    may_be_weak: ring.bolts[at].may_be(true),
+  least_rotation(List.filled_by(ring.bolts.size, at => {
+    // If the bolts found weak break a rule in a window that starts here, the work ends at once.
+    is_broken = ring.rules.any(rule => weak[at + rule.width] - weak[at] >= rule.weak)
+    Cost {
+      bolts_to_visit: if is_broken { 1 } else { ring.bolts.size },
+      to_remember: ring.rules.sum(rule => uninspected[at + rule.width] - uninspected[at]),
+      tiebreak: tiebreak_for(ring.bolts[at]),
+    }
   }))
 }
 
-// What a start would cost, with what matters most first.
+// What a start would cost. Costs are compared a field at a time, so what matters most comes first.
 data Cost {
-  goes_on: Bool,     // false if the bolts found weak break a rule here, which ends the work at once
+  bolts_to_visit: Int,
   to_remember: Int,  // the uninspected bolts in each rule's first window
-  may_be_sound: Bool,
-  may_be_weak: Bool,
+  tiebreak: Int,
 }
 
 Cost is Ordered
+
+// Tells the kinds of bolt apart, so that two starts only tie all the way around the ring if the
+// same findings follow them. Any order would do for that.
+table tiebreak_for(bolt: Bolt) -> Int {
+  :found_weak     => 0
+  :found_sound    => 1
+  :uninspected(_) => 2
+}
 
 // Returns how many bolts are counted before each position, on two laps of the ring.
 fn running_counts(bolts: [Bolt], is_counted: fn(Bolt) -> Bool) -> List<Int> {

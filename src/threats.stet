@@ -84,7 +84,7 @@ pub fn is_already_broken(ring: Ring) -> Bool {
     threats = after_bolt(ring, threats, at, bolt is :found_weak) else return true
   }
 
-  ring.bolts.count(bolt => bolt is :found_weak) > ring.most_weak()
+  ring.bolts.count(bolt => bolt is :found_weak) > ring.allowed_total()
 }
 
 // Returns the windows whose lowest position is `at`. That's 0 for each one that wraps around, so it

@@ -7,7 +7,7 @@ proof fn findings_limit_the_count(ring: Ring, kind: Kind, weak: Int, decided: [B
 
   spec rest = ring.bolts[decided.size..]
 
-  require not (fewest_weak(rest) <= weak - decided.count_of(true) <= most_weak(rest))
+  require not (fewest_possible(rest) <= weak - decided.count_of(true) <= most_possible(rest))
   decreases ring.bolts.size - decided.size
 
   claim weight(ring.rules, bolt_odds(ring.bolts), kind, decided) == 0
@@ -28,14 +28,14 @@ spec fn risk_below(ring: Ring, end: Int) -> Int {
 
 proof fn no_risk_is_left_out(ring: Ring, end: Int) {
   decreases end
-  claim if end <= fewest_weak(ring.bolts) { risk_below(ring, end) == 0 }
-  claim if end > most_weak(ring.bolts) {
-    risk_below(ring, end) == risk_below(ring, most_weak(ring.bolts) + 1)
+  claim if end <= fewest_possible(ring.bolts) { risk_below(ring, end) == 0 }
+  claim if end > most_possible(ring.bolts) {
+    risk_below(ring, end) == risk_below(ring, most_possible(ring.bolts) + 1)
   }
 
   if end > 0 {
     no_risk_is_left_out(ring, end - 1)
-    if not (fewest_weak(ring.bolts) <= end - 1 <= most_weak(ring.bolts)) {
+    if not (fewest_possible(ring.bolts) <= end - 1 <= most_possible(ring.bolts)) {
       findings_limit_the_count(ring, Kind { is_forbidden: true, weak: end - 1 }, end - 1, [])
     }
   }
@@ -69,7 +69,7 @@ spec fn safe_count(ring: Ring, decided: [Bool], weak: Int) -> Int {
 
 // A safe pattern is still safe once one of its weak, uninspected bolts is made sound.
 proof fn one_more_is_no_safer(ring: Ring, decided: [Bool], weak: Int) {
-  require decided.size <= ring.bolts.size, weak >= fewest_weak(ring.bolts[decided.size..])
+  require decided.size <= ring.bolts.size, weak >= fewest_possible(ring.bolts[decided.size..])
   decreases ring.bolts.size - decided.size
   claim if safe_count(ring, decided, weak) == 0 { safe_count(ring, decided, weak + 1) == 0 }
 
@@ -84,7 +84,7 @@ proof fn one_more_is_no_safer(ring: Ring, decided: [Bool], weak: Int) {
 }
 
 proof fn all_stay_forbidden(ring: Ring, fewest: Int, most: Int) {
-  require fewest_weak(ring.bolts) <= fewest <= most
+  require fewest_possible(ring.bolts) <= fewest <= most
   decreases most - fewest
 
   spec odds = counting_odds(ring.bolts)

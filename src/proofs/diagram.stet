@@ -50,7 +50,7 @@ pub spec fn Diagram.continues_within(self, ring: Ring, decided: [Bool]) -> Bool 
 }
 
 pub spec fn spare_after(ring: Ring, decided: [Bool]) -> Int {
-  ring.most_weak() - decided.count_of(true)
+  ring.allowed_total() - decided.count_of(true)
 }
 
 // Like `paths`, without those that have more than `spare` weak bolts.

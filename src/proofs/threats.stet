@@ -7,17 +7,17 @@ pub spec fn fits(ring: Ring, pattern: [Bool]) -> Bool {
     and every at, is_weak in pattern { ring.bolts[at].may_be(is_weak) }
 }
 
-// The threats stand in for the bolts that are decided: they give the right verdict on each way to
-// finish the pattern that fits the findings.
+// The threats stand in for the bolts that are decided: for each way to finish the pattern that fits
+// the findings, they tell whether it has a cluster.
 pub spec fn summarizes(ring: Ring, threats: List<Threat>?, decided: [Bool]) -> Bool {
   are_live(ring, threats, decided.size) and every pattern: [Bool] {
     if pattern.size == ring.bolts.size and fits(ring, pattern) and decided.is_prefix_of(pattern) {
-      has_cluster(ring.rules, pattern) == verdict(ring, threats, pattern, decided.size)
+      has_cluster(ring.rules, pattern) == foresees_cluster(ring, threats, pattern, decided.size)
     }
   }
 }
 
-// `after` gives the same verdict as `before` on each fitting pattern that has this bolt at `at`.
+// `after` foresees just what `before` does, for each fitting pattern that has this bolt at `at`.
 pub spec fn follows(
   ring: Ring,
   before: [Threat],
@@ -28,7 +28,7 @@ pub spec fn follows(
   if not are_live(ring, before, at) { return true }
   are_live(ring, after, at + 1) and every pattern: [Bool] {
     if pattern.size == ring.bolts.size and fits(ring, pattern) and pattern.get(at) == is_weak {
-      will_break(ring, before, pattern, at) == verdict(ring, after, pattern, at + 1)
+      will_break(ring, before, pattern, at) == foresees_cluster(ring, after, pattern, at + 1)
     }
   }
 }
@@ -47,7 +47,8 @@ spec fn Threat.is_up_to_date(self, ring: Ring, at: Int) -> Bool {
 spec fn found_weak(bolts: [Bolt]) -> [Bool] { bolts.map(bolt => bolt is :found_weak) }
 spec fn uninspected(bolts: [Bolt]) -> [Bool] { bolts.map(bolt => bolt is :uninspected(_)) }
 
-spec fn verdict(ring: Ring, threats: List<Threat>?, pattern: [Bool], at: Int) -> Bool {
+// Like `will_break`, where none stands for a rule that's already broken.
+spec fn foresees_cluster(ring: Ring, threats: List<Threat>?, pattern: [Bool], at: Int) -> Bool {
   if threats is some(open) { will_break(ring, open, pattern, at) } else { true }
 }
 
@@ -56,7 +57,7 @@ spec fn verdict(ring: Ring, threats: List<Threat>?, pattern: [Bool], at: Int) ->
 spec fn will_break(ring: Ring, threats: [Threat], pattern: [Bool], at: Int) -> Bool {
   any_filled(ring, threats, pattern, at)
     or breaks_between(ring.rules, pattern, at, pattern.size)
-    or pattern.count_of(true) > ring.most_weak()
+    or pattern.count_of(true) > ring.allowed_total()
 }
 
 spec fn any_filled(ring: Ring, threats: [Threat], pattern: [Bool], at: Int) -> Bool {

@@ -80,35 +80,35 @@ spec fn are_right_copies(
 }
 
 proof fn copies_keep_paths(
-  whole: Diagram,
+  original: Diagram,
   kept: Diagram,
   history: [List<Visit>],
   odds: [Odds],
   depth: Size,
   index: Size,
 ) {
-  require kept.layers.size == whole.layers.size,
-    are_right_copies(whole.layers, kept.layers, history)
+  require kept.layers.size == original.layers.size,
+    are_right_copies(original.layers, kept.layers, history)
   require depth <= kept.layers.size, index < history[depth].size
   decreases kept.layers.size - depth
 
   spec visit = history[depth][index]
   claim kept.level(odds, depth).paths(index, none)
-    == whole.level(odds, depth).paths_within(visit.node, visit.spare)
+    == original.level(odds, depth).paths_within(visit.node, visit.spare)
 
   if depth < kept.layers.size {
     copied = kept.layers[depth][index]
-    here = whole.layers[depth][visit.node]
-    below = whole.level(odds, depth + 1)
+    here = original.layers[depth][visit.node]
+    below = original.level(odds, depth + 1)
 
     // Each edge leads to a visit whose spare was cut to the bolts that are left, which is harmless.
     if copied.if_sound is some(next) {
-      copies_keep_paths(whole, kept, history, odds, depth + 1, next)
+      copies_keep_paths(original, kept, history, odds, depth + 1, next)
       spare_beyond_the_end(below, here.if_sound, visit.spare)
     }
 
     if copied.if_weak is some(next) {
-      copies_keep_paths(whole, kept, history, odds, depth + 1, next)
+      copies_keep_paths(original, kept, history, odds, depth + 1, next)
       spare_beyond_the_end(below, here.if_weak, visit.spare - 1)
     }
   }
