@@ -49,7 +49,7 @@ pub proof fn all_jobs_leave_least(ring: Ring, done: [Int], limit: Chance) {
 }
 
 pub proof fn rotation_keeps_both_ends(ring: Ring, turned: Ring, steps: Int) {
-  require turned.is_rotation_of(ring, steps)
+  require turned.is_full_rotation_of(ring, steps)
   claim risk_after(turned, []) == risk_after(ring, [])
   claim risk_after(turned, all_jobs(turned)) == risk_after(ring, all_jobs(ring))
 
@@ -66,7 +66,7 @@ proof fn rotation_keeps_risk_after(
 ) {
   spec size = ring.bolts.size
 
-  require turned.is_rotation_of(ring, steps)
+  require turned.is_full_rotation_of(ring, steps)
   require every at in 0..size {
     moved.has(at) == done.has(if at + steps < size { at + steps } else { at + steps - size })
   }

@@ -16,14 +16,20 @@ pub data Ring {
   acceptable_risk: Chance? = none,
 } where bolts.size > 0, rules.all(rule => rule.width <= bolts.size)
 
-// All of the input has been moved around, so that the position `steps` is now the first. Any bolts
-// may be due in either ring.
+// The bolts have been moved around, so that the position `steps` is now the first, and the rules
+// are the same. That's all that a risk depends on.
 pub spec fn Ring.is_rotation_of(self, ring: Ring, steps: Int) -> Bool {
-  size = ring.bolts.size
-  0 <= steps <= size
+  0 <= steps <= ring.bolts.size
     and @rules == ring.rules
-    and @acceptable_risk == ring.acceptable_risk
     and @bolts == ring.bolts[steps..] + ring.bolts[..steps]
+}
+
+// A rotation that also keeps all that work depends on: the same bolts are unreachable, and the same
+// risk is acceptable. Any bolts may be due in either ring.
+pub spec fn Ring.is_full_rotation_of(self, ring: Ring, steps: Int) -> Bool {
+  size = ring.bolts.size
+  @is_rotation_of(ring, steps)
+    and @acceptable_risk == ring.acceptable_risk
     and every at in 0..size {
       @unreachable.has(at)
         == ring.unreachable.has(if at + steps < size { at + steps } else { at + steps - size })

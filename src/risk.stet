@@ -20,8 +20,7 @@ pub fn overall(ring: Ring) -> Chance {
 }
 
 pub proof fn rotation_keeps_risk(ring: Ring, turned: Ring, steps: Int) {
-  require 0 <= steps <= ring.bolts.size
-  require turned.rules == ring.rules, turned.bolts == ring.bolts[steps..] + ring.bolts[..steps]
+  require turned.is_rotation_of(ring, steps)
   claim if overall(ring) returns before and overall(turned) returns after {
     odds_of(after) == odds_of(before)
   }

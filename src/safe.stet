@@ -69,9 +69,11 @@ fn Branch.should_split(self, ring: Ring) -> Bool {
   ring.rules.any(rule => @at <= rule.width - rule.weak and @at + rule.width < ring.bolts.size)
 }
 
-// Returns the ring with the best bolt to start at as its first, and where that bolt was.
-fn turn(ring: Ring) -> (Ring, Size) {
-  claim is_turned(result.0, ring, result.1)
+// Returns the ring with the best bolt to start at as its first, and where that bolt was. It keeps
+// only the bolts and the rules, since weighing reads nothing else, and the positions of unreachable
+// and due bolts would be wrong unless they were turned too.
+fn turn_for_weighing(ring: Ring) -> (Ring, Size) {
+  claim result.0.is_rotation_of(ring, result.1)
 
   start = starting_point.of(ring)
   (Ring { bolts: rotated(ring.bolts, start), rules: ring.rules }, start)
@@ -85,7 +87,7 @@ pub fn total(ring: Ring, chances: [Chance]) -> Nat {
     result.value() == safe_weight(ring.rules, chance_odds(chances), [], none)
   }
 
-  (turned, start) = turn(ring)
+  (turned, start) = turn_for_weighing(ring)
   proof turning_keeps_weights(ring, turned, start, chances)
   total_from(turned, rotated(chances, start), first_branch(turned))
 }
@@ -120,7 +122,7 @@ pub fn by_count(ring: Ring, chances: [Chance]) -> List<Nat> {
     }
   }
 
-  (turned, start) = turn(ring)
+  (turned, start) = turn_for_weighing(ring)
   proof turning_keeps_weights(ring, turned, start, chances)
   by_count_from(turned, rotated(chances, start), first_branch(turned))
 }
@@ -156,7 +158,7 @@ pub fn by_finding(ring: Ring, chances: [Chance]) -> List<Outcomes> {
     are_safe_outcomes(result, ring, chance_odds(chances), [])
   }
 
-  (turned, start) = turn(ring)
+  (turned, start) = turn_for_weighing(ring)
   outcomes = by_finding_from(turned, rotated(chances, start), first_branch(turned))
   proof turning_keeps_outcomes(ring, turned, start, chances, outcomes)
   rotated(outcomes, outcomes.size - start)

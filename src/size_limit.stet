@@ -42,7 +42,7 @@ pub fn first_costly_rule(ring: Ring) -> Rule? {
 }
 
 pub proof fn rotation_keeps_refusal(ring: Ring, turned: Ring, steps: Int) {
-  require turned.is_rotation_of(ring, steps)
+  require turned.is_full_rotation_of(ring, steps)
   claim (first_costly_rule(turned) is none) == (first_costly_rule(ring) is none)
 
   replaced = once_replaced(ring)

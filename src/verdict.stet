@@ -37,7 +37,7 @@ pub fn of(ring: Ring, limit: Chance) -> Verdict {
 }
 
 pub proof fn rotation_keeps_verdict(ring: Ring, turned: Ring, steps: Int, limit: Chance) {
-  require turned.is_rotation_of(ring, steps)
+  require turned.is_full_rotation_of(ring, steps)
   claim if of(ring, limit) returns before and of(turned, limit) returns after {
     are_alike(before, after)
   }

@@ -144,14 +144,8 @@ proof fn outcomes_give_total(ring: Ring, odds: [Odds], decided: [Bool], outcomes
   meaning.a_finding_decides(ring.rules, odds, decided, true)
 }
 
-spec fn is_turned(turned: Ring, ring: Ring, start: Int) -> Bool {
-  0 <= start <= ring.bolts.size
-    and turned.rules == ring.rules
-    and turned.bolts == ring.bolts[start..] + ring.bolts[..start]
-}
-
 proof fn turning_keeps_weights(ring: Ring, turned: Ring, start: Int, chances: [Chance]) {
-  require is_turned(turned, ring, start), chances.size == ring.bolts.size
+  require turned.is_rotation_of(ring, start), chances.size == ring.bolts.size
 
   spec odds = chance_odds(chances)
   spec moved = chance_odds(chances[start..] + chances[..start])
@@ -176,7 +170,7 @@ proof fn turning_keeps_outcomes(
   chances: [Chance],
   outcomes: [Outcomes],
 ) {
-  require is_turned(turned, ring, start), outcomes.size == chances.size == ring.bolts.size
+  require turned.is_rotation_of(ring, start), outcomes.size == chances.size == ring.bolts.size
 
   spec odds = chance_odds(chances)
   spec moved = chance_odds(chances[start..] + chances[..start])
