@@ -1,8 +1,20 @@
-// What it means to do some jobs. Claims about the verdict and the work order are written in these
-// terms, and none of it runs. A job is known by its bolt's position.
+// What it means to check a bolt, or to do some jobs. Claims about the ranking, the plan, the
+// verdict and the work order are written in these terms, and none of it runs. A job is known by its
+// bolt's position.
 import ./chance { Chance }
-import ./meaning { Odds, bolt_odds, found, is_lower, odds_of, risk_odds }
+import ./meaning { Odds, after_finding, bolt_odds, found, is_lower, odds_of, risk_odds }
 import ./ring { Ring }
+
+pub spec fn can_inspect(ring: Ring, at: Int) -> Bool {
+  ring.bolts.get(at) is some(:uninspected(_)) and not ring.unreachable.has(at)
+}
+
+pub spec fn risk_of(ring: Ring) -> Odds { risk_odds(ring.rules, bolt_odds(ring.bolts)) }
+
+// The risk once one bolt has been checked, and so is sound.
+pub spec fn risk_left(ring: Ring, at: Int) -> Odds {
+  risk_odds(ring.rules, after_finding(bolt_odds(ring.bolts), at, false))
+}
 
 pub spec fn is_job(ring: Ring, at: Int) -> Bool {
   ring.bolts.get(at) is some(:found_weak | :uninspected(_)) and not ring.unreachable.has(at)

@@ -2,18 +2,13 @@
 // its bolt sound either way, and the best one leaves the least risk.
 part proofs/ranking
 
-import ./meaning { Odds, after_finding, bolt_odds, is_lower, odds_of, risk_odds }
+import ./jobs { can_inspect, risk_left, risk_of }
+import ./meaning { after_finding, bolt_odds, is_lower, odds_of }
 import ./ring { Ring }
 import ./risk { Prospect }
 
-spec fn risk_left(ring: Ring, at: Int) -> Odds {
-  risk_odds(ring.rules, after_finding(bolt_odds(ring.bolts), at, false))
-}
-
 spec fn is_worth_checking(ring: Ring, at: Int) -> Bool {
-  ring.bolts.get(at) is some(:uninspected(_))
-    and not ring.unreachable.has(at)
-    and is_lower(risk_left(ring, at), risk_odds(ring.rules, bolt_odds(ring.bolts)))
+  can_inspect(ring, at) and is_lower(risk_left(ring, at), risk_of(ring))
 }
 
 spec fn has_useful_check(ring: Ring) -> Bool {
@@ -92,9 +87,7 @@ pub fn rank(ring: Ring) -> List<Prospect> {
       if is_worth_checking(ring, done) { ranked.any(each => each.at == done) }
     }
 
-    if found is some(prospect)
-        and not ring.unreachable.has(at)
-        and prospect.if_sound.is_below(now) {
+    if found is some(prospect) and ring.can_inspect(at) and prospect.if_sound.is_below(now) {
       insert_in_order(edit ranked, prospect)
     }
   }
@@ -165,7 +158,7 @@ fn check_due_bolts(edit ring: Ring, max_checks: Int) -> List<Prospect> {
 
     proof checkable_grows(old ring, (old ring).due, place)
     if chosen.size >= max_checks { break }
-    if ring.bolts[at] is not :uninspected(_) or ring.unreachable.has(at) { continue }
+    if not ring.can_inspect(at) { continue }
     chosen.push(risk.prospect_at(ring, at))
     ring.bolts[at] = :found_sound
   }
@@ -213,8 +206,7 @@ spec fn positions(steps: [Prospect]) -> [Int] { steps.map(step => Int(step.at)) 
 spec fn checkable(ring: Ring, listed: [Int]) -> [Int] {
   last = listed.last() else return []
   before = checkable(ring, listed[..listed.size - 1])
-  can_check = ring.bolts.get(last) is some(:uninspected(_)) and not ring.unreachable.has(last)
-  if can_check and not before.has(last) { before + [last] } else { before }
+  if can_inspect(ring, last) and not before.has(last) { before + [last] } else { before }
 }
 
 // Each step is the best check once those before it are sound, and has that ring's two risks.
@@ -241,8 +233,6 @@ spec fn after_checks(ring: Ring, steps: [Prospect]) -> Ring {
 // None of the bolts has been inspected or is unreachable, and none is listed twice.
 spec fn are_new_checks(steps: [Prospect], ring: Ring) -> Bool {
   every place, step in steps {
-    ring.bolts.get(step.at) is some(:uninspected(_))
-      and not ring.unreachable.has(step.at)
-      and every earlier in steps[..place] { earlier.at != step.at }
+    can_inspect(ring, step.at) and every earlier in steps[..place] { earlier.at != step.at }
   }
 }

@@ -2,6 +2,7 @@
 // number that people know it by is one more.
 import big { Nat }
 import ./chance { Chance }
+import ./jobs
 
 // Forbids `weak` or more weak bolts among any `width` neighbors.
 pub data Rule { weak: Size, width: Size } where 1 <= weak <= width
@@ -50,6 +51,13 @@ pub fn Ring.allowed_total(self) -> Size {
   }
 
   most
+}
+
+// Only such a bolt may be ranked, planned or given an inspection.
+pub fn Ring.can_inspect(self, at: Int) -> Bool {
+  claim result == jobs.can_inspect(self, at)
+
+  @bolts[at] is :uninspected(_) and not @unreachable.has(at)
 }
 
 // A *job* replaces a reachable bolt that was found weak, or inspects a reachable one that hasn't

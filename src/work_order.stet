@@ -4,8 +4,10 @@ part proofs/work_order
 
 import parallel
 import ./chance { Chance }
-import ./jobs { all_jobs, are_jobs, is_enough, is_job, odds_after, risk_after }
-import ./meaning { Odds, after_finding, bolt_odds, is_lower, odds_of, risk_odds }
+import ./jobs {
+  all_jobs, are_jobs, can_inspect, is_enough, is_job, odds_after, risk_after, risk_left, risk_of,
+}
+import ./meaning { after_finding, bolt_odds, is_lower, odds_of, risk_odds }
 import ./ring { Ring }
 import ./risk { Prospect }
 
@@ -57,9 +59,9 @@ fn with_enough_inspections(ring: Ring, limit: Chance) -> Ring {
   claim is_worked_from(result, ring) and not is_lower(odds_of(limit), risk_of(result))
 
   var worked = ring.after_replacements()
-  var risk_left = risk.overall(worked)
-  while limit.is_below(risk_left) {
-    invariant is_worked_from(worked, ring) and odds_of(risk_left) == risk_of(worked)
+  var risk_now = risk.overall(worked)
+  while limit.is_below(risk_now) {
+    invariant is_worked_from(worked, ring) and odds_of(risk_now) == risk_of(worked)
     invariant every at, bolt in worked.bolts { bolt is not :found_weak or not is_job(ring, at) }
 
     // So the panic can't happen.
@@ -71,7 +73,7 @@ fn with_enough_inspections(ring: Ring, limit: Chance) -> Ring {
     prove bolt_odds(worked.bolts.with_item_at(best.at, :found_sound))
       == after_finding(bolt_odds(worked.bolts), best.at, false)
     worked.bolts[best.at] = :found_sound
-    risk_left = best.if_sound
+    risk_now = best.if_sound
   }
 
   worked
@@ -82,10 +84,8 @@ fn with_enough_inspections(ring: Ring, limit: Chance) -> Ring {
 spec fn is_preferred(worked: Ring, at: Int, other: Int) -> Bool {
   odds = bolt_odds(worked.bolts)
   (some(own), some(others)) = (odds.get(at), odds.get(other)) else return false
-  left = risk_odds(worked.rules, after_finding(odds, at, false))
-  left_by_other = risk_odds(worked.rules, after_finding(odds, other, false))
-  if is_lower(left, left_by_other) { return true }
-  if is_lower(left_by_other, left) { return false }
+  if is_lower(risk_left(worked, at), risk_left(worked, other)) { return true }
+  if is_lower(risk_left(worked, other), risk_left(worked, at)) { return false }
   is_lower(others, own) or (not is_lower(own, others) and at < other)
 }
 
@@ -110,7 +110,7 @@ fn best_inspection(worked: Ring) -> Prospect? {
     }
 
     prospect = found else continue
-    if worked.unreachable.has(at) { continue }
+    if not worked.can_inspect(at) { continue }
     if best is some(earlier) and not is_better(worked, prospect, earlier) { continue }
     best = prospect
   }

@@ -1,8 +1,6 @@
 // How a worked ring stands for a list of jobs.
 part of work_order
 
-spec fn risk_of(ring: Ring) -> Odds { risk_odds(ring.rules, bolt_odds(ring.bolts)) }
-
 spec fn is_worked_from(worked: Ring, ring: Ring) -> Bool {
   worked.rules == ring.rules
     and identical(worked.unreachable, ring.unreachable)
@@ -10,10 +8,6 @@ spec fn is_worked_from(worked: Ring, ring: Ring) -> Bool {
     and every at, bolt in worked.bolts {
       bolt == ring.bolts[at] or (bolt is :found_sound and is_job(ring, at))
     }
-}
-
-spec fn can_inspect(worked: Ring, at: Int) -> Bool {
-  worked.bolts.get(at) is some(:uninspected(_)) and not worked.unreachable.has(at)
 }
 
 spec fn is_done(ring: Ring, worked: Ring, at: Int) -> Bool {
