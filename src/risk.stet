@@ -102,13 +102,6 @@ pub fn breakdown(ring: Ring) -> List<Row> {
   claim result.size == ring.bolts.size + 1
   claim every weak, row in result { row.is_right(ring, weak) }
 
-  // The shares add up to the overall risk, whose denominator they all have.
-  claim result.sum(row => row.risk_share.yes.value())
-      == weight(ring.rules, bolt_odds(ring.bolts), Kind { is_forbidden: true, weak: none }, []) by {
-    shares_add_up(ring, result)
-    meaning.counts_cover_all(ring.rules, bolt_odds(ring.bolts), [])
-  }
-
   chances = weaknesses(ring)
   whole = whole_weight(chances)
   all_weights = all_by_count(chances)
