@@ -6,9 +6,10 @@
 // paths that are over the ring's limit on the total, and `within` takes those out.
 part proofs/diagram, proofs/visits
 
+import ./leeway { Leeway, is_left_by, spare_after }
 import ./meaning { Odds, one_fewer, safe_weight, safe_weight_splits }
 import ./ring { Ring }
-import ./threats { Threat, after_bolt, fits, follows, summarizes }
+import ./threats { Threat, fits, follows, summarizes }
 
 // The node that comes next, as an index in the layer below. It's none if a rule is broken or a
 // finding is contradicted.
@@ -21,40 +22,31 @@ pub fn Node.next(self, is_weak: Bool) -> Size? {
 // Every path starts at the first layer's only node, and leaves the last layer for an index of 0.
 pub data Diagram { layers: List<List<Node>> }
 
-// Builds the diagram for the bolts from `start` up, given the threats that the earlier ones left.
-// The limit on the total allows `spare` of these bolts to be weak.
-pub fn Diagram.new(ring: Ring, start: Int, threats: [Threat], spare: Size) -> Diagram {
+// Builds the diagram for the bolts from `start` up, given the leeway that the earlier ones left.
+pub fn Diagram.new(ring: Ring, start: Int, left: Leeway) -> Diagram {
   require 0 <= start <= ring.bolts.size
   claim result.layers.size == ring.bolts.size - start
   claim every decided: [Bool] {
-    if decided.size == start
-        and summarizes(ring, threats, decided)
-        and spare == spare_after(ring, decided) {
+    if decided.size == start and is_left_by(left, ring, decided) {
       result.continues_within(ring, decided)
     }
   }
 
-  var layers = List<List<Node>>()
-  var states: List<List<Threat>> = [threats]
-  var spares: List<Int> = [spare]
-  spec var history: List<Front> = [Front { states, spares }]
+  var layers = List<List<Node>>(), leeways: List<Leeway> = [left]
+  spec var history: List<List<Leeway>> = [leeways]
   for at in start..ring.bolts.size {
     invariant layers.size == at - start and are_right_layers(ring, start, layers, history)
-    invariant history[layers.size].states == states and history[layers.size].spares == spares
-    invariant history[0].states == [threats] and history[0].spares == [spare]
+    invariant history[layers.size] == leeways and history[0] == [left]
 
-    (layer, next_states) = build_layer(ring, at, states, spares)
-    spares = spares_below(layer, spares, next_states.size)
+    (layer, next_leeways) = build_layer(ring, at, leeways)
     layers.push(layer)
-    states = next_states
-    spec history = history + [Front { states, spares }]
+    leeways = next_leeways
+    spec history = history + [leeways]
   }
 
   diagram = Diagram { layers }
   prove every decided: [Bool] {
-    if decided.size == start
-        and summarizes(ring, threats, decided)
-        and spare == spare_after(ring, decided) {
+    if decided.size == start and is_left_by(left, ring, decided) {
       diagram.continues_within(ring, decided)
     }
   } by {
@@ -64,45 +56,41 @@ pub fn Diagram.new(ring: Ring, start: Int, threats: [Threat], spare: Size) -> Di
   diagram
 }
 
-// Takes the threats at each node of a layer. Returns the layer, and the same for the next one.
-fn build_layer(
-  ring: Ring,
-  at: Int,
-  states: [List<Threat>],
-  spares: [Int],
-) -> (List<Node>, List<List<Threat>>) {
-  require 0 <= at < ring.bolts.size, spares.size == states.size
-  claim result.0.size == states.size
-    and is_right_layer(ring, at, result.0, states, spares, result.1)
+// Takes the leeway at each node of a layer. Returns the layer, and the same for the next one.
+fn build_layer(ring: Ring, at: Int, leeways: [Leeway]) -> (List<Node>, List<Leeway>) {
+  require 0 <= at < ring.bolts.size
+  claim result.0.size == leeways.size and is_right_layer(ring, at, result.0, leeways, result.1)
 
-  var layer = List<Node>(), next = Numbering<List<Threat>> {}
-  for index, state in states {
-    if_sound = next.index_of(after_bolt(ring, state, at, false))
-    if_weak = if spares[index] > 0 {
-      next.index_of(after_bolt(ring, state, at, true))
-    } else {
-      none
-    }
+  var layer = List<Node>(), next = NextLayer {}
+  for index, left in leeways {
+    invariant layer.size == index and is_right_layer(ring, at, layer, leeways, next.leeways)
 
+    if_sound = next.node_for(left.after(ring, at, false))
+    if_weak = next.node_for(left.after(ring, at, true))
     layer.push(Node { if_sound, if_weak })
   }
 
-  (layer, next.states)
+  (layer, next.leeways)
 }
 
-// Takes the most weak bolts that any path to each node of a layer has to spare, and returns the
-// next layer's.
-fn spares_below(layer: [Node], spares: [Int], next_size: Size) -> List<Int> {
-  require spares.size == layer.size
-  claim result.size == next_size and passes_spares(layer, spares, result)
+// The leeway at each node so far of the layer below, and the node that has each list of threats.
+type NextLayer { leeways: List<Leeway> = [], nodes: Map<List<Threat>, Size> = Map() }
+  claim every threats, node in @nodes { node < @leeways.size and @leeways[node].threats == threats }
 
-  var below = List.filled(next_size, 0)
-  for index, node in layer {
-    if node.if_sound is some(next) { below[next] = max(below[next], spares[index]) }
-    if node.if_weak is some(next) { below[next] = max(below[next], spares[index] - 1) }
+// Paths that leave the same threats share a node, which has as much to spare as the best of them.
+fn NextLayer.node_for(edit self, take leeway: Leeway?) -> Size? {
+  claim only_grew(old @leeways, @leeways) and serves(@leeways, result, old leeway)
+
+  left = try leeway
+  if @nodes.get(left.threats) is some(known) {
+    @leeways[known].spare = max(@leeways[known].spare, left.spare)
+    return known
   }
 
-  below
+  node = @leeways.size
+  @nodes[left.threats] = node
+  @leeways.push(left)
+  node
 }
 
 // A node, as it's reached by the paths that have one number of weak bolts to spare.

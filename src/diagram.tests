@@ -9,7 +9,7 @@ fn Diagram.has_path(self, pattern: [Bool]) -> Bool {
 }
 
 fn safe_paths(ring: Ring) -> Diagram {
-  Diagram(ring, 0, [], ring.allowed_total()).within(ring.allowed_total())
+  Diagram(ring, 0, leeway.at_first(ring)).within(ring.allowed_total())
 }
 
 fn expect_a_path_for_each_safe_pattern(size: Int, rules: [Rule]) {
@@ -60,7 +60,7 @@ test "no node is spent on a window that the findings ahead are sure to fill" {
 }
 
 fn widths(ring: Ring) -> List<Int> {
-  Diagram(ring, 0, [], ring.allowed_total()).layers.map(layer => layer.size)
+  Diagram(ring, 0, leeway.at_first(ring)).layers.map(layer => layer.size)
 }
 
 test "a limit on the total makes no layer wider" (sketch: Sketch, pick: u8) {

@@ -4,11 +4,11 @@ import unicode
 import ./bands { Band }
 import ./chance { Chance }
 import ./figures
+import ./leeway
 import ./left_out { LeftOut }
 import ./ranking { Plan }
 import ./ring { Ring }
 import ./risk { Prospect }
-import ./threats
 import ./verdict { Verdict }
 import ./work_order { Job, WorkOrder }
 
@@ -82,7 +82,7 @@ fn breakdown_line(band: Band, style: Style) -> List<Text> {
 }
 
 fn advice_section(ring: Ring, style: Style) -> Text {
-  is_broken = threats.is_already_broken(ring)
+  is_broken = leeway.is_already_broken(ring)
   ranked = if is_broken { List<Prospect>() } else { ranking.rank(ring) }
   advice = if is_broken {
     "The bolts found weak already break a rule, so no check would lower the risk.\n"

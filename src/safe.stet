@@ -12,31 +12,30 @@ part proofs/safe
 import big { Nat }
 import parallel
 import ./chance { Chance }
-import ./diagram { Diagram, heeds_findings, spare_after }
+import ./diagram { Diagram, heeds_findings }
+import ./leeway { Leeway, is_left_by }
 import ./meaning { Odds, after_finding, chance_odds, safe_weight }
 import ./ring { Ring }
 import ./starting_point
-import ./threats { Threat, after_bolt, fits, no_threats_at_first, summarizes }
+import ./threats { fits }
 import ./weights { Outcomes, blend, value_at }
 
-// The bolts before `at` have been decided. `threats` is none if they've broken a rule or
-// contradicted a finding. The limit on the total allows `spare` more to be weak.
-data Branch { at: Size, threats: List<Threat>?, spare: Int, decided: ProofOnly<List<Bool>> }
+// The bolts before `at` have been decided. `leeway` is none if they've broken a rule or
+// contradicted a finding.
+data Branch { at: Size, leeway: Leeway?, decided: ProofOnly<List<Bool>> }
 
 spec fn Branch.is_part_of(self, ring: Ring) -> Bool {
   @at < ring.bolts.size
     and @decided.size == @at
-    and @spare == spare_after(ring, @decided)
     and fits(ring, @decided)
-    and summarizes(ring, @threats, @decided)
+    and is_left_by(@leeway, ring, @decided)
 }
 
 // No bolt has been decided yet, so this covers every pattern.
 fn first_branch(ring: Ring) -> Branch {
   claim result.at == 0 and result.decided == [] and result.is_part_of(ring)
 
-  proof no_threats_at_first(ring)
-  Branch { at: 0, threats: [], spare: ring.allowed_total(), decided: proof_only([]) }
+  Branch { at: 0, leeway: leeway.at_first(ring), decided: proof_only([]) }
 }
 
 fn Branch.next(self, ring: Ring, is_weak: Bool) -> Branch {
@@ -45,22 +44,19 @@ fn Branch.next(self, ring: Ring, is_weak: Bool) -> Branch {
     result.is_part_of(ring)
   }
 
-  spare = @spare - Int(is_weak)
-  threats = if @threats is some(before) and spare >= 0 {
-    after_bolt(ring, before, @at, is_weak)
-  } else {
-    none
+  Branch {
+    at: @at + 1,
+    leeway: @leeway?.after(ring, @at, is_weak),
+    decided: proof_only(@decided + [is_weak]),
   }
-
-  Branch { at: @at + 1, threats, spare, decided: proof_only(@decided + [is_weak]) }
 }
 
 // Returns a diagram with just one path for each safe way to go on.
-fn Branch.safe_paths(self, ring: Ring, threats: [Threat]) -> Diagram {
+fn Branch.safe_paths(self, ring: Ring, left: Leeway) -> Diagram {
   claim result.layers.size == ring.bolts.size - @at
-  claim if @is_part_of(ring) and @threats == threats { result.continues(ring, @decided) }
+  claim if @is_part_of(ring) and @leeway == left { result.continues(ring, @decided) }
 
-  Diagram(ring, @at, threats, @spare).within(@spare)
+  Diagram(ring, @at, left).within(left.spare)
 }
 
 // Only the time and memory depend on this. It's true while a window that wraps around can tell
@@ -101,9 +97,9 @@ fn total_from(ring: Ring, chances: [Chance], branch: Branch) -> Nat {
   }
 
   at = branch.at
-  threats = branch.threats else return Nat.zero()
+  left = branch.leeway else return Nat.zero()
   if not branch.should_split(ring) {
-    return weights.total(branch.safe_paths(ring, threats), chances[at..])
+    return weights.total(branch.safe_paths(ring, left), chances[at..])
   }
 
   (if_sound, if_weak) = parallel.both_complete(
@@ -138,9 +134,9 @@ fn by_count_from(ring: Ring, chances: [Chance], branch: Branch) -> List<Nat> {
   }
 
   at = branch.at
-  threats = branch.threats else return []
+  left = branch.leeway else return []
   if not branch.should_split(ring) {
-    return weights.by_count(Diagram(ring, at, threats, branch.spare), chances[at..], branch.spare)
+    return weights.by_count(Diagram(ring, at, left), chances[at..], left.spare)
   }
 
   (if_sound, if_weak) = parallel.both_complete(
@@ -173,13 +169,13 @@ fn by_finding_from(ring: Ring, chances: [Chance], branch: Branch) -> List<Outcom
 
   proof branch_outcomes(ring, chances, branch)
   at = branch.at
-  threats = branch.threats else return List.filled(chances.size - at, Outcomes {
+  left = branch.leeway else return List.filled(chances.size - at, Outcomes {
     if_sound: Nat.zero(),
     if_weak: Nat.zero(),
   })
 
   if not branch.should_split(ring) {
-    return weights.by_finding(branch.safe_paths(ring, threats), chances[at..])
+    return weights.by_finding(branch.safe_paths(ring, left), chances[at..])
   }
 
   (if_sound, if_weak) = parallel.both_complete(

@@ -1,6 +1,6 @@
 // Checks a pattern one bolt at a time, remembering only what can still break a rule. A *window* is
 // a run of as many neighbors as a rule spans. Each rule has one that starts at every bolt, apart
-// from a rule that's as wide as the ring. Callers keep count of the total for that.
+// from a rule that's as wide as the ring. That limits the total, which leeway.stet keeps count of.
 part proofs/threats
 
 import ./meaning { has_cluster, is_broken_at, weak_between }
@@ -68,23 +68,6 @@ pub fn after_bolt(ring: Ring, threats: [Threat], at: Int, is_weak: Bool) -> List
   }
 
   left
-}
-
-// Returns true if the bolts that have been found weak break a rule by themselves.
-pub fn is_already_broken(ring: Ring) -> Bool {
-  claim result == has_cluster(ring.rules, ring.bolts.map(bolt => bolt is :found_weak))
-
-  spec pattern = ring.bolts.map(bolt => bolt is :found_weak)
-  proof windows_or_total(ring, pattern)
-  var threats = List<Threat>()
-  for at, bolt in ring.bolts {
-    invariant are_live(ring, threats, at)
-    invariant will_break(ring, threats, pattern, at) == has_cluster(ring.rules, pattern)
-
-    threats = after_bolt(ring, threats, at, bolt is :found_weak) else return true
-  }
-
-  ring.bolts.count(bolt => bolt is :found_weak) > ring.allowed_total()
 }
 
 // Returns the windows whose lowest position is `at`. That's 0 for each one that wraps around, so it

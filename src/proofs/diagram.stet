@@ -49,10 +49,6 @@ pub spec fn Diagram.continues_within(self, ring: Ring, decided: [Bool]) -> Bool 
   }
 }
 
-pub spec fn spare_after(ring: Ring, decided: [Bool]) -> Int {
-  ring.allowed_total() - decided.count_of(true)
-}
-
 // Like `paths`, without those that have more than `spare` weak bolts.
 pub spec fn Level.allowed_paths(self, node: Size?, weak: Int?, spare: Int) -> Int {
   count = weak else return @paths_within(node, spare)
@@ -64,78 +60,72 @@ spec fn stands_for<T: Exact>(states: [T], node: Size?, state: T?) -> Bool {
   if node is some(index) { index < states.size and state == states[index] } else { state is none }
 }
 
+// No node has gone, changed its threats or come to have less to spare.
+spec fn only_grew(before: [Leeway], after: [Leeway]) -> Bool {
+  before.size <= after.size and every node, left in before {
+    after[node].threats == left.threats and after[node].spare >= left.spare
+  }
+}
+
+// The node has this leeway's threats, and at least as much to spare. Or else they're both none.
+spec fn serves(leeways: [Leeway], node: Size?, leeway: Leeway?) -> Bool {
+  index = node else return leeway is none
+  leeway is some(left)
+    and index < leeways.size
+    and leeways[index].threats == left.threats
+    and leeways[index].spare >= left.spare
+}
+
+// Like `Leeway.leads_to`, but the node may have more to spare than this edge leaves.
 spec fn is_right_edge(
   ring: Ring,
   at: Int,
-  state: List<Threat>,
+  left: Leeway,
   is_weak: Bool,
-  next: [List<Threat>],
+  next: [Leeway],
   node: Size?,
 ) -> Bool {
-  if node is some(index) {
-    index < next.size and follows(ring, state, at, is_weak, next[index])
-  } else {
-    follows(ring, state, at, is_weak, none)
-  }
+  index = node else return left.leads_to(ring, at, is_weak, none)
+  index < next.size
+    and follows(ring, left.threats, at, is_weak, next[index].threats)
+    and next[index].spare >= left.spare - Int(is_weak)
 }
 
 spec fn is_right_layer(
   ring: Ring,
   at: Int,
   layer: [Node],
-  states: [List<Threat>],
-  spares: [Int],
-  next: [List<Threat>],
+  leeways: [Leeway],
+  next: [Leeway],
 ) -> Bool {
-  layer.size <= states.size and spares.size == states.size and every index, node in layer {
-    is_right_edge(ring, at, states[index], false, next, node.if_sound)
-      and if spares[index] > 0 {
-        is_right_edge(ring, at, states[index], true, next, node.if_weak)
-      } else {
-        node.if_weak is none
-      }
+  layer.size <= leeways.size and every index, node in layer {
+    is_right_edge(ring, at, leeways[index], false, next, node.if_sound)
+      and is_right_edge(ring, at, leeways[index], true, next, node.if_weak)
   }
 }
 
-// No edge leads to a node that has less to spare than its own paths do.
-spec fn passes_spares(layer: [Node], spares: [Int], below: [Int]) -> Bool {
-  layer.size <= spares.size and every index, node in layer {
-    (if node.if_sound is some(next) {
-      next < below.size and below[next] >= spares[index]
-    } else {
-      true
-    })
-      and if node.if_weak is some(next) {
-        next < below.size and below[next] >= spares[index] - 1
-      } else {
-        true
-      }
-  }
-}
-
-// What's known of each node of a layer as it's built.
-spec data Front { states: List<List<Threat>>, spares: List<Int> }
-
-spec fn are_right_layers(ring: Ring, start: Int, layers: [List<Node>], history: [Front]) -> Bool {
+// `history` has the leeway at each node, by layer.
+spec fn are_right_layers(
+  ring: Ring,
+  start: Int,
+  layers: [List<Node>],
+  history: [List<Leeway>],
+) -> Bool {
   history.size == layers.size + 1 and every depth, layer in layers {
-    layer.size == history[depth].states.size
-      and is_right_layer(
-        ring,
-        start + depth,
-        layer,
-        history[depth].states,
-        history[depth].spares,
-        history[depth + 1].states,
-      )
-      and passes_spares(layer, history[depth].spares, history[depth + 1].spares)
+    layer.size == history[depth].size
+      and is_right_layer(ring, start + depth, layer, history[depth], history[depth + 1])
   }
 }
 
-proof fn right_layers_continue(ring: Ring, diagram: Diagram, history: [Front], decided: [Bool]) {
+proof fn right_layers_continue(
+  ring: Ring,
+  diagram: Diagram,
+  history: [List<Leeway>],
+  decided: [Bool],
+) {
   require diagram.layers.size == ring.bolts.size - decided.size,
     are_right_layers(ring, decided.size, diagram.layers, history)
-  require history[0].states.size == 1, summarizes(ring, history[0].states[0], decided)
-  require history[0].spares == [spare_after(ring, decided)]
+  require history[0].size == 1, is_left_by(history[0][0], ring, decided)
   claim diagram.continues_within(ring, decided)
 
   prove every odds: [Odds] {
@@ -153,7 +143,7 @@ proof fn right_layers_continue(ring: Ring, diagram: Diagram, history: [Front], d
 proof fn paths_are_safe_patterns(
   ring: Ring,
   diagram: Diagram,
-  history: [Front],
+  history: [List<Leeway>],
   odds: [Odds],
   start: Int,
   decided: [Bool],
@@ -164,10 +154,9 @@ proof fn paths_are_safe_patterns(
   require diagram.layers.size == odds.size - start,
     are_right_layers(ring, start, diagram.layers, history)
   require if node is some(index) {
-    history[decided.size - start].states.get(index) is some(threats)
-      and summarizes(ring, threats, decided)
-      and history[decided.size - start].spares.get(index) is some(spare)
-      and spare >= spare_after(ring, decided)
+    history[decided.size - start].get(index) is some(left)
+      and summarizes(ring, left.threats, decided)
+      and left.spare >= spare_after(ring, decided)
   } else {
     summarizes(ring, none, decided)
   }

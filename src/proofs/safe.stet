@@ -6,7 +6,7 @@ proof fn branch_weights(ring: Ring, chances: [Chance], branch: Branch, weak: Int
   require heeds_findings(ring, chance_odds(chances)), branch.is_part_of(ring)
 
   spec odds = chance_odds(chances)
-  claim if branch.threats is none { safe_weight(ring.rules, odds, branch.decided, weak) == 0 } by {
+  claim if branch.leeway is none { safe_weight(ring.rules, odds, branch.decided, weak) == 0 } by {
     diagram.nothing_safe_follows(ring, odds, branch.decided, weak)
   }
 
@@ -61,7 +61,7 @@ proof fn branch_outcomes(ring: Ring, chances: [Chance], branch: Branch) {
     every is_weak: Bool {
       if branch.is_part_of(ring)
           and heeds_findings(ring, odds)
-          and branch.threats is none
+          and branch.leeway is none
           and may_be_found(ring, branch.at + later, is_weak) {
         safe_outcome(ring, odds, branch.decided, later, is_weak) == 0
       }
