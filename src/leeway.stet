@@ -1,6 +1,9 @@
 // Follows one pattern, a bolt at a time, under both kinds of rule. A rule that's narrower than the
 // ring leaves threats. The rules that are as wide as the ring leave just one number, `spare`, which
-// starts at their limit on the total, and which each weak bolt spends one of.
+// starts at their limit on the total, and falls by one for each weak bolt.
+//
+// For a single pattern, `Leeway.after` is all that enforces that limit. safe_paths.stet says how
+// it's enforced where many patterns are followed at once.
 import ./meaning { has_cluster }
 import ./ring { Ring }
 import ./threats { Threat, after_bolt, fits, follows, no_threats_at_first, summarizes }

@@ -5,17 +5,17 @@
 // separately, which takes far less memory, and uses every core. The ring is first turned, so that
 // as few of those bolts as possible are uninspected.
 //
-// Each public function gives what its namesake in weights.stet would for the whole ring's diagram.
+// Each public function gives what its namesake in safe_paths.stet would for the whole ring.
 // The chances have to agree with the findings, since no pattern that contradicts one is weighed.
 part proofs/safe
 
 import big { Nat }
 import parallel
 import ./chance { Chance }
-import ./diagram { Diagram, heeds_findings }
 import ./leeway { Leeway, is_left_by }
 import ./meaning { Odds, after_finding, chance_odds, safe_weight }
 import ./ring { Ring }
+import ./safe_paths { SafePaths, heeds_findings }
 import ./starting_point
 import ./threats { fits }
 import ./weights { Outcomes, blend, value_at }
@@ -49,14 +49,6 @@ fn Branch.next(self, ring: Ring, is_weak: Bool) -> Branch {
     leeway: @leeway?.after(ring, @at, is_weak),
     decided: proof_only(@decided + [is_weak]),
   }
-}
-
-// Returns a diagram with just one path for each safe way to go on.
-fn Branch.safe_paths(self, ring: Ring, left: Leeway) -> Diagram {
-  claim result.layers.size == ring.bolts.size - @at
-  claim if @is_part_of(ring) and @leeway == left { result.continues(ring, @decided) }
-
-  Diagram(ring, @at, left).within(left.spare)
 }
 
 // Only the time and memory depend on this. It's true while a window that wraps around can tell
@@ -98,9 +90,7 @@ fn total_from(ring: Ring, chances: [Chance], branch: Branch) -> Nat {
 
   at = branch.at
   left = branch.leeway else return Nat.zero()
-  if not branch.should_split(ring) {
-    return weights.total(branch.safe_paths(ring, left), chances[at..])
-  }
+  if not branch.should_split(ring) { return SafePaths(ring, at, left).total(chances[at..]) }
 
   (if_sound, if_weak) = parallel.both_complete(
     () => total_from(ring, chances, branch.next(ring, false)),
@@ -135,9 +125,7 @@ fn by_count_from(ring: Ring, chances: [Chance], branch: Branch) -> List<Nat> {
 
   at = branch.at
   left = branch.leeway else return []
-  if not branch.should_split(ring) {
-    return weights.by_count(Diagram(ring, at, left), chances[at..], left.spare)
-  }
+  if not branch.should_split(ring) { return SafePaths(ring, at, left).by_count(chances[at..]) }
 
   (if_sound, if_weak) = parallel.both_complete(
     () => by_count_from(ring, chances, branch.next(ring, false)),
@@ -174,9 +162,7 @@ fn by_finding_from(ring: Ring, chances: [Chance], branch: Branch) -> List<Outcom
     if_weak: Nat.zero(),
   })
 
-  if not branch.should_split(ring) {
-    return weights.by_finding(branch.safe_paths(ring, left), chances[at..])
-  }
+  if not branch.should_split(ring) { return SafePaths(ring, at, left).by_finding(chances[at..]) }
 
   (if_sound, if_weak) = parallel.both_complete(
     () => by_finding_from(ring, chances, branch.next(ring, false)),

@@ -7,7 +7,7 @@ proof fn branch_weights(ring: Ring, chances: [Chance], branch: Branch, weak: Int
 
   spec odds = chance_odds(chances)
   claim if branch.leeway is none { safe_weight(ring.rules, odds, branch.decided, weak) == 0 } by {
-    diagram.nothing_safe_follows(ring, odds, branch.decided, weak)
+    safe_paths.nothing_safe_follows(ring, odds, branch.decided, weak)
   }
 
   claim chance_odds(chances[branch.at..]) == odds[branch.at..]
@@ -67,7 +67,7 @@ proof fn branch_outcomes(ring: Ring, chances: [Chance], branch: Branch) {
       }
     }
   } by {
-    diagram.nothing_safe_follows(
+    safe_paths.nothing_safe_follows(
       ring,
       after_finding(odds, branch.at + later, is_weak),
       branch.decided,
@@ -75,14 +75,14 @@ proof fn branch_outcomes(ring: Ring, chances: [Chance], branch: Branch) {
     )
   }
 
-  claim every rest: Diagram {
+  claim every rest: SafePaths {
     every later: Size {
       every is_weak: Bool {
         if branch.is_part_of(ring)
             and heeds_findings(ring, odds)
             and rest.continues(ring, branch.decided)
             and may_be_found(ring, branch.at + later, is_weak) {
-          weights.outcome(rest, chance_odds(chances[branch.at..]), later, is_weak)
+          rest.weight(after_finding(chance_odds(chances[branch.at..]), later, is_weak), none)
             == safe_outcome(ring, odds, branch.decided, later, is_weak)
         }
       }

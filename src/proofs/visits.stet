@@ -15,6 +15,12 @@ pub spec fn Level.paths_within(self, node: Size?, spare: Int) -> Int {
     + odds.yes * below.paths_within(here.if_weak, spare - 1)
 }
 
+// Like `paths`, without those that have more than `spare` weak bolts.
+pub spec fn Level.allowed_paths(self, node: Size?, weak: Int?, spare: Int) -> Int {
+  count = weak else return @paths_within(node, spare)
+  if count <= spare { @paths(node, count) } else { 0 }
+}
+
 proof fn enough_to_spare(level: Level, node: Size?, spare: Int) {
   require 0 <= level.layers.size - level.depth <= spare
   decreases level.layers.size - level.depth
@@ -27,6 +33,11 @@ proof fn enough_to_spare(level: Level, node: Size?, spare: Int) {
     enough_to_spare(below, here.if_sound, spare)
     enough_to_spare(below, here.if_weak, spare - 1)
   }
+}
+
+// `node` is the index of `visit` among `visits`, or they're both none.
+spec fn stands_for(visits: [Visit], node: Size?, visit: Visit?) -> Bool {
+  if node is some(index) { index < visits.size and visit == visits[index] } else { visit is none }
 }
 
 // `edge` is the index among `next` of the visit that follows this one, or none if there isn't one.

@@ -8,12 +8,13 @@ fn Diagram.has_path(self, pattern: [Bool]) -> Bool {
   true
 }
 
-fn safe_paths(ring: Ring) -> Diagram {
-  Diagram(ring, 0, leeway.at_first(ring)).within(ring.allowed_total())
+fn safe_diagram(ring: Ring) -> Diagram {
+  paths = SafePaths(ring, 0, leeway.at_first(ring))
+  paths.diagram.within(paths.spare)
 }
 
 fn expect_a_path_for_each_safe_pattern(size: Int, rules: [Rule]) {
-  diagram = safe_paths(model.even_ring(size, rules))
+  diagram = safe_diagram(model.even_ring(size, rules))
   for pattern in model.all_patterns(size) {
     expect diagram.has_path(pattern) == not model.has_cluster(rules, pattern)
   }
@@ -34,7 +35,7 @@ test "the paths are the safe patterns, for every pair of rules on seven bolts" {
 
 test "no path is spent on a pattern that the findings rule out" (sketch: Sketch) {
   ring = sketch.ring()
-  diagram = safe_paths(ring)
+  diagram = safe_diagram(ring)
   safe = Set.of(model.fitting_patterns(ring).filter(fit => not model.has_cluster(ring.rules, fit)))
   for pattern in model.all_patterns(ring.bolts.size) {
     expect diagram.has_path(pattern) == safe.has(pattern)
@@ -42,7 +43,7 @@ test "no path is spent on a pattern that the findings rule out" (sketch: Sketch)
 }
 
 test "a longer ring's layers are no wider" {
-  diagram = safe_paths(model.even_ring(each(24, 100), [Rule { weak: 3, width: 7 }]))
+  diagram = safe_diagram(model.even_ring(each(24, 100), [Rule { weak: 3, width: 7 }]))
   expect diagram.layers.map(layer => layer.size).max() == 21 * 21
 }
 
@@ -50,17 +51,17 @@ test "a longer ring's layers are no wider" {
 test "no node is spent on a window that the findings ahead keep from being filled" {
   ring = model.even_ring(24, [Rule { weak: 5, width: 8 }])
   bolts = List.filled_by(24, at => if at % 2 == 0 { ring.bolts[at] } else { :found_sound })
-  expect safe_paths(Ring { ..ring, bolts }).layers.all(layer => layer.size == 1)
+  expect safe_diagram(Ring { ..ring, bolts }).layers.all(layer => layer.size == 1)
 }
 
 test "no node is spent on a window that the findings ahead are sure to fill" {
   ring = model.even_ring(24, [Rule { weak: 3, width: 8 }])
   bolts = ring.bolts[..21] + List.filled(3, :found_weak)
-  expect safe_paths(Ring { ..ring, bolts }).layers[1..].all(layer => layer.is_empty())
+  expect safe_diagram(Ring { ..ring, bolts }).layers[1..].all(layer => layer.is_empty())
 }
 
 fn widths(ring: Ring) -> List<Int> {
-  Diagram(ring, 0, leeway.at_first(ring)).layers.map(layer => layer.size)
+  SafePaths(ring, 0, leeway.at_first(ring)).diagram.layers.map(layer => layer.size)
 }
 
 test "a limit on the total makes no layer wider" (sketch: Sketch, pick: u8) {
