@@ -83,14 +83,18 @@ pub fn LongSketch.ring(self) -> Ring {
 // Up to four bolts of any ring.
 pub data FewPositions { picks: [u8?; 4] }
 
-pub fn with_unreachable(ring: Ring, positions: FewPositions) -> Ring {
-  picked = positions.picks.filter_map(pick => Int(try pick) % ring.bolts.size)
-  Ring { ..ring, unreachable: Set.of(picked) }
+// The same position may come more than once.
+pub fn FewPositions.on(self, ring: Ring) -> List<Int> {
+  @picks.filter_map(pick => Int(try pick) % ring.bolts.size)
 }
 
-// A bolt may be listed twice, and may have been inspected or be unreachable.
+pub fn with_unreachable(ring: Ring, positions: FewPositions) -> Ring {
+  Ring { ..ring, unreachable: Set.of(positions.on(ring)) }
+}
+
+// A due bolt may have been inspected or be unreachable.
 pub fn with_due(ring: Ring, positions: FewPositions) -> Ring {
-  Ring { ..ring, due: positions.picks.filter_map(pick => Int(try pick) % ring.bolts.size) }
+  Ring { ..ring, due: Set.of(positions.on(ring)) }
 }
 
 // Generated numbers are often 0. That stands for "3 in 4" and not "1 in 1", which says little.
@@ -230,7 +234,7 @@ pub fn plan(take ring: Ring, max_checks: Int) -> List<Step> {
 
 fn next_step(ring: Ring) -> Step? {
   waiting =
-    ring.due.filter(at => ring.bolts[at] is :uninspected(_) and not ring.unreachable.has(at))
+    ring.due.keys().filter(at => ring.bolts[at] is :uninspected(_) and not ring.unreachable.has(at))
   at = waiting.first() else return Step { check: try ranking(ring).first(), why: "best" }
   check = Suggestion {
     number: at + 1,
@@ -282,8 +286,9 @@ fn ways_by_count(bolts: [Bolt]) -> List<Int> {
 }
 
 // Writes a file for the ring. It goes around from the position `start`, and gives neighbors that
-// are alike as a range, so that one may cross the point where numbering starts.
-pub fn file_for(ring: Ring, start: Size) -> Text {
+// are alike as a range, so that one may cross the point where numbering starts. A ring
+// doesn't keep how often a bolt was listed as due, so `due` gives those lines.
+pub fn file_for(ring: Ring, start: Size, due: [Int] = []) -> Text {
   size = ring.bolts.size
   var text = "bolts {size}\n"
   numbers = List.filled_by(size, step => (start + step) % size + 1)
@@ -298,7 +303,7 @@ pub fn file_for(ring: Ring, start: Size) -> Text {
 
   for rule in ring.rules { text.add("forbid {rule.weak} in {rule.width}\n") }
   for at in ring.unreachable { text.add("unreachable {at + 1}\n") }
-  for at in ring.due { text.add("due {at + 1}\n") }
+  for at in due { text.add("due {at + 1}\n") }
   if ring.acceptable_risk is some(limit) { text.add("accept {fraction(limit)}\n") }
   text
 }

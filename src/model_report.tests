@@ -79,8 +79,8 @@ fn due_but_left_out(ring: Ring, steps: [Int]) -> List<Text> {
     "Due but unreachable:",
     "Due but beyond this plan:",
   ]
-  for place, at in ring.due {
-    if steps.has(at + 1) or ring.due[..place].has(at) { continue }
+  for at in ring.due {
+    if steps.has(at + 1) { continue }
     applies = [ring.bolts[at] is :found_weak | :found_sound, ring.unreachable.has(at), true]
     rows[applies.find(true) else panic("the last one does")].add(" {at + 1}")
   }

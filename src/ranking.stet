@@ -3,6 +3,7 @@
 part proofs/ranking
 
 import ./jobs { can_inspect, risk_left, risk_of }
+import ./leeway
 import ./meaning { after_finding, bolt_odds, is_lower, odds_of }
 import ./ring { Ring }
 import ./risk { Prospect }
@@ -11,18 +12,50 @@ spec fn is_worth_checking(ring: Ring, at: Int) -> Bool {
   can_inspect(ring, at) and is_lower(risk_left(ring, at), risk_of(ring))
 }
 
-spec fn has_useful_check(ring: Ring) -> Bool {
+pub spec fn has_useful_check(ring: Ring) -> Bool {
   any at in 0..ring.bolts.size { is_worth_checking(ring, at) }
 }
 
 // Of the checks that lower the risk, this leaves the least, and has the lowest number if some tie.
-spec fn is_best_check(ring: Ring, at: Int) -> Bool {
+pub spec fn is_best_check(ring: Ring, at: Int) -> Bool {
   is_worth_checking(ring, at) and every other in 0..ring.bolts.size {
     if is_worth_checking(ring, other) {
       not is_lower(risk_left(ring, other), risk_left(ring, at))
         and (at <= other or is_lower(risk_left(ring, at), risk_left(ring, other)))
     }
   }
+}
+
+// None of the bolts has been inspected or is unreachable, and none is listed twice.
+pub spec fn are_new_checks(steps: [Prospect], ring: Ring) -> Bool {
+  every place, step in steps {
+    can_inspect(ring, step.at) and every earlier in steps[..place] { earlier.at != step.at }
+  }
+}
+
+// The prospect is that of the best check, or is none if no check would lower the risk.
+pub spec fn is_top_choice(choice: Prospect?, ring: Ring) -> Bool {
+  best = choice else return not has_useful_check(ring)
+  is_best_check(ring, best.at) and best.is_right(ring)
+}
+
+// What the report says about the next bolt to check.
+pub type Advice = already_broken | no_useful_check | ranked(List<Prospect>)
+
+pub fn Advice.top_choice(self) -> Prospect? {
+  if self is :ranked(ranked) { ranked.first() } else { none }
+}
+
+pub fn advise(ring: Ring) -> Advice {
+  claim is_top_choice(result.top_choice(), ring)
+
+  if leeway.is_already_broken(ring) {
+    proof no_check_helps_a_broken_ring(ring)
+    return :already_broken
+  }
+
+  ranked = rank(ring)
+  if ranked.is_empty() { :no_useful_check } else { :ranked(ranked) }
 }
 
 // The report says this in place of a ranking, so it never holds back a useful check.
@@ -118,121 +151,4 @@ fn insert_in_order(edit ranked: List<Prospect>, prospect: Prospect) {
 
   proof neighbors_settle_the_order(ranked, prospect, low)
   ranked.insert(low, prospect)
-}
-
-// The checks for one visit. Each step takes those before it to be sound.
-pub data Plan { due: List<Prospect>, best: List<Prospect> }
-
-pub fn Plan.steps(self) -> List<Prospect> { @due + @best }
-
-// Chooses up to `max_checks` bolts, starting with those that are due.
-pub fn plan(take ring: Ring, max_checks: Int) -> Plan {
-  spec steps = result.due + result.best
-  claim are_new_checks(steps, old ring) and have_exact_risks(steps, old ring)
-  claim are_first_due(result.due, old ring, max_checks)
-  claim are_best_steps(result.best, after_checks(old ring, result.due))
-
-  // It has as many steps as were asked for, unless no further check would lower the risk.
-  claim steps.size <= max(max_checks, 0)
-  claim steps.size >= max_checks or not has_useful_check(after_checks(old ring, steps))
-
-  spec start = ring
-  due = check_due_bolts(edit ring, max_checks)
-  best = best_checks(ring, max_checks - due.size)
-  proof steps_join(start, due, best)
-  Plan { due, best }
-}
-
-// Takes the due bolts in order, whether or not they lower the risk, and leaves each one sound. Even
-// one that's due is passed over if it has been inspected or is unreachable.
-fn check_due_bolts(edit ring: Ring, max_checks: Int) -> List<Prospect> {
-  claim identical(ring, after_checks(old ring, result))
-  claim are_new_checks(result, old ring) and have_exact_risks(result, old ring)
-  claim are_first_due(result, old ring, max_checks)
-
-  var chosen = List<Prospect>()
-  for place, at in copy ring.due {
-    invariant identical(ring, after_checks(old ring, chosen)) and chosen.size <= max(max_checks, 0)
-    invariant are_new_checks(chosen, old ring) and have_exact_risks(chosen, old ring)
-    invariant positions(chosen) == checkable(old ring, (old ring).due[..place])
-
-    proof checkable_grows(old ring, (old ring).due, place)
-    if chosen.size >= max_checks { break }
-    if not ring.can_inspect(at) { continue }
-    chosen.push(risk.prospect_at(ring, at))
-    ring.bolts[at] = :found_sound
-  }
-
-  chosen
-}
-
-// Each check is the best once those before it are sound, since the top of one ranking is often
-// several bolts that guard against the same cluster.
-fn best_checks(take ring: Ring, max_checks: Int) -> List<Prospect> {
-  claim are_new_checks(result, old ring)
-  claim are_best_steps(result, old ring)
-
-  // It has as many steps as were asked for, unless no further check would lower the risk.
-  claim result.size <= max(max_checks, 0)
-  claim result.size >= max_checks or not has_useful_check(after_checks(old ring, result))
-
-  var chosen = List<Prospect>()
-  while chosen.size < max_checks {
-    invariant identical(ring, after_checks(old ring, chosen)) and are_best_steps(chosen, old ring)
-
-    ranked = rank(ring)
-    best = ranked.first() else break
-    ring.bolts[best.at] = :found_sound
-    chosen.push(best)
-  }
-
-  chosen
-}
-
-// Each step has the two risks of the ring in which those before it are sound.
-spec fn have_exact_risks(steps: [Prospect], ring: Ring) -> Bool {
-  every place, step in steps { step.is_right(after_checks(ring, steps[..place])) }
-}
-
-// The steps are the due bolts that can be checked, in order, or the first `max_checks` of them.
-spec fn are_first_due(steps: [Prospect], ring: Ring, max_checks: Int) -> Bool {
-  all = checkable(ring, ring.due)
-  positions(steps) == all[..min(max(max_checks, 0), all.size)]
-}
-
-spec fn positions(steps: [Prospect]) -> [Int] { steps.map(step => Int(step.at)) }
-
-// The listed bolts that are uninspected and reachable, each where it's first listed.
-spec fn checkable(ring: Ring, listed: [Int]) -> [Int] {
-  last = listed.last() else return []
-  before = checkable(ring, listed[..listed.size - 1])
-  if can_inspect(ring, last) and not before.has(last) { before + [last] } else { before }
-}
-
-// Each step is the best check once those before it are sound, and has that ring's two risks.
-spec fn are_best_steps(steps: [Prospect], ring: Ring) -> Bool {
-  every place, step in steps {
-    is_best_check(after_checks(ring, steps[..place]), step.at)
-      and step.is_right(after_checks(ring, steps[..place]))
-  }
-}
-
-spec fn after_checks(ring: Ring, steps: [Prospect]) -> Ring {
-  claim identical(result, Ring { ..ring, bolts: result.bolts })
-  claim result.bolts.size == ring.bolts.size
-  claim every at, bolt in result.bolts {
-    if steps.any(step => step.at == at) { bolt is :found_sound } else { bolt == ring.bolts[at] }
-  }
-
-  last = steps.last() else return ring
-  before = after_checks(ring, steps[..steps.size - 1])
-  if last.at >= before.bolts.size { return before }
-  Ring { ..before, bolts: before.bolts.with_item_at(last.at, :found_sound) }
-}
-
-// None of the bolts has been inspected or is unreachable, and none is listed twice.
-spec fn are_new_checks(steps: [Prospect], ring: Ring) -> Bool {
-  every place, step in steps {
-    can_inspect(ring, step.at) and every earlier in steps[..place] { earlier.at != step.at }
-  }
 }

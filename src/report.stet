@@ -4,9 +4,8 @@ import unicode
 import ./bands { Band }
 import ./chance { Chance }
 import ./figures
-import ./leeway
-import ./left_out { LeftOut }
-import ./ranking { Plan }
+import ./plan { LeftOut, Plan }
+import ./ranking { Advice }
 import ./ring { Ring }
 import ./risk { Prospect }
 import ./verdict { Verdict }
@@ -15,12 +14,16 @@ import ./work_order { Job, WorkOrder }
 pub data Style { is_exact: Bool, has_all_rows: Bool, max_ranked: Int, max_planned: Int? }
 
 pub fn write(ring: Ring, style: Style) -> Text {
-  [
+  advice = ranking.advise(ring)
+  sections = [
     ring_section(ring),
     risk_section(ring),
     breakdown_section(ring, style),
-    advice_section(ring, style),
-  ].join("\n")
+    advice_section(advice, style),
+    plan_section(ring, advice, style),
+  ]
+
+  sections.filter(section => not section.is_empty()).join("\n")
 }
 
 // Says how the file was understood, so that a slip in it gets noticed.
@@ -81,31 +84,29 @@ fn breakdown_line(band: Band, style: Style) -> List<Text> {
   ]
 }
 
-fn advice_section(ring: Ring, style: Style) -> Text {
-  is_broken = leeway.is_already_broken(ring)
-  ranked = if is_broken { List<Prospect>() } else { ranking.rank(ring) }
-  advice = if is_broken {
-    "The bolts found weak already break a rule, so no check would lower the risk.\n"
-      + "Once a weak bolt has been replaced, list it as sound.\n"
-  } else if ranked.is_empty() {
-    "No single check would lower the risk.\n"
-  } else {
-    ranking_table(ranked, style)
+fn advice_section(advice: Advice, style: Style) -> Text {
+  match advice {
+    :already_broken =>
+      "The bolts found weak already break a rule, so no check would lower the risk.\n"
+        + "Once a weak bolt has been replaced, list it as sound.\n"
+    :no_useful_check => "No single check would lower the risk.\n"
+    :ranked(ranked) => ranking_table(ranked, style)
   }
-
-  max_planned = style.max_planned else return advice
-
-  // With nothing ranked, only a due bolt could start a plan.
-  if ranked.is_empty() and ring.due.is_empty() { return advice }
-  advice + "\n" + plan_section(ring, ranking.plan(ring, max_planned), style)
 }
 
-fn plan_section(ring: Ring, plan: Plan, style: Style) -> Text {
-  steps = plan.steps().map(step => Int(step.at))
-  named = left_out_lines(left_out.of(ring, steps))
-  if steps.is_empty() { return named }
-  lines = plan_lines(plan, not ring.due.is_empty(), style)
-  titled_table("Plan (each step takes the earlier bolts to be sound)", lines) + named
+// This is empty if no plan was asked for, or if it has no steps and no bolts are due.
+fn plan_section(ring: Ring, advice: Advice, style: Style) -> Text {
+  proved require ranking.is_top_choice(advice.top_choice(), ring)
+
+  max_checks = style.max_planned else return ""
+  chosen = plan.of(ring, advice.top_choice(), max_checks)
+  plan_table(chosen, not ring.due.is_empty(), style) + left_out_lines(chosen.left_out)
+}
+
+fn plan_table(plan: Plan, says_why: Bool, style: Style) -> Text {
+  if plan.steps.is_empty() { return "" }
+  lines = plan_lines(plan, says_why, style)
+  titled_table("Plan (each step takes the earlier bolts to be sound)", lines)
 }
 
 fn left_out_lines(left: LeftOut) -> Text {
@@ -126,20 +127,20 @@ fn ranking_table(ranked: [Prospect], style: Style) -> Text {
 }
 
 fn plan_lines(plan: Plan, says_why: Bool, style: Style) -> List<List<Text>> {
-  claim result.size == 1 + plan.due.size + plan.best.size
-  claim every place, step in plan.due + plan.best { style.shows_prospect(result[1 + place], step) }
+  claim result.size == 1 + plan.steps.size
+  claim every place, step in plan.steps { style.shows_prospect(result[1 + place], step) }
 
   // The due steps come first, and only they are marked as due.
   claim every place, line in result[1..] {
     if says_why {
-      line is [_, _, _, _, why] and why == (if place < plan.due.size { "due" } else { "best" })
+      line is [_, _, _, _, why] and why == (if place < plan.due_count { "due" } else { "best" })
     }
   }
 
-  lines = prospect_lines("Step", plan.steps(), style)
+  lines = prospect_lines("Step", plan.steps, style)
   if not says_why { return lines }
   List.filled_by(lines.size, row => {
-    why = if row == 0 { "Why" } else if row <= plan.due.size { "due" } else { "best" }
+    why = if row == 0 { "Why" } else if row <= plan.due_count { "due" } else { "best" }
     lines[row] + [why]
   })
 }

@@ -13,7 +13,7 @@ pub data Ring {
   bolts: List<Bolt>,
   rules: List<Rule>,
   unreachable: Set<Int> = Set(),  // the positions that can't be inspected or replaced
-  due: List<Int> = [],  // the positions that the schedule names for the next visit, in its order
+  due: Set<Int> = Set(),  // the positions to check at the next visit, in the order first listed
   acceptable_risk: Chance? = none,
 } where bolts.size > 0, rules.all(rule => rule.width <= bolts.size)
 

@@ -17,7 +17,7 @@ type Draft {
   own_chances: Map<Int, Chance> = Map(),
   findings: Map<Int, Bolt> = Map(),
   unreachable: Set<Int> = Set(),
-  due: Set<Int> = Set(),  // in the order in which they were first listed
+  due: Set<Int> = Set(),
   acceptable_risk: Chance? = none,
 }
 
@@ -158,7 +158,7 @@ fn Draft.finish(self) -> Ring {
     bolts: List.filled_by(@size, at => @bolt(at)),
     rules: @rules,
     unreachable: @unreachable,
-    due: @due.keys(),
+    due: @due,
     acceptable_risk: @acceptable_risk,
   }
 }

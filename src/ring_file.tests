@@ -30,7 +30,7 @@ test "every kind of line is read" {
     ],
     rules: [Rule { weak: 2, width: 3 }, Rule { weak: 3, width: 6 }],
     unreachable: Set.of([0, 2, 5]),
-    due: [3],
+    due: Set.of([3]),
     acceptable_risk: parse_chance("1/200"),
   }
 }

@@ -49,15 +49,22 @@ test "the report on a ring with due bolts is the model's" (
   plan: FewBolts,
 ) {
   ring = model.with_unreachable(sketch.ring(), unreachable)
-  expect_models_report(model.with_due(ring, due), 0, false, 10, plan)
+  expect_models_report(model.with_due(ring, due), 0, false, 10, plan, due.on(ring))
 }
 
-fn expect_models_report(ring: Ring, start: Size, has_all_rows: Bool, top: Int, plan: Int?) {
+fn expect_models_report(
+  ring: Ring,
+  start: Size,
+  has_all_rows: Bool,
+  top: Int,
+  plan: Int?,
+  due: [Int] = [],
+) {
   var command = "- --exact --top {top}"
   if has_all_rows { command.add(" --all-rows") }
   if plan is some(max_checks) { command.add(" --plan {max_checks}") }
 
-  input = model.file_for(ring, start)
+  input = model.file_for(ring, start, due)
   run = weakbolts(command, input)
   expect run.exit_code == model_verdict.exit_code(ring) and run.stderr == ""
   expect single_spaced(run.stdout) == model_report.lines(ring, has_all_rows, top, plan)

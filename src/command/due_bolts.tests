@@ -118,14 +118,15 @@ test "every due bolt is a step or is named under the plan, just once" (
 ) {
   ring = model.with_due(model.with_unreachable(sketch.ring(), unreachable), due)
   var mentioned = List<Text>()
-  for line in weakbolts("- --plan {plan}", model.file_for(ring, 0)).stdout.lines() {
+  input = model.file_for(ring, 0, due.on(ring))
+  for line in weakbolts("- --plan {plan}", input).stdout.lines() {
     if line.words().list() is [_, number, _, _, "due"] { mentioned.push(number) }
     if line.starts_with("Due but ") and line.cut(':').1 is some(numbers) {
       for number in numbers.words() { mentioned.push(number) }
     }
   }
 
-  expect mentioned.sorted() == Set.of(ring.due).keys().map(at => "{at + 1}").sorted()
+  expect mentioned.sorted() == ring.due.map(at => "{at + 1}").sorted()
 }
 
 test "due bolts have no part in the work order" {
@@ -221,7 +222,7 @@ test "due bolts change nothing but the plan, on any ring" (
   plan: FewBolts,
 ) {
   ring = model_verdict.with_limit(model.with_unreachable(sketch.ring(), unreachable), limit)
-  input = model.file_for(model.with_due(ring, due), 0)
+  input = model.file_for(ring, 0, due.on(ring))
   plain = weakbolts("- --exact", model.file_for(ring, 0))
   expect weakbolts("- --exact", input) == plain
 

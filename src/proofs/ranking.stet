@@ -26,31 +26,3 @@ proof fn first_is_best(ring: Ring, ranked: [Prospect]) {
 
   prove every prospect in ranked { odds_of(prospect.if_sound) == risk_left(ring, prospect.at) }
 }
-
-proof fn checkable_grows(ring: Ring, listed: [Int], count: Int) {
-  require 0 <= count <= listed.size
-  decreases listed.size - count
-
-  spec start = checkable(ring, listed[..count])
-  spec all = checkable(ring, listed)
-  claim start.size <= all.size and all[..start.size] == start
-
-  if count < listed.size { checkable_grows(ring, listed, count + 1) }
-}
-
-proof fn steps_join(ring: Ring, first: [Prospect], second: [Prospect]) {
-  spec between = after_checks(ring, first)
-
-  require are_new_checks(first, ring), have_exact_risks(first, ring)
-  require are_new_checks(second, between), have_exact_risks(second, between)
-
-  claim are_new_checks(first + second, ring) and have_exact_risks(first + second, ring)
-  claim identical(after_checks(ring, first + second), after_checks(between, second))
-
-  prove every place in 0..second.size {
-    identical(
-      after_checks(ring, (first + second)[..first.size + place]),
-      after_checks(between, second[..place]),
-    )
-  }
-}
