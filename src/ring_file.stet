@@ -1,4 +1,5 @@
 // Reads the text that describes a ring. README.md gives the format.
+import ./bolt_list { BoltList }
 import ./chance { Chance }
 import ./ring { Bolt, Ring, Rule }
 import ./size_limit { TooLarge }
@@ -7,7 +8,7 @@ import ./size_limit { TooLarge }
 pub data Mistake { line: Int?, message: Text }
 
 // A mistake whose line number isn't known yet.
-type BadLine { message: Text }
+pub data BadLine { message: Text }
 
 // What the lines so far have said. The Maps and the Sets hold positions.
 type Draft {
@@ -24,8 +25,17 @@ type Draft {
 // If `is_limited`, this also refuses a ring that's too large to answer.
 pub fn parse(text: Str, is_limited: Bool = true) -> Ring {
   var draft: Draft? = none
-  for index, line in text.trim_prefix("\u{feff}").lines() {
-    read_line(edit draft, line, is_limited) catch BadLine(bad) {
+  for index, written in text.trim_prefix("\u{feff}").lines() {
+    {
+      line = split_line(written) else continue
+      if edit draft is some(begun) {
+        begun.add(line)
+      } else {
+        size = parse_size_line(line)
+        if is_limited { size_limit.check_size(size) }
+        draft = Draft { size }
+      }
+    } catch BadLine(bad) {
       fail Mistake { line: index + 1, message: bad.message }
     }
   }
@@ -35,33 +45,22 @@ pub fn parse(text: Str, is_limited: Bool = true) -> Ring {
   ring
 }
 
-const size_comes_first = "the ring's size has to come first, as in \"bolts 24\""
+// `words` are those after the keyword, and `comment` is what follows the first "#".
+data Line { keyword: Str, words: List<Str>, comment: Str }
 
-fn read_line(edit draft: Draft?, line: Str, is_limited: Bool) {
-  if line.trim().char_list().any(is_odd_line_break) {
+// Returns none for a line that's blank, or has only a comment.
+fn split_line(text: Str) -> Line? {
+  if text.trim().char_list().any(is_odd_line_break) {
     fail BadLine {
       message: "lines have to end with LF or CR LF, but this has another kind of line break",
     }
   }
 
-  (content, comment) = line.cut('#')
-  words = content.words().list()
-  if words.is_empty() { return }
-  if edit draft is some(begun) {
-    if may_hide_a_bolt(words, comment else "") {
-      fail BadLine {
-        message: `a "#" just before a digit may hide a bolt, so drop the "#" to list the bolt, `
-          + "or put a space after it to start a comment",
-      }
-    }
-
-    return begun.add(words[0], words[1..])
-  }
-
-  ["bolts", size_text] = words else fail BadLine { message: size_comes_first }
-  size = parse_count(size_text)
-  if is_limited { size_limit.check_size(size) }
-  draft = Draft { size }
+  (content, comment) = text.cut('#')
+  var words = content.words().list()
+  if words.is_empty() { return none }
+  keyword = words.remove(0)
+  Line { keyword, words, comment: comment else "" }
 }
 
 // Only some editors show these as a new line. So what follows one may be meant as a finding, or as
@@ -70,24 +69,29 @@ fn is_odd_line_break(char: Char) -> Bool {
   char is '\r' | '\u{b}' | '\u{c}' | '\u{85}' | '\u{2028}' | '\u{2029}'
 }
 
-// People write "#4" for bolt 4, so in a list of bolts that may not be meant as a comment.
-fn may_hide_a_bolt(words: [Str], comment: Str) -> Bool {
-  words is ["weak" | "sound" | "unreachable" | "due", ..] | ["chance", _, "at", ..]
-    and comment.get(0) is some('0'..='9')
+// Returns the bolts that are listed from the word at `first` on.
+fn Line.bolts(self, first: Size = 0) -> BoltList { BoltList(@words[first..], @comment) }
+
+const size_comes_first = "the ring's size has to come first, as in \"bolts 24\""
+
+fn parse_size_line(line: Line) -> Size {
+  if line.keyword == "bolts" and line.words is [size] { return parse_count(size) }
+  fail BadLine { message: size_comes_first }
 }
 
-fn Draft.add(edit self, keyword: Str, words: [Str]) {
-  match keyword {
-    "forbid" => @add_rule(words)
-    "chance" => @add_chance(words)
-    "weak" => @add_findings(words, :found_weak)
-    "sound" => @add_findings(words, :found_sound)
-    "unreachable" => @unreachable.extend(parse_positions(words, @size))
-    "due" => @due.extend(parse_positions(words, @size))
-    "accept" => @add_acceptable_risk(words)
+fn Draft.add(edit self, line: Line) {
+  match line.keyword {
+    "forbid" => @add_rule(line.words)
+    "chance" => @add_chance(line)
+    "weak" => @add_findings(line.bolts(), :found_weak)
+    "sound" => @add_findings(line.bolts(), :found_sound)
+    "unreachable" => @unreachable.extend(line.bolts().positions(@size))
+    "due" => @due.extend(line.bolts().positions(@size))
+    "accept" => @add_acceptable_risk(line.words)
     "bolts" => fail BadLine { message: "the ring's size is given twice" }
     else => fail BadLine {
-      message: "\"{keyword}\" isn't one of forbid, chance, weak, sound, unreachable, due and accept",
+      message: "\"{line.keyword}\" isn't one of "
+        + "forbid, chance, weak, sound, unreachable, due and accept",
     }
   }
 }
@@ -109,8 +113,8 @@ fn Draft.add_rule(edit self, words: [Str]) {
   @rules.push_unique(Rule { weak, width })
 }
 
-fn Draft.add_chance(edit self, words: [Str]) {
-  match words {
+fn Draft.add_chance(edit self, line: Line) {
+  match line.words {
     [text] => {
       usual = parse_chance(text)
       if @usual_chance is some(earlier) and earlier != usual {
@@ -120,8 +124,9 @@ fn Draft.add_chance(edit self, words: [Str]) {
       @usual_chance = usual
     }
     [text, "at", ..] => {
+      bolts = line.bolts(first: 2)  // A hidden bolt is reported ahead of a mistake in the chance.
       own = parse_chance(text)
-      for at in parse_positions(words[2..], @size) {
+      for at in bolts.positions(@size) {
         if @own_chances.get_or_insert(at, own) != own {
           fail BadLine { message: "bolt {at + 1} is given two different chances" }
         }
@@ -131,8 +136,8 @@ fn Draft.add_chance(edit self, words: [Str]) {
   }
 }
 
-fn Draft.add_findings(edit self, words: [Str], finding: Bolt) {
-  for at in parse_positions(words, @size) {
+fn Draft.add_findings(edit self, bolts: BoltList, finding: Bolt) {
+  for at in bolts.positions(@size) {
     if @findings.get_or_insert(at, finding) != finding {
       fail BadLine { message: "bolt {at + 1} is listed as both weak and sound" }
     }
@@ -178,53 +183,4 @@ fn parse_chance(text: Str) -> Chance {
 fn parse_count(text: Str) -> Size {
   if text.to_int() is some(count) and 1 <= count <= Size.max_items() { return count }
   fail BadLine { message: "\"{text}\" isn't a possible number of bolts" }
-}
-
-// Reads bolts' numbers and ranges, with spaces or commas between them, as in "1, 5-8 23-2".
-fn parse_positions(words: [Str], ring_size: Size) -> List<Int> {
-  var positions = List<Int>()
-  for word in words {
-    for range in word.split(',') {
-      if not range.is_empty() { positions.append(parse_range(range, ring_size)) }
-    }
-  }
-
-  if positions.is_empty() {
-    fail BadLine { message: "expected some bolts, such as \"1 5-8\"" }
-  }
-
-  positions
-}
-
-// A range always counts upward, so one that ends below its start goes on past the last bolt. If
-// that would cover most of the ring, it may well be a short range that was typed backward.
-fn parse_range(text: Str, ring_size: Size) -> List<Int> {
-  claim if succeeds and ends_below_start(text) { 2 * result.size <= ring_size }
-
-  (from, to) = text.cut('-')
-  ends = (parse_position(from, ring_size), parse_position(to else from, ring_size))
-  (some(first), some(last)) = ends else fail BadLine {
-    message: "\"{text}\" isn't a bolt from 1 to {ring_size}, or a range of them",
-  }
-
-  count = (last - first).floor_mod(ring_size) + 1
-  if last < first and 2 * count > ring_size {
-    (low, high) = (last + 1, first + 1)
-    fail BadLine {
-      message: "\"{text}\" ends below its start and covers more than half of the ring, so write "
-        + "\"{low}-{high}\", or \"{high}-{ring_size} 1-{low}\" to go on past the last bolt",
-    }
-  }
-
-  List.filled_by(count, step => (first + step) % ring_size)
-}
-
-spec fn ends_below_start(range: Str) -> Bool {
-  (from, some(to)) = range.cut('-') else return false
-  (from.to_int(), to.to_int()) is (some(first), some(last)) and last < first
-}
-
-fn parse_position(text: Str, ring_size: Size) -> Int? {
-  number = try text.to_int()
-  if 1 <= number <= ring_size { number - 1 } else { none }
 }

@@ -109,6 +109,11 @@ test "no bolt is lost to a # before its number, in any list" (sketch: Sketch, pi
   }
 }
 
+test "a hidden bolt is reported ahead of a mistake in its line's chance or bolts" {
+  line = each("chance x at 1 #2", "chance 5% at 7 #2", "weak x #2", "due #2")
+  expect mistake_in(valid + line) is some(mistake) and mistake.message.contains(`drop the "#"`)
+}
+
 test "a comment that can't hide a bolt is ignored, whatever is in it" (remark: Text) {
   text = on_one_line(remark)
   listing = each("weak 1", "sound 1-2", "unreachable 3", "due 4,", "chance 5% at 5")
@@ -131,15 +136,6 @@ test "saying the same thing twice changes nothing" {
 
 test "an inspected bolt needs no chance" {
   expect parse("bolts 2\nforbid 1 in 1\nweak 1\nsound 2").bolts == [:found_weak, :found_sound]
-}
-
-test "a range of up to half the ring may cross the point where numbering starts" {
-  expect parse_positions(["23-2"], 24) == [22, 23, 0, 1]
-  expect parse_positions(["19-6"], 24) == [18, 19, 20, 21, 22, 23, 0, 1, 2, 3, 4, 5]
-  expect parse_positions(["18-6"], 24) fails BadLine { .. }
-  expect parse_positions(["5-2"], 6) fails BadLine { .. }
-  expect parse_positions(["2-1"], 3) fails BadLine { .. }
-  expect parse_positions(["3-3,", "1", "5,6"], 6) == [2, 0, 4, 5]
 }
 
 test "wherever bolts are listed, a range marks its own, or is refused with both ways to write it" {
@@ -226,7 +222,7 @@ test "a range of unreachable bolts that's typed backward is refused" {
 
 test "due bolts add up in the file's order, each at its first mention" {
   text = "bolts 24\nforbid 2 in 2\ndue 9, 4\nchance 2%\ndue 23-1 4 3-5\ndue 24"
-  expect parse(text).due.map(at => at + 1) == [9, 4, 23, 24, 1, 3, 5]
+  expect parse(text).due.keys().map(at => at + 1) == [9, 4, 23, 24, 1, 3, 5]
 }
 
 test "a list of due bolts has the same mistakes as any other" {
