@@ -14,15 +14,17 @@ import ./work_order { Job, WorkOrder }
 pub data Style { is_exact: Bool, has_all_rows: Bool, max_ranked: Int, max_planned: Int? }
 
 pub fn write(ring: Ring, style: Style) -> Text {
-  advice = ranking.advise(ring)
-  sections = [
+  var sections: List<Text> = [
     ring_section(ring),
     risk_section(ring),
     breakdown_section(ring, style),
-    advice_section(advice, style),
-    plan_section(ring, advice, style),
   ]
 
+  // A long ring's ranking is large, so it's made after the breakdown, and dropped before the plan.
+  advice = ranking.advise(ring)
+  top_choice = advice.top_choice()
+  sections.push(advice_section(advice, style))
+  sections.push(plan_section(ring, top_choice, style))
   sections.filter(section => not section.is_empty()).join("\n")
 }
 
@@ -84,7 +86,7 @@ fn breakdown_line(band: Band, style: Style) -> List<Text> {
   ]
 }
 
-fn advice_section(advice: Advice, style: Style) -> Text {
+fn advice_section(take advice: Advice, style: Style) -> Text {
   match advice {
     :already_broken =>
       "The bolts found weak already break a rule, so no check would lower the risk.\n"
@@ -95,11 +97,11 @@ fn advice_section(advice: Advice, style: Style) -> Text {
 }
 
 // This is empty if no plan was asked for, or if it has no steps and no bolts are due.
-fn plan_section(ring: Ring, advice: Advice, style: Style) -> Text {
-  proved require ranking.is_top_choice(advice.top_choice(), ring)
+fn plan_section(ring: Ring, top_choice: Prospect?, style: Style) -> Text {
+  proved require ranking.is_top_choice(top_choice, ring)
 
   max_checks = style.max_planned else return ""
-  chosen = plan.of(ring, advice.top_choice(), max_checks)
+  chosen = plan.of(ring, top_choice, max_checks)
   plan_table(chosen, not ring.due.is_empty(), style) + left_out_lines(chosen.left_out)
 }
 

@@ -53,7 +53,8 @@ pub fn Ring.allowed_total(self) -> Size {
   most
 }
 
-// Only such a bolt may be ranked, planned or given an inspection.
+// Returns true if the bolt is uninspected and reachable, as it has to be before it can be ranked,
+// planned or given an inspection.
 pub fn Ring.can_inspect(self, at: Int) -> Bool {
   claim result == jobs.can_inspect(self, at)
 
