@@ -95,9 +95,7 @@ fn build_layer(ring: Ring, at: Int, leeways: [Leeway]) -> (List<Node>, List<Leew
   claim result.0.size == leeways.size and is_right_layer(ring, at, result.0, leeways, result.1)
 
   var layer = List<Node>(), next = NextLayer {}
-  for index, left in leeways {
-    invariant layer.size == index and is_right_layer(ring, at, layer, leeways, next.leeways)
-
+  for left in leeways {
     if_sound = next.node_for(left.after(ring, at, false))
     if_weak = next.node_for(left.after(ring, at, true))
     layer.push(Node { if_sound, if_weak })
