@@ -62,6 +62,7 @@ None.
   start to help once the due bolts are sound.
 - A due bolt that's left out of the plan uses up none of its N steps. The plan has its Why column
   even if every due bolt is left out.
-- A count is only rounded if it's a trillion or more. The overall chance is always given exactly too.
+- A count is only rounded if it's a trillion or more. The overall chance is always given exactly
+  too.
 - A risk that's too high may be printed with the same six digits as the acceptable one, since the
   verdict and the work order go by exact values. `--exact` shows the difference.

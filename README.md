@@ -1,13 +1,17 @@
 # Weak Bolts Side by Side
 
-`weakbolts` works out the exact chance that a ring of bolts has a forbidden cluster of weak ones,
-breaks it down by number of weak bolts, and ranks the bolts to inspect next. Given an acceptable
-risk, it also says whether the ring meets it, and if not, what work would.
+A turbine blade is held on by a ring of bolts, and any of them may be weak. A few weak bolts that
+are scattered around the ring matter less than the same number close together, where they leave one
+part of the blade poorly held. So an engineer sets rules, such as "no three weak among any seven
+neighbors". A group of weak bolts that breaks such a rule is a *forbidden cluster*.
 
-    stet build -o tmp/weakbolts
-    tmp/weakbolts examples/blade.txt --top 4 --plan 3
+`weakbolts` is a command for that engineer. You give it the size of the ring, the rules, each bolt's
+chance of being weak, and what inspections have found so far. It works out the exact chance of a
+forbidden cluster, which is the ring's *risk*, and says which bolts to inspect next. If you say how
+much risk is acceptable, it also says whether the ring meets that, and if not, what work would.
 
-That file describes a ring:
+## Running it
+Describe the ring in a text file. This one is examples/blade.txt:
 
     bolts 24             # numbered 1 to 24, with 24 next to 1
     forbid 3 in 7        # no three weak among any seven neighbors
@@ -17,7 +21,13 @@ That file describes a ring:
     weak 4               # what inspections have found
     sound 5 12-15
 
-The command prints:
+Build the command, and run it on that file. Here it's asked for the best four bolts to check, and
+for a plan of three checks:
+
+    stet build -o tmp/weakbolts
+    tmp/weakbolts examples/blade.txt --top 4 --plan 3
+
+It prints this report:
 
     A ring of 24 bolts, with 1 found weak and 5 found sound
     Forbidden: 3 or more weak among any 7 in a row
@@ -49,16 +59,8 @@ The command prints:
        2     1                   4.15414%           25.5819%
        3     3                   2.19810%               100%
 
-## Reading the report
-- **Patterns** counts the ways to have that many weak bolts which fit the findings, and
-  **Forbidden** those that break a rule.
-- **Chance** is the chance of that many weak bolts. **With a cluster** is the chance of that many
-  and a forbidden cluster, so that column adds up to the overall chance. **Risk if so** is the
-  chance of a cluster, supposing that many are weak.
-- The **ranking** assumes that a bolt that's found weak is replaced, and puts first the one that
-  then leaves the least risk. Add each finding to the file, and run it again.
-- A **plan** is for checking several bolts in one visit. After any bolts that are due, each step
-  is the best after those before it. Another set of the same size may be better as a whole.
+So this ring's risk is about 9.1%, and checking bolt 2 would bring it down to about 6.3%. After each
+inspection, add what you found to the file, and run the command again.
 
 | Option | What it does |
 |-|-|
@@ -68,8 +70,54 @@ The command prints:
 | `--all-rows` | Gives each number of weak bolts a row, even where a cluster is certain |
 | `--no-limit` | Lifts both size limits, and so may use up the machine's memory |
 
+## The file
+The `bolts` line comes first, and the other lines may be in any order. Give `-` in place of the
+file's name to read standard input. Each bolt is taken to be weak or sound independently of the
+rest.
+
+| Line | Meaning |
+|-|-|
+| `bolts N` | The ring's size |
+| `forbid K in W` | K or more weak among any W in a row is a cluster. Give one rule or several. If W is the ring's size, it limits the total |
+| `chance P` | The chance of weakness of each bolt that has none of its own |
+| `chance P at BOLTS` | The chance for some bolts |
+| `weak BOLTS`, `sound BOLTS` | Findings. List a bolt that has been replaced as sound |
+| `unreachable BOLTS` | Bolts that can't be inspected or replaced. They count in every chance, but are never ranked, planned or given a job |
+| `due BOLTS` | Bolts to check at the next visit, whatever the risk. A plan starts with them. Such lines add up |
+| `accept P` | The highest acceptable risk, which adds a verdict |
+
+Write P as `0.02`, `2e-2`, `2%` or `1/50`, and BOLTS as `1, 5-8 23-2`. A range counts upward, and
+goes on past the last bolt. A comma always separates two bolts, so write bolt 1024 without one.
+
+A `#` starts a comment. On a line that lists bolts, it's a mistake if a digit follows that `#` at
+once, as in `weak 3, #4`. **With a space it's still a comment,** so `weak 3 # 4` lists one bolt.
+
+A range that ends below its start may cover at most half of the ring. So on 24 bolts `15-12` is
+refused, and you write `12-15` or `15-24 1-12`. **A long range typed backward still isn't caught:**
+`20-3`, typed for `3-20`, is read as the eight bolts from 20 around to 3. The counts in the report's
+first line only catch such a slip on a `weak` or `sound` line. The report's Unreachable line has a
+count too, but `chance` and `due` lines have none, so check their ranges in the file itself.
+
+## Reading the report
+A *pattern* is one way for each of the bolts to be weak or sound. The first table has a row for each
+number of weak bolts that the findings allow.
+
+- **Patterns** counts the ways to have that many weak bolts which fit the findings, and
+  **Forbidden** those that break a rule.
+- **Chance** is the chance of that many weak bolts. **With a cluster** is the chance of that many
+  and a forbidden cluster, so that column adds up to the overall chance. **Risk if so** is the
+  chance of a cluster, supposing that many are weak.
+- The **ranking** assumes that a bolt that's found weak is replaced, and puts first the one that
+  then leaves the least risk. A tie goes to the lower number. A bolt is only ranked if checking it
+  would lower the risk.
+- A **plan** is for checking several bolts in one visit. After any bolts that are due, each step
+  is the best after those before it, and the plan ends early if no check would lower the risk.
+  Another set of the same size may be better as a whole.
+
+Percentages and very large counts are rounded to six significant digits, with halves going up.
+
 ## Bolts that are due
-If the maintenance schedule names bolts for the next visit, add them to the file above:
+If the maintenance schedule names bolts for the next visit, add them to the example file:
 
     due 8 1
 
@@ -96,7 +144,8 @@ A bolt goes on the first line that applies, in the file's order. One that's list
 or named once, at its first place. Without `--plan`, nothing is said of due bolts.
 
 ## The verdict and the work order
-Add these lines to the first file above:
+To learn whether the ring is safe enough, and what to do if it isn't, add these lines to the example
+file:
 
     unreachable 24-1     # these can't be inspected or replaced
     accept 2%            # the highest risk that's acceptable
@@ -132,35 +181,20 @@ which `--top` and `--plan` don't change:
 3. While some job can be dropped with the risk still acceptable, drop the one that leaves the least
    risk. On a tie, drop the higher number.
 
-## The file
-`bolts` comes first, and the other lines may be in any order. Name `-` to read standard input.
+## Exit codes
+| Code | Meaning |
+|-:|-|
+| 0 | The risk is acceptable, or the file has no `accept` line, whatever the risk |
+| 1 | The file has a mistake |
+| 2 | An option is wrong, or the file can't be read |
+| 3 | The report couldn't be written |
+| 4 | The ring is too large |
+| 5 | The risk is too high, and the report has a work order |
+| 6 | The risk is too high, whatever work is done |
+| 102 | Memory was refused |
+| 141 | The reader of a pipe has gone away |
 
-| Line | Meaning |
-|-|-|
-| `bolts N` | The ring's size |
-| `forbid K in W` | K or more weak among any W in a row is a cluster. Give one rule or several. If W is the ring's size, it limits the total |
-| `chance P` | The chance of weakness of each bolt that has none of its own |
-| `chance P at BOLTS` | The chance for some bolts |
-| `weak BOLTS`, `sound BOLTS` | Findings. List a bolt that has been replaced as sound |
-| `unreachable BOLTS` | Bolts that can't be inspected or replaced. They count in every chance, but are never ranked, planned or given a job |
-| `due BOLTS` | Bolts to check at the next visit, whatever the risk. A plan starts with them. Such lines add up |
-| `accept P` | The highest acceptable risk, which adds a verdict |
-
-Write P as `0.02`, `2e-2`, `2%` or `1/50`, and BOLTS as `1, 5-8 23-2`. A range counts upward, and
-goes on past the last bolt. A comma always separates two bolts, so write bolt 1024 without one.
-
-A `#` starts a comment. On a line that lists bolts, it's a mistake if a digit follows that `#` at
-once, as in `weak 3, #4`. **With a space it's still a comment,** so `weak 3 # 4` lists one bolt.
-
-A range that ends below its start may cover at most half of the ring. So on 24 bolts `15-12` is
-refused, and you write `12-15` or `15-24 1-12`. **A long range typed backward still isn't caught:**
-`20-3`, typed for `3-20`, is read as the eight bolts from 20 around to 3. Check the counts in the
-report's first line.
-
-The exit code is 0 for a report with no verdict, whatever the risk, and otherwise the verdict's. A
-failure's code comes first: 1 for a mistake in the file, 2 for a wrong option or a file that can't
-be read, 3 if the report couldn't be written, and 4 for a ring that's too large. It's 141 if the
-reader of a pipe has gone away, and 102 if memory is refused.
+If the command fails, it exits with the failure's code and not the verdict's.
 
 ## How large a ring
 Time and memory grow steeply with a rule's K and W, and time with about the cube of the ring's size.
@@ -173,51 +207,35 @@ So unless you give `--no-limit`, a ring is refused as too large in either of the
    no findings, 6 in 16 has 4,368 ways, and 6 in 17 has 6,188. With `accept`, a rule is also over
    the limit if it would be once every reachable bolt found weak is replaced.
 
-A ring within these limits may still be slow, or need much memory. Findings help, since the patterns
-that they rule out cost nothing, and it's they that decide where the work starts. So a ring's
-chances take about as long however it's numbered. These were run on four cores, with a chance of 2%:
+A ring within these limits may still take many minutes, or need gigabytes of memory. Findings help,
+since the patterns that they rule out cost nothing, and a ring's chances take about as long however
+it's numbered. A plan works out the risks again at each step. A work order does so for each
+inspection that it adds, and for every job each time that it drops one, so it can take far longer
+than the rest of the report.
 
-| Bolts | Inspected | Rule | Time | Memory |
-|-:|-:|-|-:|-:|
-| 120 | 0 | 3 in 7 | 0.1 s | 13 MB |
-| 120 | 0 | 4 in 10 | 2 s | 25 MB |
-| 120 | 0 | 5 in 12 | 40 s | 110 MB |
-| 120 | 0 | 20 in 120 | 0.1 s | 13 MB |
-| 120 | 0 | 4 in 10, and 20 in 120 | 6 s | 180 MB |
-| 1000 | 0 | 3 in 7 | 6 s | 80 MB |
-| 1000 | 0 | 3 in 7, and 250 in 1000 | 64 s | 6 GB |
-| 4000 | 0 | 2 in 2 | 15 s | 100 MB |
-| 24 | 0 | 12 in 23 | 26 s | 3.1 GB |
-| 48 | 0 | 6 in 16 | stopped at 60 s | 430 MB by then |
-| 48 | 0 | 8 in 20, with `--no-limit` | stopped at 60 s | 8 GB by then |
-| 48 | 44 | 8 in 20 | under 0.1 s | under 15 MB |
-| 72 | 48 in a row | 10 in 36 | 1.3 s | 110 MB |
+These times were measured together, on four cores, with a chance of 2% for each bolt:
 
-A plan works out the risks again at each step. With every bolt due and planned, 1,000 bolts with 3 in
-7 took 30 s, and 2,000 with 2 in 2 took 12 s. 4,000 with 2 in 2 was stopped at 70 s.
+| Bolts | Rules | With | Time | Memory |
+|-:|-|-|-:|-:|
+| 120 | 3 in 7 | | 0.1 s | 13 MB |
+| 120 | 4 in 10 | | 2 s | 26 MB |
+| 120 | 5 in 12 | | 34 s | 110 MB |
+| 24 | 12 in 23 | | 13 s | 3.1 GB |
+| 72 | 10 in 36 | 48 in a row found sound | 0.7 s | 110 MB |
+| 1000 | 3 in 7 | | 4 s | 73 MB |
+| 1000 | 3 in 7, and 250 in 1000 | | 33 s | 5.9 GB |
+| 1000 | 3 in 7 | Every bolt due and planned | 15 s | 86 MB |
+| 800 | 3 in 7 | `accept 0.1%`, which takes 529 jobs | 21 s | 61 MB |
 
-A work order works out the risk again for each inspection that it adds, and for every job each time
-that it drops one. So it can take far longer than the rest of the report:
-
-| Bolts | Found weak | Rule | Acceptable risk | Jobs | Time | Memory |
-|-:|-:|-|-:|-:|-:|-:|
-| 96 | 0 | 3 in 7 | 0.1% | 45 | 0.3 s | 13 MB |
-| 300 | 0 | 3 in 7 | 0.1% | 173 | 3 s | 17 MB |
-| 300 | 0 | 3 in 7, and 30 in 300 | 1% | 84 | 28 s | 190 MB |
-| 800 | 0 | 3 in 7 | 0.1% | 529 | 50 s | 60 MB |
-| 120 | 0 | 4 in 10 | 0.01% | 50 | 11 s | 28 MB |
-| 1000 | 1000 | 2 in 2 | 0% | 500 | 30 s | 13 MB |
-| 48 | every other one | 16 in 32 | 1% | | stopped at 70 s | 60 MB by then |
-
-## What's proved, and what's tested
-The rules below are proved for every ring, in any run that finishes. The proofs start once the file
-has been read, and end before the report is put together. Those two jobs are only tested, apart from
-what's listed here, and nothing is proved about time or memory. `stet prove --list-claims` lists the
-claims, and src/meaning.stet and src/jobs.stet define their terms.
+## What's proved
+Stet's prover has shown that the rules below hold for every ring, in any run that finishes. Its
+proofs start once the file has been read, and end before the report is put together, apart from the
+few rules here that say otherwise. `stet prove --list-claims` lists the claims, and src/meaning.stet
+and src/jobs.stet define their terms.
 
 **The overall chance**
-- It's the sum over all the patterns that fit the findings and break a rule. Each counts once, and a
-  cluster may cross the point where numbering starts.
+- The chance is the sum over all the patterns that fit the findings and break a rule. Each counts
+  once, and a cluster may cross the point where numbering starts.
 - Rotating the ring leaves it unchanged.
 
 **The breakdown,** with or without `--all-rows`
@@ -238,9 +256,9 @@ claims, and src/meaning.stet and src/jobs.stet define their terms.
 - A plan has as many steps as were asked for, or fewer once no due bolt is left and no single check
   would lower the risk.
 - Each due bolt that isn't a step is picked for just one of the `Due but` lines, the first that
-  applies, and no other bolt is. Their order, and printing them, are only tested.
+  applies, and no other bolt is.
 - Listing bolts as due doesn't change the overall chance, the verdict or the least risk that work
-  can leave. That it changes nothing else but the plan is only tested.
+  can leave.
 - If the bolts found weak already break a rule, no single check would lower the risk.
 
 **The verdict and the work order**
@@ -252,9 +270,7 @@ claims, and src/meaning.stet and src/jobs.stet define their terms.
   job leaves exactly the risk beside it, which is too much.
 - Each job replaces a reachable bolt found weak, or inspects a reachable uninspected one. They're in
   order of number, and no bolt has two.
-
-The inspection that step 2 picks next follows its rule, ties included. That the order is the very
-one which the three steps leave is only tested.
+- The inspection that step 2 picks next follows its rule, ties included.
 
 **The figures**
 - Only the impossible is written as 0%, and only the certain as 100%. Any other percentage is
@@ -273,25 +289,35 @@ one which the three steps leave is only tested.
   bolt never makes them refuse it. Changing a finding can, as when a weak bolt is replaced and then
   listed as sound.
 
-One thing is proved about reading the file: a range that ends below its start never stands for more
-than half of the ring.
+**The file**
+- A range that ends below its start never stands for more than half of the ring.
 
-These are checked as the program runs, and stop it if they fail: indexes, that no chance falls
-outside 0 to 1, and that reducing a fraction leaves no remainder. Given that last check, a
-fraction's text is proved to have its chance's exact value.
+Three things are checked as the program runs, and stop it if they fail: that each index is in range,
+that no chance falls outside 0 to 1, and that reducing a fraction leaves no remainder. Given that
+last check, a fraction's text is proved to have its chance's exact value.
 
-**Only tested**
-- Reading the options, and the rest of reading the file.
-- Putting the report together: its wording and layout, the rows' labels, which rows, columns and
-  tables it prints, and the cut at `--top`.
-- That the verdict which was worked out is the one in the Verdict line and the exit code, and that
-  the risks printed outside the work order's table are the ones that were worked out.
-- When the size limits are checked, and that `--no-limit` lifts them and changes nothing else.
-- That a fraction is in lowest terms.
-- That findings cut the work, wherever they lie, and that a limit on the total doesn't add minutes
-  to a ring of 120 bolts.
+## What's only tested
+Nothing below is proved.
+
+- The options are read correctly, and so is the file, apart from that one rule about ranges. This
+  includes keeping a due bolt that's listed twice at its first place.
+- The report is put together correctly: its wording and layout, the rows' labels, which rows,
+  columns and tables it prints, and the cut at `--top`.
+- The `Due but` lines print the bolts that were picked for them, in the file's order.
+- Due bolts leave the breakdown, the ranking and the work order unchanged.
+- A work order is the very one that the three steps leave.
+- The verdict that was worked out is the one in the Verdict line and the exit code, and the risks
+  printed outside the work order's table are the ones that were worked out.
+- The size limits are checked at the right time, and `--no-limit` lifts them and changes nothing
+  else.
+- Each fraction is in lowest terms.
+- Findings cut the work, wherever they lie, and a limit on the total doesn't add minutes to a ring
+  of 120 bolts. Nothing is proved about time or memory.
 
 Tests run the whole command with `--exact` on generated rings, and compare every line with a model
 that looks at every pattern that fits the findings. Those rings have up to nine bolts, or up to 72
 with at most six left to inspect. Only the small ones have unreachable bolts, due bolts or a
 verdict.
+
+To check a change, run `stet prove --thorough`, and then `stet test --thorough --scripts`. The tests
+of the whole command are in src/command/, by subject, and those in test/ try the built program.
